@@ -1,0 +1,53 @@
+// Reads words in a row of neon letters. A spelling, which the page calls a route, is a choice of
+// lit letters that gives the word when it's read from left to right.
+import ./spelling_proof { all_spellings, spellings_are_exact, spellings_within }
+
+pub data Tube { letter: u8, is_lit: Bool = true }
+
+// This is the definition that the claims are about. `places` says which tube gives each letter.
+pub spec fn is_spelling(tubes: [Tube], word: [u8], places: [Int]) -> Bool {
+  places.size == word.size
+    and every i in 0..places.size {
+      0 <= places[i] < tubes.size and tubes[places[i]].is_lit and tubes[places[i]].letter == word[i]
+    }
+    and every later in 0..places.size {
+      every earlier in 0..later { places[earlier] < places[later] }
+    }
+}
+
+pub fn count_spellings(tubes: [Tube], word: [u8]) -> Int {
+  claim result == all_spellings(tubes, word).size
+
+  // ways[n] counts the spellings of the word's first n letters in the tubes read so far.
+  var ways = List.filled(word.size + 1, 0)
+  ways[0] = 1
+  for at, tube in tubes {
+    invariant ways.size == word.size + 1
+    invariant every n in 0..=word.size { ways[n] == spellings_within(tubes, word, at, n).size }
+
+    if not tube.is_lit { continue }
+
+    // Going backward stops one tube from giving both halves of a double letter.
+    for i in reverse 0..word.size {
+      invariant ways.size == word.size + 1
+      invariant every n in 0..=word.size {
+        ways[n] == spellings_within(tubes, word, if n > i { at + 1 } else { at }, n).size
+      }
+
+      if word[i] == tube.letter { ways[i + 1] += ways[i] }
+    }
+  }
+
+  ways[word.size]
+}
+
+pub fn is_readable(tubes: [Tube], word: [u8]) -> Bool {
+  claim result == any places: List<Int> { is_spelling(tubes, word, places) }
+
+  proof spellings_are_exact(tubes, word)
+  prove if all_spellings(tubes, word).size > 0 {
+    is_spelling(tubes, word, all_spellings(tubes, word)[0])
+  }
+
+  count_spellings(tubes, word) > 0
+}

@@ -1,0 +1,51 @@
+// A capital is lit, and a small letter is dark.
+pub fn tubes_of(letters: Str) -> List<Tube> {
+  letters.bytes.map(letter => {
+    if letter is 'a'..='z' { Tube { letter: letter - 32, is_lit: false } } else { Tube { letter } }
+  })
+}
+
+test "a word is read in order, and may skip letters" {
+  expect count_spellings(tubes_of("NOVACANCY"), "NAY") == 2
+  expect count_spellings(tubes_of("NOVACANCY"), "VAN") == 2
+  expect count_spellings(tubes_of("NOVACANCY"), "NAVY") == 0
+}
+
+test "a repeated letter is a spare route" {
+  expect is_readable(tubes_of("NOVaCANCY"), "VAN")
+  expect is_readable(tubes_of("NOVACaNCY"), "VAN")
+  expect not is_readable(tubes_of("NOVaCaNCY"), "VAN")
+}
+
+test "a lit letter in the wrong place is no help" {
+  expect not is_readable(tubes_of("NOVACAnCY"), "VAN")
+}
+
+test "a double letter takes two tubes" {
+  expect count_spellings(tubes_of("POoL"), "POOL") == 0
+  expect count_spellings(tubes_of("POOOL"), "POOL") == 3
+}
+
+test "the count is exact when there are millions of routes" {
+  expect count_spellings(tubes_of("A".repeat(90)), "AAAAA") == 43_949_268
+}
+
+// Tries each tube as the first letter, and so visits every spelling.
+fn count_slowly(tubes: [Tube], word: [u8]) -> Int {
+  first = word.first() else return 1
+  var total = 0
+  for at, tube in tubes {
+    if tube.is_lit and tube.letter == first { total += count_slowly(tubes[at + 1..], word[1..]) }
+  }
+
+  total
+}
+
+// With few letters to choose from, most generated words have several spellings.
+type Letter = u8 where 'A' <= it <= 'C'
+
+test "the count agrees with trying every choice" (sign: [(Letter, Bool); 16], word: [Letter; 4]) {
+  tubes = sign.map(((letter, is_lit)) => Tube { letter, is_lit })
+  letters = word.map(letter => u8(letter))
+  expect count_spellings(tubes, letters) == count_slowly(tubes, letters)
+}

@@ -1,0 +1,101 @@
+// Shows that the counts are exact. It builds a list of all of a word's spellings, which the page
+// never does, and count_spellings claims to return that list's size.
+import ./spelling { Tube, is_spelling }
+
+// Lists the spellings of the word's first `length` letters in the first `end` tubes.
+pub spec fn spellings_within(tubes: [Tube], word: [u8], end: Int, length: Int) -> [[Int]] {
+  require 0 <= end <= tubes.size, 0 <= length <= word.size
+
+  if length == 0 { return [[]] }
+  if end == 0 { return [] }
+  last = end - 1
+  earlier = spellings_within(tubes, word, last, length)
+  if not tubes[last].is_lit or tubes[last].letter != word[length - 1] { return earlier }
+  earlier + spellings_within(tubes, word, last, length - 1).map(places => places + [last])
+}
+
+pub spec fn all_spellings(tubes: [Tube], word: [u8]) -> [[Int]] {
+  spellings_within(tubes, word, tubes.size, word.size)
+}
+
+// The list that's counted has every spelling, has nothing else, and has none twice.
+pub proof fn spellings_are_exact(tubes: [Tube], word: [u8]) {
+  spec listed = all_spellings(tubes, word)
+  claim every places in listed { is_spelling(tubes, word, places) }
+  claim every places: List<Int> {
+    if is_spelling(tubes, word, places) { listed.has(places) }
+  }
+
+  claim every later in 0..listed.size {
+    every earlier in 0..later { listed[earlier] != listed[later] }
+  }
+
+  lists_only_spellings(tubes, word, tubes.size, word.size)
+  lists_none_twice(tubes, word, tubes.size, word.size)
+  prove every places: List<Int> {
+    if is_spelling(tubes, word, places) { listed.has(places) }
+  } by {
+    lists_each_spelling(tubes, word, tubes.size, word.size, places)
+  }
+}
+
+spec fn is_spelling_within(
+  tubes: [Tube],
+  word: [u8],
+  end: Int,
+  length: Int,
+  places: [Int],
+) -> Bool {
+  require 0 <= end <= tubes.size, 0 <= length <= word.size
+
+  places.size == length
+    and every i in 0..length {
+      0 <= places[i] < end and tubes[places[i]].is_lit and tubes[places[i]].letter == word[i]
+    }
+    and every later in 0..length {
+      every earlier in 0..later { places[earlier] < places[later] }
+    }
+}
+
+proof fn lists_only_spellings(tubes: [Tube], word: [u8], end: Int, length: Int) {
+  require 0 <= end <= tubes.size, 0 <= length <= word.size
+  claim every places in spellings_within(tubes, word, end, length) {
+    is_spelling_within(tubes, word, end, length, places)
+  }
+
+  if end > 0 and length > 0 {
+    lists_only_spellings(tubes, word, end - 1, length)
+    lists_only_spellings(tubes, word, end - 1, length - 1)
+  }
+}
+
+proof fn lists_each_spelling(tubes: [Tube], word: [u8], end: Int, length: Int, places: [Int]) {
+  require 0 <= end <= tubes.size, 0 <= length <= word.size
+  require is_spelling_within(tubes, word, end, length, places)
+  claim spellings_within(tubes, word, end, length).has(places)
+
+  if length > 0 {
+    if places[length - 1] == end - 1 {
+      lists_each_spelling(tubes, word, end - 1, length - 1, places[..length - 1])
+      prove places == places[..length - 1] + [end - 1]
+    } else {
+      lists_each_spelling(tubes, word, end - 1, length, places)
+    }
+  }
+}
+
+proof fn lists_none_twice(tubes: [Tube], word: [u8], end: Int, length: Int) {
+  require 0 <= end <= tubes.size, 0 <= length <= word.size
+
+  spec listed = spellings_within(tubes, word, end, length)
+  claim every later in 0..listed.size {
+    every earlier in 0..later { listed[earlier] != listed[later] }
+  }
+
+  if end > 0 and length > 0 {
+    lists_none_twice(tubes, word, end - 1, length)
+    lists_none_twice(tubes, word, end - 1, length - 1)
+    lists_only_spellings(tubes, word, end - 1, length)
+    lists_only_spellings(tubes, word, end - 1, length - 1)
+  }
+}
