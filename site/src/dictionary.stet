@@ -1,0 +1,9 @@
+// The short, everyday words that can be dealt.
+import ./spelling { Tube, is_readable }
+
+const word_file: Str = embed "words.txt"
+
+pub const words: List<Text> = word_file.words().list().map(word => Text(word))
+
+// The words that can be read in these tubes.
+pub fn words_within(tubes: [Tube]) -> List<Text> { words.filter(word => is_readable(tubes, word)) }
