@@ -1,0 +1,98 @@
+// Works out how a game ends if both sides play perfectly. A position is just the set of dark
+// circuits, so there are few enough to search them all.
+import ./deal { Deal, Side, Socket }
+import ./game { Game, Outcome, side_for_turn }
+
+// The search keeps an entry for each of 2^16 positions.
+pub const most_circuits = 16
+
+// A word, with only those letters of the sign that it could use.
+type Word { letters: Text, sockets: List<Socket> }
+
+pub type Solver {
+  circuit_count: Int,
+  pink_words: List<Word>,
+  blue_words: List<Word>,
+  // The index has a bit for each dark circuit.
+  solved: List<Outcome?>,
+}
+
+pub fn Solver.new(deal: Deal) -> Solver {
+  require deal.circuit_count <= most_circuits
+
+  Solver {
+    circuit_count: deal.circuit_count,
+    pink_words: deal.pink_words.map(word => Word(word, deal.sockets)),
+    blue_words: deal.blue_words.map(word => Word(word, deal.sockets)),
+    solved: List<Outcome?>.filled(1 << deal.circuit_count, none),
+  }
+}
+
+// How the game ends after these cuts.
+pub fn Solver.ending(edit self, cuts: [Int]) -> Outcome {
+  @search(cuts.sum(bit_of), side_for_turn(cuts.size))
+}
+
+// The mover's cuts that lead to the best ending that they can force.
+pub fn Solver.best_cuts(edit self, game: Game) -> List<Int> {
+  var best = List<Int>(), best_worth = -1
+  for circuit in game.live_circuits() {
+    worth = worth_to(game.mover(), @ending(game.cuts + [circuit]))
+    if worth > best_worth { best.clear() }
+    best_worth = max(best_worth, worth)
+    if worth == best_worth { best.push(circuit) }
+  }
+
+  best
+}
+
+pub fn worth_to(side: Side, outcome: Outcome) -> Int {
+  match outcome {
+    :won(winner) => if winner == side { 1 } else { -1 }
+    :draw => 0
+  }
+}
+
+fn Solver.search(edit self, dark: Int, mover: Side) -> Outcome {
+  if @solved[dark] is some(ending) { return ending }
+  ending = @outcome(dark) else @try_each_cut(dark, mover)
+  @solved[dark] = ending
+  ending
+}
+
+fn Solver.try_each_cut(edit self, dark: Int, mover: Side) -> Outcome {
+  var best = Outcome.won(mover.other())
+  for circuit in 1..=@circuit_count {
+    if (dark & bit_of(circuit)) != 0 { continue }
+    ending = @search(dark | bit_of(circuit), mover.other())
+    if ending == :won(mover) { return ending }
+    if ending == :draw { best = :draw }
+  }
+
+  best
+}
+
+// This is a faster form of Game.outcome.
+fn Solver.outcome(self, dark: Int) -> Outcome? {
+  pink_can_read = @pink_words.any(word => word.survives(dark))
+  blue_can_read = @blue_words.any(word => word.survives(dark))
+  if pink_can_read and blue_can_read { return none }
+  if pink_can_read { :won(:pink) } else if blue_can_read { :won(:blue) } else { :draw }
+}
+
+fn Word.new(letters: Str, sockets: [Socket]) -> Word {
+  Word { letters, sockets: sockets.filter(socket => letters.has(socket.letter)) }
+}
+
+// Taking the earliest lit tube for each letter finds a spelling whenever there is one.
+fn Word.survives(self, dark: Int) -> Bool {
+  var found = 0
+  for socket in @sockets {
+    if socket.letter == @letters[found] and (dark & bit_of(socket.circuit)) == 0 { found += 1 }
+    if found == @letters.size { return true }
+  }
+
+  false
+}
+
+fn bit_of(circuit: Int) -> Int { 1 << (circuit - 1) }
