@@ -35,9 +35,11 @@ pub fn Solver.ending(edit self, cuts: [Int]) -> Outcome {
 
 // The mover's cuts that lead to the best ending that they can force.
 pub fn Solver.best_cuts(edit self, game: Game) -> List<Int> {
+  dark = game.cuts.sum(bit_of)
+  mover = game.mover()
   var best = List<Int>(), best_worth = -1
   for circuit in game.live_circuits() {
-    worth = worth_to(game.mover(), @ending(game.cuts + [circuit]))
+    worth = worth_to(mover, @search(dark | bit_of(circuit), mover.other()))
     if worth > best_worth { best.clear() }
     best_worth = max(best_worth, worth)
     if worth == best_worth { best.push(circuit) }

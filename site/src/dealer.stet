@@ -1,0 +1,91 @@
+// Wires a sign and deals its words. The same sign and seed always give the same deal.
+import random { Rng }
+import ./deal { Deal, Socket, tubes_of }
+import ./game { Game }
+import ./sign { Refusal, Sign, words_needed, words_per_side }
+import ./solver { Solver, most_circuits }
+import ./spelling { count_spellings }
+
+const most_attempts = 30
+
+// Pairs of words are drawn from this many of the most playable.
+const shortlist_size = 36
+
+// A deal in which no more than this many first cuts win is close enough to stop looking.
+const few_winning_cuts = 5
+
+type Candidate { word: Text, routes: Int }
+
+// Looks for a close game: one that Pink, who goes first, can win, but only by starting well.
+pub fn deal(sign: Sign, seed: Int) -> Deal fails Refusal {
+  claim fails == (sign.hidden_words().size < words_needed)
+
+  supply = sign.word_supply()
+  var rng = random.new(seed)
+  var best = propose(sign, supply, edit rng), best_lean = lean(best)
+  for _ in 1..most_attempts {
+    if best_lean <= few_winning_cuts { break }
+    other = propose(sign, supply, edit rng)
+    other_lean = lean(other)
+    if other_lean < best_lean { (best, best_lean) = (other, other_lean) }
+  }
+
+  best
+}
+
+// How one-sided a deal is. That's the number of first cuts that win, and more if none does.
+fn lean(deal: Deal) -> Int {
+  var solver = Solver(deal)
+  match solver.ending([]) {
+    :won(:pink) => solver.best_cuts(Game(deal)).size
+    :draw => most_circuits + 1
+    :won(:blue) => most_circuits + 2
+  }
+}
+
+fn propose(sign: Sign, supply: [Text], edit rng: Rng) -> Deal {
+  letters = sign.letters()
+  circuit_count = min(letters.size, most_circuits)
+  sockets = wire(letters, circuit_count, edit rng)
+  (pink_words, blue_words) = share_out(shortlist(sign, sockets, supply, edit rng), edit rng)
+  Deal.of(sockets, circuit_count, pink_words, blue_words) else panic("the dealer broke a rule")
+}
+
+// Scatters the circuits over the sign, with as near as possible the same number of letters on each.
+fn wire(letters: [u8], circuit_count: Int, edit rng: Rng) -> List<Socket> {
+  var circuits = List.filled_by(letters.size, at => at % circuit_count + 1)
+  rng.shuffle(edit circuits)
+  List.filled_by(letters.size, at => Socket { letter: letters[at], circuit: circuits[at] })
+}
+
+// Some of the most playable words, from the one with the most routes to the one with the fewest.
+fn shortlist(sign: Sign, sockets: [Socket], supply: [Text], edit rng: Rng) -> List<Candidate> {
+  tubes = tubes_of(sockets, [])
+  text = sign.text()
+  var candidates = supply.map(word => Candidate { word, routes: count_spellings(tubes, word) })
+  rng.shuffle(edit candidates)
+  candidates.sort_by(candidate => dullness(candidate, text))
+  candidates.truncate(shortlist_size)
+  candidates.sorted_by(candidate => -candidate.routes)
+}
+
+// A good word is hidden, and has spare routes but not so many that it outlasts all the others.
+// Three letters are too easy to find anywhere.
+fn dullness(candidate: Candidate, text: Str) -> Int {
+  if text.contains(candidate.word) { return 3 }
+  if candidate.routes is not 4..=99 { return 2 }
+  if candidate.word.size < 4 { 1 } else { 0 }
+}
+
+// Neighbors on the shortlist are about as sturdy as each other, so each side gets one of a pair.
+fn share_out(shortlist: [Candidate], edit rng: Rng) -> (List<Text>, List<Text>) {
+  pairs = List.filled_by(shortlist.size / 2, pair => 2 * pair)
+  var pink_words = List<Text>(), blue_words = List<Text>()
+  for first in rng.sample(pairs, words_per_side).sorted() {
+    coin = rng.below(2)
+    pink_words.push(shortlist[first + coin].word)
+    blue_words.push(shortlist[first + 1 - coin].word)
+  }
+
+  (pink_words, blue_words)
+}
