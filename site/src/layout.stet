@@ -1,0 +1,107 @@
+// Fits a sign's characters onto the board. All sizes are in the picture's own units.
+import ./glyphs { glyph }
+import ./sign { Sign, is_letter }
+
+pub const picture_width = 900.0
+pub const picture_height = 700.0
+
+pub data Point { x: F64, y: F64 }
+
+pub data Frame { x: F64, y: F64, width: F64, height: F64 }
+
+pub fn Frame.center(self) -> Point { Point { x: @x + @width / 2.0, y: @y + @height / 2.0 } }
+
+// The part of the board that the lettering may cover.
+pub const face = Frame { x: 72.0, y: 112.0, width: 756.0, height: 430.0 }
+
+// The room under each row, for the letters' circuit numbers.
+pub const tag_room = 36.0
+
+// These are in a glyph's units.
+const letter_gap = 2.9
+const largest_scale = 9.0
+
+// A letter may be stretched or squashed by this much, to fill the board.
+const most_stretch = 1.4
+const most_squash = 1.1
+
+const longest_row = 24
+
+pub data Place { character: u8, row: Int, frame: Frame }
+
+// `letters` is in the same order as Sign.letters.
+pub data Layout { letters: List<Place> = [], ornaments: List<Place> = [] }
+
+pub fn lay_out(sign: Sign) -> Layout {
+  limit = row_limit(sign)
+  rows = sign.lines.flat_map(line => wrap(line, limit))
+  heights = row_heights(rows)
+  spare = (face.height - heights.sum() - tag_room * F64(rows.size)) / F64(rows.size + 1)
+  var places = List<Place>(), top = face.y + spare
+  for row, text in rows {
+    places.append(place_row(text, row, top, heights[row]))
+    top += heights[row] + tag_room + spare
+  }
+
+  Layout {
+    letters: places.filter(place => is_letter(place.character)),
+    ornaments: places.filter(place => not is_letter(place.character) and place.character != ' '),
+  }
+}
+
+// The writer's own line breaks are kept. A single line is folded into about the board's shape.
+fn row_limit(sign: Sign) -> Int {
+  if sign.lines.size > 1 { return longest_row }
+  longest_word = sign.text().words().list().map(word => word.size).max() else 0
+  balanced = F64(5 * sign.text().size).sqrt().to_int_clamped(8, longest_row)
+  min(max(balanced, longest_word), longest_row)
+}
+
+// Breaks at spaces, and inside a word only if it's longer than a whole row.
+fn wrap(line: Str, limit: Int) -> List<Text> {
+  if line.size <= limit { return [line] }
+  if line.bytes[..=limit].find_last(' ') is some(space) {
+    return [Text(line[..space])] + wrap(line[space + 1..], limit)
+  }
+
+  [Text(line[..limit])] + wrap(line[limit..], limit)
+}
+
+fn natural_width(text: Str) -> F64 {
+  text.bytes.sum(character => glyph(character).width + letter_gap) - letter_gap
+}
+
+fn widest_scale(text: Str) -> F64 { min(face.width / natural_width(text), largest_scale) }
+
+fn row_heights(rows: [Text]) -> List<F64> {
+  tallest = rows.map(text => widest_scale(text) * most_stretch * glyphs.height)
+  room = face.height - tag_room * F64(rows.size)
+  shrink = min(room / tallest.sum(), 1.0)
+  tallest.map(height => height * shrink)
+}
+
+pub fn place_row(text: Str, row: Int, top: F64, height: F64) -> List<Place> {
+  scale = min(widest_scale(text), most_squash * height / glyphs.height)
+  var places = List<Place>(), left = face.center().x - scale * natural_width(text) / 2.0
+  for character in text.bytes {
+    width = scale * glyph(character).width
+    places.push(Place { character, row, frame: Frame { x: left, y: top, width, height } })
+    left += width + scale * letter_gap
+  }
+
+  places
+}
+
+// Which letter a pointer is on. Its number and half of the gap on each side count too.
+pub fn Layout.letter_at(self, point: Point) -> Int? {
+  reach = letter_gap * largest_scale / 2.0
+  var nearest: Int? = none, least_gap = reach
+  for at, place in @letters {
+    frame = place.frame
+    gap = (point.x - frame.center().x).abs() - frame.width / 2.0
+    is_in_row = frame.y - 6.0 <= point.y < frame.y + frame.height + tag_room - 6.0
+    if is_in_row and gap < least_gap { (nearest, least_gap) = (at, gap) }
+  }
+
+  nearest
+}
