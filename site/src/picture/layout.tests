@@ -1,4 +1,4 @@
-import ./sign { ornaments }
+import ../rules/sign { ornaments }
 
 fn rows_of(typed: Str) -> List<Text> {
   var rows = List<Text>()

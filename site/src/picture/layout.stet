@@ -1,6 +1,6 @@
 // Fits a sign's characters onto the board. All sizes are in the picture's own units.
 import ./glyphs { glyph }
-import ./sign { Sign, is_letter }
+import ../rules/sign { Sign, is_letter }
 
 pub const picture_width = 900.0
 pub const picture_height = 700.0
