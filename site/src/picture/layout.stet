@@ -12,7 +12,7 @@ pub data Frame { x: F64, y: F64, width: F64, height: F64 }
 pub fn Frame.center(self) -> Point { Point { x: @x + @width / 2.0, y: @y + @height / 2.0 } }
 
 // The part of the board that the lettering may cover.
-pub const face = Frame { x: 72.0, y: 112.0, width: 756.0, height: 430.0 }
+pub const face = Frame { x: 76.0, y: 122.0, width: 748.0, height: 428.0 }
 
 // The room under each row, for the letters' circuit numbers.
 pub const tag_room = 36.0

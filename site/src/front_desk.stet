@@ -1,0 +1,27 @@
+// The form in which a sign is written.
+import ./draft
+
+pub view FrontDesk() {
+  <form class="front-desk" on.submit={}>
+    <label>
+      "Your sign"
+      <textarea
+        rows="4"
+        spellcheck="false"
+        aria-describedby="verdict"
+        aria-invalid={draft.verdict is :refused(_)}
+        value={draft.typed}
+        on.input={draft.retype(value)}
+      ></textarea>
+    </label>
+    <p id="verdict" role="status" class.refused={draft.verdict is :refused(_)}>
+      match draft.verdict {
+        :ready(
+          sign, word_count,
+        ) => "{sign.letters().size} letters, hiding {word_count.with_commas()} words."
+        :refused(refusal) => "{refusal.reason()}"
+      }
+    </p>
+    <button type="button" on.click={draft.borrow_next_sample()}>"Borrow a sign"</button>
+  </form>
+}
