@@ -1,0 +1,71 @@
+// Puts a game into sentences.
+import ./deal { Side }
+import ./game { Game }
+import ./round { Round }
+import ./routes { Tally, tallies }
+
+pub fn headline(round: Round) -> Text {
+  mover = round.game.mover()
+  match round.game.outcome() {
+    some(:draw) => "It's a draw."
+    some(:won(:pink)) if round.rival is not none => "You win!"
+    some(:won(winner)) => "{round.name(winner)} wins."
+    none if round.rival is none => "{mover.label}'s turn."
+    none if mover == :pink => "Your turn."
+    none => "{round.name(mover)} is counting routes…"
+  }
+}
+
+pub fn last_cut(round: Round) -> Text {
+  circuit =
+    round.game.cuts.last() else return "Cut a circuit to darken every letter that has its number."
+  before = round.game.rewound(round.game.cuts.size - 1)
+  "{round.name(before.mover())} cut circuit {circuit}, which {harm_done(before, circuit)}."
+}
+
+// Names the words that died. If none did, it names the other side's word that was hit hardest.
+fn harm_done(before: Game, circuit: Int) -> Text {
+  theirs = tallies(before, before.mover().other(), circuit)
+  dead = (theirs + tallies(before, before.mover(), circuit)).filter(tally => tally.is_doomed())
+  if not dead.is_empty() { return "put out {list_words(dead)}" }
+  worst = hardest_hit(theirs) else return "didn't touch the other side's words"
+  "took {worst.lost().with_commas()} of {worst.word}'s {worst.now.with_commas()} routes"
+}
+
+// The word that loses the largest share of its routes.
+fn hardest_hit(words: [Tally]) -> Tally? {
+  var worst: Tally? = none
+  for tally in words {
+    is_worse = match worst {
+      some(other) => tally.lost() * other.now > other.lost() * tally.now
+      none => tally.lost() > 0
+    }
+
+    if is_worse { worst = copy tally }
+  }
+
+  worst
+}
+
+fn list_words(words: [Tally]) -> Text {
+  names = words.map(tally => tally.word)
+  last = names.size - 1
+  if last == 0 { names[0] } else { "{names[..last].join(", ")} and {names[last]}" }
+}
+
+// What a cut would do to each side.
+pub fn forecast(game: Game, circuit: Int) -> Text {
+  "Circuit {circuit} costs {cost(game, :pink, circuit)}, and {cost(game, :blue, circuit)}."
+}
+
+fn cost(game: Game, side: Side, circuit: Int) -> Text {
+  words = tallies(game, side, circuit)
+  if words.all(tally => tally.after == 0) { return "{side.label} every word that's left" }
+  routes = words.sum(tally => tally.lost()).with_noun("route", "routes")
+  dead = words.filter(tally => tally.is_doomed())
+  if dead.is_empty() {
+    "{side.label} {routes}"
+  } else {
+    "{side.label} {routes} (putting out {list_words(dead)})"
+  }
+}

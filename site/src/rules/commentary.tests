@@ -1,0 +1,32 @@
+import ./round { tartan }
+
+// At the start, TAR has 3 routes, TAN has 8, RAN has 1 and ANN has 2.
+test "the headline says whose turn it is, or who has won" {
+  expect headline(tartan(none, [])) == "Pink's turn."
+  expect headline(tartan(none, [1])) == "Blue's turn."
+  expect headline(tartan(:clerk, [])) == "Your turn."
+  expect headline(tartan(:clerk, [1])) == "The night clerk is counting routes…"
+  expect headline(tartan(:clerk, [8])) == "You win!"
+  expect headline(tartan(:manager, [1, 3])) == "The manager wins."
+  expect headline(tartan(none, [1, 3])) == "Blue wins."
+  expect headline(tartan(none, [5, 2, 4])) == "Pink wins."
+  expect headline(tartan(none, [6, 5])) == "Pink wins."
+  expect headline(tartan(none, [5, 7, 2, 4])) == "It's a draw."
+}
+
+test "a cut is described by the words that it killed, or the one that it hurt most" {
+  expect last_cut(tartan(:clerk, [2])) == "You cut circuit 2, which took 1 of ANN's 2 routes."
+  expect last_cut(tartan(none, [1]))
+    == "Pink cut circuit 1, which didn't touch the other side's words."
+  expect last_cut(tartan(none, [5])) == "Pink cut circuit 5, which put out RAN and TAR."
+
+  // TAN loses 2 routes as well, but it has 5.
+  expect last_cut(tartan(none, [6, 4])) == "Blue cut circuit 4, which took 2 of TAR's 3 routes."
+}
+
+test "a forecast adds up the routes that each side would lose" {
+  game = tartan(none, []).game
+  expect forecast(game, 2) == "Circuit 2 costs Pink 3 routes, and Blue 1 route."
+  expect forecast(game, 7) == "Circuit 7 costs Pink 2 routes, and Blue 1 route (putting out RAN)."
+  expect forecast(game, 8) == "Circuit 8 costs Pink 5 routes, and Blue every word that's left."
+}

@@ -1,0 +1,17 @@
+import ./game { game_of, played }
+
+// Each letter is on a circuit of its own, numbered in order.
+//
+//   T A T A R N A N
+//   1 2 3 4 5 6 7 8
+pub fn tartan(rival: Rival?, cuts: [Int]) -> Round {
+  game = game_of("TATARNAN", "12345678", ["TAR", "TAN"], ["RAN", "ANN"])
+  Round { sign: Sign.read("Tatar nan"), seed: 0, rival, game: played(game, cuts) }
+}
+
+test "a rival only ever plays Blue, and nobody plays after the end" {
+  expect tartan(none, [1]).awaits_person() and not tartan(none, [1]).awaits_rival()
+  expect tartan(:clerk, []).awaits_person() and not tartan(:clerk, []).awaits_rival()
+  expect tartan(:clerk, [1]).awaits_rival() and not tartan(:clerk, [1]).awaits_person()
+  expect not tartan(:clerk, [8]).awaits_rival() and not tartan(none, [8]).awaits_person()
+}
