@@ -19,11 +19,15 @@
 
 body { background: var(--night); color: var(--ink) }
 
+.pink { --side: var(--pink) }
+.blue { --side: var(--blue) }
+
 .motel {
   display: grid;
   grid-template: auto minmax(0, 1fr) auto / minmax(0, 1fr);
   height: 100dvh;
   min-height: 40rem;
+  background: var(--night);
 }
 
 .motel > header {
@@ -59,6 +63,9 @@ h1 span { color: #e0f8ff; text-shadow: 0 0 4px var(--blue), 0 0 16px var(--blue)
   padding: 0 1.25rem;
 }
 
+.lot.playing { grid-template-columns: 14.5rem minmax(0, 68rem) 14.5rem }
+.playing .neon-sign { grid-area: 1 / 2 }
+
 .scenery {
   position: absolute;
   inset: 0;
@@ -76,14 +83,18 @@ h1 span { color: #e0f8ff; text-shadow: 0 0 4px var(--blue), 0 0 16px var(--blue)
   position: absolute;
   inset: auto 0 0;
   width: min(100cqw, 100cqh * 9 / 7);
+  aspect-ratio: 9 / 7;
   margin: auto;
 }
+
+#sign { touch-action: manipulation; -webkit-tap-highlight-color: transparent }
+#sign.aiming { cursor: pointer }
 
 @media (max-width: 62rem) {
   .motel { height: auto; min-height: 100dvh; grid-template-rows: auto auto 1fr }
   .motel > header { padding-inline: 0.75rem }
   h1 { font-size: 1.05rem }
-  .lot { grid-template: auto auto / 1fr 1fr; gap: 0.5rem; padding: 0 0.5rem }
+  .lot, .lot.playing { grid-template: auto auto / 1fr 1fr; gap: 0.5rem; padding: 0 0.5rem }
   .scenery, .neon-sign { height: min(76vw, 56dvh) }
-  .neon-sign { grid-area: 1 / 1 / 2 / 3 }
+  .neon-sign, .playing .neon-sign { grid-area: 1 / 1 / 2 / 3 }
 }

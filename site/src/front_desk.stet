@@ -1,8 +1,13 @@
 // The form in which a sign is written.
 import ./draft
+import ./play
+
+fn deal() {
+  if draft.verdict is :ready(sign, _) { play.start(sign, none) }
+}
 
 pub view FrontDesk() {
-  <form class="front-desk" on.submit={}>
+  <form class="front-desk" on.submit={deal()}>
     <label>
       "Your sign"
       <textarea
@@ -23,5 +28,6 @@ pub view FrontDesk() {
       }
     </p>
     <button type="button" on.click={draft.borrow_next_sample()}>"Borrow a sign"</button>
+    <button class="primary" disabled={draft.verdict is :refused(_)}>"Deal the words"</button>
   </form>
 }

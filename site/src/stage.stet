@@ -1,12 +1,44 @@
 // The canvases, and the tasks that keep them painted.
 import browser
 import ./draft
-import ./picture/layout { Layout, lay_out, picture_height, picture_width }
+import ./picture/display { Display }
+import ./picture/layout { Layout, Point, lay_out, picture_height, picture_width }
 import ./picture/lettering
-import ./picture/drawing { sharpness }
 import ./picture/scenery
+import ./play
+import ./rules/commentary
 
-live layout = draft.drawable.map(lay_out) else Layout {}
+// The sign's canvas has a pixel for each of the screen's.
+var pixels_across = picture_width
+live pixels_down = (@pixels_across * picture_height / picture_width).round()
+
+fn follow_size(canvas: HTMLCanvasElement) {
+  ResizeObserver(_ => {
+    @pixels_across = max((F64(canvas.client_width) * window.device_pixel_ratio).round(), 100.0)
+  }).observe(canvas)
+}
+
+live sign_on_show = if play.current is some(round) { some(round.sign) } else { draft.drawable }
+live placed = @sign_on_show.map(lay_out) else Layout {}
+
+live shown = match (play.current, draft.drawable) {
+  (some(round), _) => display.of_round(round, @placed, play.aim)
+  (none, some(sign)) => display.of_draft(sign, draft.verdict is :ready(_, _))
+  (none, none) => Display {}
+}
+
+// The event gives pixels on the screen, and the picture may be drawn at any size.
+fn circuit_under(event: PointerEvent) -> Int? {
+  scale = picture_width / event.width
+  at = try @placed.letter_at(Point { x: event.x * scale, y: event.y * scale })
+  (try play.current).game.deal.sockets[at].circuit
+}
+
+fn click_sign(event: PointerEvent) {
+  if circuit_under(event) is some(circuit) { play.press(circuit) } else { play.point_at(none) }
+}
+
+live wording = if play.current is some(round) { commentary.lit_text(round) } else { draft.typed }
 
 pub view Scenery() {
   <canvas
@@ -20,20 +52,25 @@ pub view Scenery() {
 
 pub view NeonSign() {
   task repaint {
-    restart on @layout, draft.verdict
+    restart on @shown, @pixels_across
 
     await next_draw()
     pen = document.element("canvas#sign").get_context("2d") else return
-    lettering.paint(pen, @layout, draft.verdict is :ready(_, _))
+    lettering.paint(pen, @shown)
   }
 
   <div class="neon-sign">
     <canvas
       id="sign"
-      width={picture_width * F64(sharpness)}
-      height={picture_height * F64(sharpness)}
+      class.aiming={play.aim is not none and play.is_persons_turn}
+      width={@pixels_across}
+      height={@pixels_down}
       role="img"
-      aria-label="A neon sign that says {draft.typed}"
+      aria-label="A neon sign that says {@wording}"
+      on.mount={follow_size(element)}
+      on.pointermove={if not event.touch { play.point_at(circuit_under(event)) }}
+      on.pointerleave={if not event.touch { play.point_at(none) }}
+      on.click={click_sign(event)}
     ></canvas>
   </div>
 }

@@ -6,9 +6,6 @@ import ./layout { Point, picture_height, picture_width }
 
 pub type Pen = CanvasRenderingContext2D
 
-// The sign's canvas has this many pixels to each unit, to stay sharp on a dense screen.
-pub const sharpness = 2
-
 // A tube's glow, and the paler gas at its middle.
 pub data Neon { glow: Str, core: Str }
 
@@ -28,9 +25,11 @@ pub table side_color(side: Side) -> Neon {
 
 pub fn row_color(row: Int) -> Neon { row_colors[row % row_colors.size] }
 
+pub fn pixels_per_unit(pen: Pen) -> F64 { F64(pen.canvas.width) / picture_width }
+
 // Wipes a canvas that has the picture's shape, and scales the pen to the picture's units.
 pub fn start_picture(pen: Pen) {
-  scale = F64(pen.canvas.width) / picture_width
+  scale = pixels_per_unit(pen)
   pen.set_transform(scale, 0, 0, scale, 0, 0)
   pen.clear_rect(0, 0, picture_width, picture_height)
   pen.line_cap = :round

@@ -15,7 +15,7 @@ pub fn Frame.center(self) -> Point { Point { x: @x + @width / 2.0, y: @y + @heig
 pub const face = Frame { x: 76.0, y: 122.0, width: 748.0, height: 428.0 }
 
 // The room under each row, for the letters' circuit numbers.
-pub const tag_room = 36.0
+pub const tag_room = 42.0
 
 // These are in a glyph's units.
 const letter_gap = 2.9
@@ -26,6 +26,7 @@ const most_stretch = 1.4
 const most_squash = 1.1
 
 const longest_row = 24
+const most_rows = 6
 
 pub data Place { character: u8, row: Int, frame: Frame }
 
@@ -33,8 +34,7 @@ pub data Place { character: u8, row: Int, frame: Frame }
 pub data Layout { letters: List<Place> = [], ornaments: List<Place> = [] }
 
 pub fn lay_out(sign: Sign) -> Layout {
-  limit = row_limit(sign)
-  rows = sign.lines.flat_map(line => wrap(line, limit))
+  rows = break_into_rows(sign)
   heights = row_heights(rows)
   spare = (face.height - heights.sum() - tag_room * F64(rows.size)) / F64(rows.size + 1)
   var places = List<Place>(), top = face.y + spare
@@ -49,7 +49,14 @@ pub fn lay_out(sign: Sign) -> Layout {
   }
 }
 
-// The writer's own line breaks are kept. A single line is folded into about the board's shape.
+// The writer's own line breaks are kept, unless there would be too many rows to read.
+fn break_into_rows(sign: Sign) -> List<Text> {
+  limit = row_limit(sign)
+  rows = sign.lines.flat_map(line => wrap(line, limit))
+  if rows.size <= most_rows { rows } else { wrap(sign.lines.join(" "), longest_row) }
+}
+
+// A single line is folded into about the board's shape.
 fn row_limit(sign: Sign) -> Int {
   if sign.lines.size > 1 { return longest_row }
   longest_word = sign.text().words().list().map(word => word.size).max() else 0
@@ -80,7 +87,7 @@ fn row_heights(rows: [Text]) -> List<F64> {
   tallest.map(height => height * shrink)
 }
 
-pub fn place_row(text: Str, row: Int, top: F64, height: F64) -> List<Place> {
+fn place_row(text: Str, row: Int, top: F64, height: F64) -> List<Place> {
   scale = min(widest_scale(text), most_squash * height / glyphs.height)
   var places = List<Place>(), left = face.center().x - scale * natural_width(text) / 2.0
   for character in text.bytes {

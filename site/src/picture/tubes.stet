@@ -2,7 +2,7 @@
 import browser
 import ./glyphs { glyph }
 import ./layout { Place }
-import ./drawing { Neon, Pen, sharpness, stroke }
+import ./drawing { Neon, Pen, pixels_per_unit, stroke }
 
 // A blurred shadow is slow to draw, so letters that look alike are joined into one path.
 pub fn path_of(places: [Place]) -> Path2D {
@@ -28,7 +28,7 @@ pub fn paint_glass(pen: Pen, path: Path2D, width: F64) {
   pen.translate(1.5, 2.5)
   stroke(pen, path, "#00000080", width + 1.0)
   pen.restore()
-  stroke(pen, path, "#2c3040", width)
+  stroke(pen, path, "#363a4e", width)
   stroke(pen, path, "#161925", width * 0.5)
 }
 
@@ -36,7 +36,7 @@ pub fn paint_neon(pen: Pen, path: Path2D, width: F64, neon: Neon) {
   pen.save()
   pen.shadow_color = neon.glow
   for spread in [7.0, 3.0, 1.0] {
-    pen.shadow_blur = spread * width * F64(sharpness)
+    pen.shadow_blur = spread * width * pixels_per_unit(pen)
     stroke(pen, path, neon.glow, width)
   }
 

@@ -3,6 +3,7 @@ import ./deal { Side }
 import ./game { Game }
 import ./round { Round }
 import ./routes { Tally, tallies }
+import ./sign { is_letter }
 
 pub fn headline(round: Round) -> Text {
   mover = round.game.mover()
@@ -13,6 +14,15 @@ pub fn headline(round: Round) -> Text {
     none if round.rival is none => "{mover.label}'s turn."
     none if mover == :pink => "Your turn."
     none => "{round.name(mover)} is counting routes…"
+  }
+}
+
+// The side that the headline is about.
+pub fn headline_side(game: Game) -> Side? {
+  match game.outcome() {
+    none => game.mover()
+    some(:won(winner)) => winner
+    some(:draw) => none
   }
 }
 
@@ -68,4 +78,17 @@ fn cost(game: Game, side: Side, circuit: Int) -> Text {
   } else {
     "{side.label} {routes} (putting out {list_words(dead)})"
   }
+}
+
+// The sign for a screen reader, with an underscore for each dark letter.
+pub fn lit_text(round: Round) -> Text {
+  tubes = round.game.tubes()
+  var characters = round.sign.lines.join(" ").into_bytes(), at = 0
+  for edit character in characters {
+    if not is_letter(character) { continue }
+    if not tubes[at].is_lit { character = '_' }
+    at += 1
+  }
+
+  characters.utf8_lossy()
 }

@@ -30,3 +30,7 @@ test "a forecast adds up the routes that each side would lose" {
   expect forecast(game, 7) == "Circuit 7 costs Pink 2 routes, and Blue 1 route (putting out RAN)."
   expect forecast(game, 8) == "Circuit 8 costs Pink 5 routes, and Blue every word that's left."
 }
+
+test "dark letters are blanked out of the sign's text" {
+  expect lit_text(tartan(none, [2, 6])) == "T_TAR _AN"
+}

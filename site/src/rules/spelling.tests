@@ -31,7 +31,7 @@ test "the count is exact when there are millions of routes" {
 }
 
 // Tries each tube as the first letter, and so visits every spelling.
-fn count_slowly(tubes: [Tube], word: [u8]) -> Int {
+pub fn count_slowly(tubes: [Tube], word: [u8]) -> Int {
   first = word.first() else return 1
   var total = 0
   for at, tube in tubes {

@@ -1,0 +1,64 @@
+// The strip under the sign, which says how the game stands and has a breaker for each circuit.
+import ./play
+import ./rules/commentary
+import ./rules/game { Game, side_for_turn }
+import ./rules/round { Round }
+
+pub view FuseBox(round: Round) {
+  live subject = commentary.headline_side(round.game)
+
+  <section class="fuse-box" aria-label="Fuse box">
+    <p class="news" class.pink={@subject == :pink} class.blue={@subject == :blue} role="status">
+      <strong>{commentary.headline(round)}</strong>
+      " "
+      <span>{commentary.last_cut(round)}</span>
+    </p>
+    if round.game.outcome() is none {
+      <div class="breakers">
+        for circuit in 1..=round.game.deal.circuit_count {
+          <Breaker game={round.game} circuit={circuit}/>
+        }
+      </div>
+      <p class="tip">{tip(round.game)}</p>
+    } else {
+      <div class="choices">
+        <button class="primary" on.click={play.deal_again()}>"Deal again"</button>
+      </div>
+    }
+  </section>
+}
+
+fn tip(game: Game) -> Text {
+  circuit =
+    play.aim else return "Pick a letter or its breaker. The last player with a readable word wins."
+  forecast = commentary.forecast(game, circuit)
+  if play.is_armed { "{forecast} Tap it again to cut." } else { forecast }
+}
+
+// A breaker that can't be thrown isn't disabled outright, since it would then drop the focus.
+view Breaker(game: Game, circuit: Int) {
+  live letters = game.deal.sockets
+    .filter(socket => socket.circuit == circuit)
+    .map(socket => "{Char(socket.letter)}")
+  live cut_by = game.cuts.find(circuit).map(turn => side_for_turn(turn))
+
+  <button
+    class="breaker plain"
+    class.pink={@cut_by == :pink}
+    class.blue={@cut_by == :blue}
+    class.cut={@cut_by is not none}
+    class.aimed={play.aim == circuit}
+    aria-label="Circuit {circuit}"
+    aria-description="Feeds {@letters.join(", ")}"
+    aria-disabled={@cut_by is not none or not play.is_persons_turn}
+    on.pointerenter={if not event.touch { play.point_at(circuit) }}
+    on.pointerleave={if not event.touch { play.point_at(none) }}
+    on.focus={play.point_at(circuit)}
+    on.blur={play.point_at(none)}
+    on.click={play.press(circuit)}
+  >
+    <span class="lever"></span>
+    <b>"{circuit}"</b>
+    <small>{@letters.join("")}</small>
+  </button>
+}

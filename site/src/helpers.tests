@@ -1,0 +1,52 @@
+// Steps and readings that the page tests share.
+import test_tabs { BrowserTab, TestColor, css, open_blank_tab }
+import ./picture/layout { Point, lay_out, picture_width }
+import ./rules/sign { Sign }
+
+// The middle of a T or an I is on its tube, so this sign has many places where a color can be read.
+pub const test_sign = "Little Tahiti Inn\nTwin suites, tiki torches"
+
+pub fn open_page(address: Str = "/") -> BrowserTab {
+  tab = open_blank_tab()
+  tab.set_frame_rate(2)
+  tab.visit(address)
+  tab
+}
+
+pub fn start_game() -> BrowserTab {
+  tab = open_page()
+  tab.type("Your sign", test_sign)
+  tab.click("Deal the words")
+  tab
+}
+
+pub fn news(tab: BrowserTab) -> Text { tab.texts(css(".news"))[0] }
+
+pub fn word_rows(tab: BrowserTab) -> List<Text> { tab.texts(css(".word")) }
+
+// The circuits whose breakers have been thrown.
+pub fn thrown(tab: BrowserTab) -> List<Text> { tab.texts(css(".breaker.cut b")) }
+
+// The sign's letters as a screen reader gets them, with an underscore for each dark one.
+pub fn spoken_letters(tab: BrowserTab) -> Text {
+  label = tab.name_of(css("#sign")).strip_prefix("A neon sign that says ") else panic("no label")
+  label.bytes.filter(character => character is 'A'..='Z' | '_').utf8_lossy()
+}
+
+// Where the middle of one of test_sign's letters is, in pixels from the canvas's corner.
+pub fn middle_of(tab: BrowserTab, letter: Int) -> Point {
+  center = lay_out(Sign.read(test_sign)).letters[letter].frame.center()
+  scale = tab.bounding_box(css("#sign")).width / picture_width
+  Point { x: center.x * scale, y: center.y * scale }
+}
+
+pub fn color_of(tab: BrowserTab, letter: Int) -> TestColor {
+  middle = middle_of(tab, letter)
+  tab.color_at(css("#sign"), middle.x, middle.y)
+}
+
+// The places of test_sign's Ts and Is.
+pub fn stems() -> List<Int> {
+  letters = Sign.read(test_sign).letters()
+  List.filled_by(letters.size, at => at).filter(at => letters[at] is 'T' | 'I')
+}

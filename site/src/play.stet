@@ -1,0 +1,59 @@
+// The round that's being played, and what the players are pointing at.
+import ./rules/rival { Rival }
+import ./rules/round { Round }
+import ./rules/sign { Sign }
+
+const seed_count = 1_000_000
+
+// This is none while a sign is being written.
+pub var current: Round? = none
+
+pub live is_persons_turn = @current is some(round) and round.awaits_person()
+
+// The circuit that the pointer, the focus or a first tap is on.
+var pointed: Int? = none
+
+// A finger can't hover, so its first tap only shows what a cut would do, and its second makes it.
+pub var is_armed = false
+var is_touch = false
+
+// The cut that's being weighed, whose effects the sign and the lists show.
+pub live aim: Int? = if @is_persons_turn { if_cuttable(@pointed) } else { none }
+
+fn if_cuttable(circuit: Int?) -> Int? {
+  if (try @current).game.can_cut(try circuit) { circuit } else { none }
+}
+
+// A sign that's too poor starts nothing. The front desk is already showing why.
+pub fn start(sign: Sign, rival: Rival?) {
+  show(Round(sign, Random.below(seed_count), rival) catch _ { return })
+}
+
+pub fn deal_again() {
+  if @current is some(round) { start(copy round.sign, copy round.rival) }
+}
+
+pub fn leave() { show(none) }
+
+fn show(take next: Round?) {
+  @current = next
+  point_at(none)
+}
+
+pub fn point_at(circuit: Int?) {
+  if circuit != @pointed { @is_armed = false }
+  @pointed = circuit
+}
+
+// Some browsers report every click as a mouse's, so the page says what was last pressed down.
+pub fn note_input(is_touch: Bool) { @is_touch = is_touch }
+
+pub fn press(circuit: Int) {
+  if not @is_persons_turn { return }
+  point_at(circuit)
+  if @is_touch and not @is_armed { @is_armed = true } else { cut(circuit) }
+}
+
+fn cut(circuit: Int) {
+  if edit @current is some(round) and round.game.cut(circuit) { point_at(none) }
+}

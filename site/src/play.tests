@@ -1,0 +1,111 @@
+import test_tabs { BrowserTab, css }
+import ./helpers { color_of, middle_of, news, spoken_letters, start_game, stems, thrown, word_rows }
+import ./rules/spelling { count_slowly, tubes_of }
+
+with test_tabs
+
+// Counts a list's routes by brute force, in the letters that the page says are lit.
+fn expected_routes(tab: BrowserTab, list: Str) -> List<Int> {
+  tubes = tubes_of(spoken_letters(tab))
+  tab.texts(css("{list} strong")).map(word => count_slowly(tubes, word))
+}
+
+fn expect_true_list(tab: BrowserTab, list: Str) {
+  routes = expected_routes(tab, list)
+  expect tab.texts(css("{list} .routes"))
+    == routes.map(count => if count == 0 { "out" } else { count.with_noun("route", "routes") })
+  expect tab.texts(css("{list} header p")) == ["{routes.count(count => count > 0)} of 5 lit"]
+}
+
+test "every count is right through a whole game, and so is the winner" {
+  set_time_limit(2m)
+  tab = start_game()
+  for circuit in 1..=16 {
+    expect news(tab).starts_with(if circuit % 2 == 1 { "Pink's turn." } else { "Blue's turn." })
+    tab.click("Circuit {circuit}")
+    expect_true_list(tab, ".word-list.pink")
+    expect_true_list(tab, ".word-list.blue")
+    pink = expected_routes(tab, ".word-list.pink").sum()
+    blue = expected_routes(tab, ".word-list.blue").sum()
+    if pink > 0 and blue > 0 { continue }
+    ending = if pink > 0 { "Pink wins." } else if blue > 0 { "Blue wins." } else { "It's a draw." }
+    expect news(tab).starts_with(ending)
+    break
+  }
+
+  expect tab.count(css(".breaker")) == 0
+  tab.click("Deal again")
+  expect thrown(tab).is_empty() and not spoken_letters(tab).has('_')
+}
+
+test "pointing at a circuit shows what cutting it then does" {
+  tab = start_game()
+  before = expected_routes(tab, ".word")
+  tab.hover("Circuit 4")
+  foretold = tab.texts(css(".routes"))
+  tab.click("Circuit 4")
+  after = expected_routes(tab, ".word")
+  expect before != after
+  for at, now in before {
+    expect foretold[at]
+      == if after[at] < now { "{now} → {after[at]}" } else { now.with_noun("route", "routes") }
+  }
+}
+
+test "a breaker lists the letters that it darkens" {
+  tab = start_game()
+  lit = spoken_letters(tab)
+  listed = tab.texts(css(".breaker small"))[6]
+  tab.click("Circuit 7")
+  left = spoken_letters(tab)
+  var darkened = ""
+  for at, letter in lit.bytes {
+    if left[at] == '_' { darkened.push_char(Char(letter)) }
+  }
+
+  expect darkened == listed and listed.size >= 2
+}
+
+test "a click on a letter cuts its circuit, and the canvas darkens just those letters" {
+  tab = start_game()
+  middle = middle_of(tab, 2)
+  tab.point_at(css("#sign"), middle.x, middle.y)
+  expect color_of(tab, 2).b > 245
+  tab.pointer_down()
+  tab.pointer_up()
+  left = spoken_letters(tab)
+  expect left[2] == '_' and thrown(tab).size == 1
+  for at in stems() { expect (color_of(tab, at).r > 200) == (left[at] != '_') }
+}
+
+test "a double click takes one turn" {
+  tab = start_game()
+  tab.double_click("Circuit 2")
+  expect thrown(tab) == ["2"] and news(tab).starts_with("Blue's turn.")
+}
+
+test "a finger has to tap the same circuit twice" {
+  tab = start_game()
+  tab.tap("Circuit 2")
+  tab.tap("Circuit 3")
+  expect thrown(tab).is_empty() and tab.has_text(css(".tip"), "Circuit 3 costs")
+  expect tab.has_text(css(".tip"), "Tap it again to cut.")
+  tab.tap("Circuit 3")
+  expect thrown(tab) == ["3"]
+}
+
+test "the keyboard can look at a circuit and cut it" {
+  tab = start_game()
+  tab.press_in("Circuit 1", "tab")
+  expect tab.has_text(css(".tip"), "Circuit 2 costs")
+  tab.press("enter")
+  expect thrown(tab) == ["2"] and tab.is_focused("Circuit 2")
+}
+
+test "a game fits a phone" {
+  tab = start_game()
+  tab.resize(360, 740)
+  expect not tab.overflows_horizontally(css("html"))
+    and not tab.overflows_horizontally(css(".word"))
+  expect word_rows(tab).size == 10
+}

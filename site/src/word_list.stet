@@ -1,0 +1,53 @@
+// One side's words, with the routes that each has left.
+import ./play
+import ./rules/commentary
+import ./rules/deal { Side }
+import ./rules/round { Round }
+import ./rules/routes { Tally, tallies }
+
+pub view WordList(round: Round, side: Side) {
+  live words = tallies(round.game, side, play.aim)
+  live readable = @words.count(tally => tally.now > 0)
+  live owner = match round.rival {
+    some(rival) => if side == :pink { "You" } else { rival.title }
+    none => side.label
+  }
+
+  <section
+    class="word-list {side.name}"
+    class.active={commentary.headline_side(round.game) == side}
+    aria-label="{side.label}'s words"
+  >
+    <header>
+      <h2>{@owner}</h2>
+      <p>"{@readable} of {@words.size} lit"</p>
+    </header>
+    <ul>
+      for tally in @words { <li><Word tally={tally}/></li> }
+    </ul>
+  </section>
+}
+
+view Word(tally: Tally) {
+  <div class="word" class.dead={tally.now == 0} class.doomed={tally.is_doomed()}>
+    <strong>{tally.word}</strong>
+    " "
+    <span class="routes">
+      if tally.now == 0 {
+        "out"
+      } else if tally.lost() > 0 {
+        "{tally.now.with_commas()} → " <b>{tally.after.with_commas()}</b>
+      } else {
+        <b>{tally.now.with_commas()}</b>
+        if tally.now == 1 { " route" } else { " routes" }
+      }
+    </span>
+    <span class="gauge">
+      <span class="at-risk" style.width="{percent_of_start(tally, tally.now)}%"></span>
+      <span class="safe" style.width="{percent_of_start(tally, tally.after)}%"></span>
+    </span>
+  </div>
+}
+
+// This rounds up, so that a word's last route still shows.
+fn percent_of_start(tally: Tally, routes: Int) -> Int { (100 * routes).ceil_div(tally.at_start) }
