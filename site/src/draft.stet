@@ -1,10 +1,13 @@
 // The sign that's being written, before any words are dealt.
+import ./rules/rival { Rival }
 import ./rules/samples
 import ./rules/sign { Refusal, Sign }
 
 pub type Verdict = ready(Sign, word_count: Int) | refused(Refusal)
 
 pub var typed: Text = samples.signs[0]
+
+pub var rival: Rival? = :clerk
 
 pub live verdict = judge(@typed)
 
@@ -21,6 +24,8 @@ fn judge(typed: Str) -> Verdict {
 }
 
 pub fn retype(text: Str) { @typed = text }
+
+pub fn choose_rival(rival: Rival?) { @rival = rival }
 
 pub fn borrow_next_sample() {
   next = samples.signs.find(@typed).map(at => at + 1) else 0

@@ -13,9 +13,10 @@ pub fn open_page(address: Str = "/") -> BrowserTab {
   tab
 }
 
-pub fn start_game() -> BrowserTab {
+pub fn start_game(opponent: Str = "A friend") -> BrowserTab {
   tab = open_page()
   tab.type("Your sign", test_sign)
+  tab.click(opponent)
   tab.click("Deal the words")
   tab
 }

@@ -4,6 +4,8 @@ import ./rules/round { Round }
 import ./rules/sign { Sign }
 
 const seed_count = 1_000_000
+const rival_thinking_time = 1100ms
+const rival_aiming_time = 1300ms
 
 // This is none while a sign is being written.
 pub var current: Round? = none
@@ -17,8 +19,11 @@ var pointed: Int? = none
 pub var is_armed = false
 var is_touch = false
 
+// A rival shows its choice for a moment before it cuts, so that a person can follow.
+var rivals_aim: Int? = none
+
 // The cut that's being weighed, whose effects the sign and the lists show.
-pub live aim: Int? = if @is_persons_turn { if_cuttable(@pointed) } else { none }
+pub live aim: Int? = if @is_persons_turn { if_cuttable(@pointed) } else { @rivals_aim }
 
 fn if_cuttable(circuit: Int?) -> Int? {
   if (try @current).game.can_cut(try circuit) { circuit } else { none }
@@ -37,6 +42,7 @@ pub fn leave() { show(none) }
 
 fn show(take next: Round?) {
   @current = next
+  @rivals_aim = none
   point_at(none)
 }
 
@@ -55,5 +61,20 @@ pub fn press(circuit: Int) {
 }
 
 fn cut(circuit: Int) {
-  if edit @current is some(round) and round.game.cut(circuit) { point_at(none) }
+  if edit @current is some(round) and round.game.cut(circuit) { @is_armed = false }
+}
+
+// Any change to the round abandons the turn, so a cut never lands in a game that it wasn't for.
+task take_rivals_turn {
+  restart on @current
+
+  round = copy @current else return
+  rival = round.rival else return
+  if not round.awaits_rival() { return }
+  await sleep(rival_thinking_time)
+  circuit = rival.choose_cut(round.game, round.seed)
+  @rivals_aim = circuit
+  await sleep(rival_aiming_time)
+  @rivals_aim = none
+  cut(circuit)
 }

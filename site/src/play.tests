@@ -1,4 +1,4 @@
-import test_tabs { BrowserTab, css }
+import test_tabs { BrowserTab, css, wait }
 import ./helpers { color_of, middle_of, news, spoken_letters, start_game, stems, thrown, word_rows }
 import ./rules/spelling { count_slowly, tubes_of }
 
@@ -108,4 +108,31 @@ test "a game fits a phone" {
   expect not tab.overflows_horizontally(css("html"))
     and not tab.overflows_horizontally(css(".word"))
   expect word_rows(tab).size == 10
+}
+
+test "the rival shows its choice and then cuts it, and its turn can't be taken from it" {
+  tab = start_game(opponent: "Manager")
+  tab.click("Circuit 1")
+  expect news(tab).starts_with("The manager is counting routes… You cut circuit 1")
+  expect tab.is_disabled("Circuit 2")
+  middle = middle_of(tab, spoken_letters(tab).find('T') else panic("every T is dark"))
+  tab.point_at(css("#sign"), middle.x, middle.y)
+  tab.pointer_down()
+  tab.pointer_up()
+  wait(1500ms)
+  expect thrown(tab) == ["1"]
+  chosen = tab.texts(css(".breaker.aimed b"))[0]
+  wait(1s)
+  expect thrown(tab) == ["1", chosen]
+  expect news(tab).starts_with("Your turn. The manager cut circuit {chosen},")
+}
+
+test "a rival's cut doesn't follow a player into the next game" {
+  tab = start_game(opponent: "Night clerk")
+  tab.click("Circuit 1")
+  wait(1500ms)
+  tab.click("New sign")
+  tab.click("Deal the words")
+  wait(5s)
+  expect thrown(tab).is_empty() and tab.count(css(".breaker.aimed")) == 0
 }

@@ -7,7 +7,7 @@ import ./routes { tallies }
 import ./solver { Solver, worth_to }
 
 pub table Rival | title: Str    | manner: Str {
-  clerk         | "Night clerk" | "Half asleep, but can count"
+  clerk         | "Night clerk" | "Counts, half asleep"
   manager       | "Manager"     | "Weighs your best reply"
   electrician   | "Electrician" | "Never makes a mistake"
 }
