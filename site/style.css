@@ -52,6 +52,9 @@ h1 {
 
 h1 span { color: #e0f8ff; text-shadow: 0 0 4px var(--blue), 0 0 16px var(--blue) }
 
+.toolbar { display: flex; gap: 0.15rem }
+.toasts { --toasts-inset: 3.5rem 1rem auto auto }
+
 /* The parking lot holds the scenery, the sign, and the panels that stand beside it. */
 .lot {
   position: relative;
@@ -93,7 +96,10 @@ h1 span { color: #e0f8ff; text-shadow: 0 0 4px var(--blue), 0 0 16px var(--blue)
 @media (max-width: 62rem) {
   .motel { height: auto; min-height: 100dvh; grid-template-rows: auto auto 1fr }
   .motel > header { padding-inline: 0.75rem }
-  h1 { font-size: 1.05rem }
+  h1 { font-size: 0.95rem; letter-spacing: 0 }
+  .toolbar { gap: 0 }
+  .toolbar button { padding-inline: 0.45rem }
+  .tool-label { display: none }
   .lot, .lot.playing { grid-template: auto auto / 1fr 1fr; gap: 0.5rem; padding: 0 0.5rem }
   .scenery, .neon-sign { height: min(76vw, 56dvh) }
   .neon-sign, .playing .neon-sign { grid-area: 1 / 1 / 2 / 3 }

@@ -1,3 +1,6 @@
+import icons { Icon }
+import widgets/toasts { ToastList }
+import ./address
 import ./front_desk { FrontDesk }
 import ./fuse_box { FuseBox }
 import ./play
@@ -12,9 +15,7 @@ view Page() {
   >
     <header>
       <h1>"No Vacancy, " <span>"Fewer Letters"</span></h1>
-      if play.current is not none {
-        <button class="ghost small" on.click={play.leave()}>"New sign"</button>
-      }
+      <Toolbar/>
     </header>
     <div class="lot" class.playing={play.current is not none}>
       <Scenery/>
@@ -27,5 +28,23 @@ view Page() {
       }
     </div>
     if play.current is some(round) { <FuseBox round={round}/> }
+    <ToastList/>
   </main>
+}
+
+view Toolbar() {
+  <div class="toolbar">
+    if play.current is some(round) {
+      <Tool label="New sign" icon={icons.pencil} on.click={play.leave()}/>
+      <Tool label="Share deal" icon={icons.link} on.click={address.copy_link(round)}/>
+    }
+  </div>
+}
+
+// A phone has room for only the icon.
+view Tool(label: Str, icon: icons.Drawing, ...button) {
+  <button class="ghost small" aria-label={label} ...>
+    <Icon name={icon}/>
+    <span class="tool-label">{label}</span>
+  </button>
 }

@@ -20,3 +20,15 @@ test "borrowing goes through the sample signs" {
   tab.click("Borrow a sign")
   expect tab.value("Your sign").starts_with("Starlite Motel")
 }
+
+test "the game that's dealt has the sign and the opponent that were chosen" {
+  tab = open_page()
+  tab.type("Your sign", "Rest camp")
+  tab.click("Electrician")
+  tab.click("Deal the words")
+  expect tab.name_of(css("#sign")) == "A neon sign that says REST CAMP"
+  expect tab.texts(css(".word-list h2")) == ["You", "Electrician"]
+  expect tab.count(css(".word")) == 10 and tab.count(css(".breaker")) == 8
+  tab.click("New sign")
+  expect tab.value("Your sign") == "Rest camp" and tab.is_checked("Electrician")
+}

@@ -13,12 +13,9 @@ pub fn open_page(address: Str = "/") -> BrowserTab {
   tab
 }
 
-pub fn start_game(opponent: Str = "A friend") -> BrowserTab {
-  tab = open_page()
-  tab.type("Your sign", test_sign)
-  tab.click(opponent)
-  tab.click("Deal the words")
-  tab
+pub fn start_game(rival: Str = "friend", cuts: Str = "") -> BrowserTab {
+  link: Href = "/?sign={test_sign}&deal=1&rival={rival}&cuts={cuts}"
+  open_page("{link}")
 }
 
 pub fn news(tab: BrowserTab) -> Text { tab.texts(css(".news"))[0] }

@@ -40,7 +40,7 @@ pub fn deal_again() {
 
 pub fn leave() { show(none) }
 
-fn show(take next: Round?) {
+pub fn show(take next: Round?) {
   @current = next
   @rivals_aim = none
   point_at(none)

@@ -111,7 +111,7 @@ test "a game fits a phone" {
 }
 
 test "the rival shows its choice and then cuts it, and its turn can't be taken from it" {
-  tab = start_game(opponent: "Manager")
+  tab = start_game(rival: "manager")
   tab.click("Circuit 1")
   expect news(tab).starts_with("The manager is counting routes… You cut circuit 1")
   expect tab.is_disabled("Circuit 2")
@@ -128,7 +128,7 @@ test "the rival shows its choice and then cuts it, and its turn can't be taken f
 }
 
 test "a rival's cut doesn't follow a player into the next game" {
-  tab = start_game(opponent: "Night clerk")
+  tab = start_game(rival: "clerk")
   tab.click("Circuit 1")
   wait(1500ms)
   tab.click("New sign")

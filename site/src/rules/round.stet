@@ -25,3 +25,14 @@ pub fn Round.name(self, side: Side) -> Text {
   rival = @rival else return side.label
   if side == :pink { "You" } else { "The {rival.title.lower_ascii()}" }
 }
+
+// The cuts so far, such as "7.12.3".
+pub fn Round.record(self) -> Text { @game.cuts.map(circuit => "{circuit}").join(".") }
+
+// Makes a record's cuts. Anyone can edit a link, so it stops at the first that the rules refuse.
+pub fn Round.replay(edit self, record: Str) {
+  for part in record.split('.') {
+    circuit = part.to_int() else return
+    if not @game.cut(circuit) { return }
+  }
+}

@@ -15,3 +15,15 @@ test "a rival only ever plays Blue, and nobody plays after the end" {
   expect tartan(:clerk, [1]).awaits_rival() and not tartan(:clerk, [1]).awaits_person()
   expect not tartan(:clerk, [8]).awaits_rival() and not tartan(none, [8]).awaits_person()
 }
+
+fn replayed(record: Str) -> Text {
+  var round = tartan(none, [])
+  round.replay(record)
+  round.record()
+}
+
+test "a record is replayed for as long as it's legal" {
+  expect replayed("") == "" and replayed("2.6.1") == "2.6.1"
+  expect replayed("2.2.1") == "2" and replayed("2.9.1") == "2" and replayed("2.x.1") == "2"
+  expect replayed("8.1") == "8"
+}

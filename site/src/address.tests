@@ -1,0 +1,37 @@
+import test_tabs { css, wait }
+import ./helpers { news, open_page, start_game, thrown, word_rows }
+
+with test_tabs
+
+test "a reload carries on with the same game, even in the rival's turn" {
+  tab = open_page()
+  tab.click("Deal the words")
+  tab.click("Circuit 5")
+  before = word_rows(tab)
+  tab.reload()
+  expect word_rows(tab) == before and thrown(tab) == ["5"]
+  wait(3s)
+  expect thrown(tab).size == 2 and news(tab).starts_with("Your turn. The night clerk cut")
+}
+
+test "a shared link opens the same deal from its start" {
+  tab = start_game()
+  dealt = word_rows(tab)
+  tab.click("Circuit 5")
+  tab.click("Share deal")
+  link = tab.copied() else panic("nothing was copied")
+  other = open_page("/?{link.cut('?').1 else ""}")
+  expect link.starts_with("http") and word_rows(other) == dealt and thrown(other).is_empty()
+}
+
+test "a link to a poor sign gives the reason" {
+  tab = open_page("/?sign=zzz&deal=1")
+  expect tab.has_text(css("#verdict"), "This sign hides none of our words")
+}
+
+test "a game that's been left doesn't come back on a reload" {
+  tab = start_game()
+  tab.click("New sign")
+  tab.reload()
+  expect tab.is_visible("Deal the words")
+}
