@@ -26,7 +26,7 @@ test "the game that's dealt has the sign and the opponent that were chosen" {
   tab.type("Your sign", "Rest camp")
   tab.click("Electrician")
   tab.click("Deal the words")
-  expect tab.name_of(css("#sign")) == "A neon sign that says REST CAMP"
+  expect tab.name_of(css(".neon-sign")) == "A neon sign that says REST CAMP"
   expect tab.texts(css(".word-list h2")) == ["You", "Electrician"]
   expect tab.count(css(".word")) == 10 and tab.count(css(".breaker")) == 8
   tab.click("New sign")

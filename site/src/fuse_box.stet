@@ -3,6 +3,7 @@ import ./play
 import ./rules/commentary
 import ./rules/game { Game, side_for_turn }
 import ./rules/round { Round }
+import ./tracing
 
 pub view FuseBox(round: Round) {
   live subject = commentary.headline_side(round.game)
@@ -29,10 +30,13 @@ pub view FuseBox(round: Round) {
 }
 
 fn tip(game: Game) -> Text {
-  circuit =
-    play.aim else return "Pick a letter or its breaker. The last player with a readable word wins."
-  forecast = commentary.forecast(game, circuit)
-  if play.is_armed { "{forecast} Tap it again to cut." } else { forecast }
+  if play.aim is some(circuit) {
+    forecast = commentary.forecast(game, circuit)
+    return if play.is_armed { "{forecast} Tap it again to cut." } else { forecast }
+  }
+
+  if tracing.trace is some(trace) { return commentary.describe_trace(game, trace) }
+  "Pick a letter or its breaker to cut it. Pick a word to see its routes."
 }
 
 // A breaker that can't be thrown isn't disabled outright, since it would then drop the focus.

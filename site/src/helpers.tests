@@ -27,7 +27,8 @@ pub fn thrown(tab: BrowserTab) -> List<Text> { tab.texts(css(".breaker.cut b")) 
 
 // The sign's letters as a screen reader gets them, with an underscore for each dark one.
 pub fn spoken_letters(tab: BrowserTab) -> Text {
-  label = tab.name_of(css("#sign")).strip_prefix("A neon sign that says ") else panic("no label")
+  label =
+    tab.name_of(css(".neon-sign")).strip_prefix("A neon sign that says ") else panic("no label")
   label.bytes.filter(character => character is 'A'..='Z' | '_').utf8_lossy()
 }
 

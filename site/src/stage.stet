@@ -1,5 +1,6 @@
 // The canvases, and the tasks that keep them painted.
 import browser
+import ./tracing
 import ./draft
 import ./picture/display { Display }
 import ./picture/layout { Layout, Point, lay_out, picture_height, picture_width }
@@ -22,7 +23,7 @@ live sign_on_show = if play.current is some(round) { some(round.sign) } else { d
 live placed = @sign_on_show.map(lay_out) else Layout {}
 
 live shown = match (play.current, draft.drawable) {
-  (some(round), _) => display.of_round(round, @placed, play.aim)
+  (some(round), _) => display.of_round(round, @placed, play.aim, tracing.trace)
   (none, some(sign)) => display.of_draft(sign, draft.verdict is :ready(_, _))
   (none, none) => Display {}
 }
@@ -59,14 +60,14 @@ pub view NeonSign() {
     lettering.paint(pen, @shown)
   }
 
-  <div class="neon-sign">
+  // A keyboard has the breakers, which do all that a click on the sign does.
+  <div class="neon-sign" role="img" aria-label="A neon sign that says {@wording}">
     <canvas
       id="sign"
       class.aiming={play.aim is not none and play.is_persons_turn}
       width={@pixels_across}
       height={@pixels_down}
-      role="img"
-      aria-label="A neon sign that says {@wording}"
+      role="presentation"
       on.mount={follow_size(element)}
       on.pointermove={if not event.touch { play.point_at(circuit_under(event)) }}
       on.pointerleave={if not event.touch { play.point_at(none) }}

@@ -38,6 +38,7 @@ li + li { margin-top: 2px }
   padding: 0.55rem 0.6rem 0.7rem;
   border-radius: 10px;
   white-space: nowrap;
+  opacity: 1;
 }
 
 strong {
@@ -50,6 +51,8 @@ strong {
 
 .routes { line-height: 1; font-size: 0.8rem; font-variant-numeric: tabular-nums; color: var(--faint) }
 .routes b { font-size: 1rem; color: var(--ink) }
+.traced { background: color-mix(in srgb, var(--side) 16%, transparent) }
+.word[aria-pressed="true"] { box-shadow: inset 0 0 0 1px var(--side) }
 .doomed { background: #ff5a3c2b }
 .doomed .routes b { color: var(--alarm) }
 .dead strong { color: #7b7596; text-shadow: none; text-decoration: line-through 2px }

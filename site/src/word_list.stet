@@ -4,6 +4,7 @@ import ./rules/commentary
 import ./rules/deal { Side }
 import ./rules/round { Round }
 import ./rules/routes { Tally, tallies }
+import ./tracing
 
 pub view WordList(round: Round, side: Side) {
   live words = tallies(round.game, side, play.aim)
@@ -29,7 +30,17 @@ pub view WordList(round: Round, side: Side) {
 }
 
 view Word(tally: Tally) {
-  <div class="word" class.dead={tally.now == 0} class.doomed={tally.is_doomed()}>
+  <button
+    class="word plain"
+    class.dead={tally.now == 0}
+    class.doomed={tally.is_doomed()}
+    class.traced={tracing.trace?.word == tally.word}
+    disabled={tally.now == 0}
+    aria-pressed={tracing.pinned == tally.word}
+    on.pointerenter={if not event.touch and tally.now > 0 { tracing.hover(tally.word) }}
+    on.pointerleave={tracing.hover(none)}
+    on.click={tracing.toggle_pin(tally.word)}
+  >
     <strong>{tally.word}</strong>
     " "
     <span class="routes">
@@ -46,7 +57,7 @@ view Word(tally: Tally) {
       <span class="at-risk" style.width="{percent_of_start(tally, tally.now)}%"></span>
       <span class="safe" style.width="{percent_of_start(tally, tally.after)}%"></span>
     </span>
-  </div>
+  </button>
 }
 
 // This rounds up, so that a word's last route still shows.

@@ -1,14 +1,21 @@
 // Decides how each letter looks. The painter only has to follow this.
+import ../rules/deal { Side }
 import ../rules/round { Round }
+import ../rules/routes { Trace }
 import ../rules/sign { Sign }
 import ./layout { Layout, Place, lay_out }
 
-pub type Glow = dark | lit | aimed
+// While a word is traced, a letter is on the route that's showing, a spare on another of its
+// routes, or dimmed since the word has no use for it.
+pub type Glow = dark | lit | aimed | on_route(Side) | spare(Side) | dimmed
 
 // `tag` is the number that's written under the letter.
 pub data Lamp { place: Place, glow: Glow, tag: Int? = none }
 
-pub data Display { lamps: List<Lamp> = [], is_over: Bool = false }
+// A line that joins the letters of a route.
+pub data Thread { side: Side, places: List<Place> }
+
+pub data Display { lamps: List<Lamp> = [], thread: Thread? = none, is_over: Bool = false }
 
 // A sign that's being written lights up once it's fit to play.
 pub fn of_draft(sign: Sign, is_playable: Bool) -> Display {
@@ -17,15 +24,36 @@ pub fn of_draft(sign: Sign, is_playable: Bool) -> Display {
   Display { lamps: (layout.letters + layout.ornaments).map(place => Lamp { place, glow }) }
 }
 
-pub fn of_round(round: Round, layout: Layout, aim: Int?) -> Display {
+pub fn of_round(round: Round, layout: Layout, aim: Int?, trace: Trace?) -> Display {
   var lamps = List<Lamp>()
   for at, tube in round.game.tubes() {
     place = layout.letters[at]
     circuit = round.game.deal.sockets[at].circuit
-    glow = if not tube.is_lit { Glow.dark } else if circuit == aim { Glow.aimed } else { Glow.lit }
+    glow = if not tube.is_lit {
+      Glow.dark
+    } else if circuit == aim {
+      Glow.aimed
+    } else {
+      lit_glow(at, trace)
+    }
+
     lamps.push(Lamp { place, glow, tag: if tube.is_lit { circuit } else { none } })
   }
 
-  lamps.append(layout.ornaments.map(place => Lamp { place, glow: :lit }))
-  Display { lamps, is_over: round.game.outcome() is not none }
+  ornament_glow = if trace is none { Glow.lit } else { Glow.dimmed }
+  lamps.append(layout.ornaments.map(place => Lamp { place, glow: ornament_glow }))
+  Display {
+    lamps,
+    thread: trace.map(traced => Thread {
+      side: traced.side,
+      places: traced.route.map(at => layout.letters[at]),
+    }),
+    is_over: round.game.outcome() is not none,
+  }
+}
+
+fn lit_glow(at: Int, trace: Trace?) -> Glow {
+  traced = trace else return :lit
+  if traced.route.has(at) { return :on_route(traced.side) }
+  if traced.in_use.has(at) { :spare(traced.side) } else { :dimmed }
 }

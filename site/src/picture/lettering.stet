@@ -1,8 +1,8 @@
 // Draws the sign as it stands.
 import browser
 import ./board { paint_board, paint_vacancy }
-import ./display { Display, Glow, Lamp }
-import ./drawing { Pen, row_color, start_picture, stroke, white_hot }
+import ./display { Display, Glow, Lamp, Thread }
+import ./drawing { Pen, fill_circle, row_color, side_color, start_picture, stroke, white_hot }
 import ./layout { Place, Point }
 import ./tubes { paint_glass, paint_neon, path_of, thickness }
 
@@ -18,6 +18,7 @@ pub fn paint(pen: Pen, display: Display) {
   }
 
   for look, places in batches { paint_tubes(pen, places, look.1) }
+  if display.thread is some(thread) { paint_thread(pen, thread) }
   for lamp in display.lamps { paint_tag(pen, lamp) }
 }
 
@@ -30,6 +31,9 @@ fn paint_tubes(pen: Pen, places: [Place], glow: Glow) {
     :dark => {}
     :lit => paint_neon(pen, path, width, row_color(places[0].row))
     :aimed => paint_neon(pen, path, width * 1.2, white_hot)
+    :on_route(side) => paint_neon(pen, path, width * 1.3, side_color(side))
+    :spare(side) => stroke(pen, path, "{side_color(side).glow}d0", width * 0.8)
+    :dimmed => stroke(pen, path, "{row_color(places[0].row).glow}70", width * 0.8)
   }
 }
 
@@ -50,8 +54,34 @@ fn paint_tag(pen: Pen, lamp: Lamp) {
   pen.font = "600 17px system-ui, sans-serif"
   pen.text_align = :center
   pen.text_baseline = :middle
-  pen.fill_style = if lamp.glow == :aimed { "#0a0816" } else { "#c3c6de" }
+  pen.fill_style = tag_color(lamp.glow)
   pen.fill_text("{number}", center.x, center.y + 1.0, 22)
+}
+
+fn tag_color(glow: Glow) -> Str {
+  match glow {
+    :aimed => "#0a0816"
+    :on_route(side) | :spare(side) => side_color(side).core
+    :dimmed => "#686c88"
+    :lit | :dark => "#c3c6de"
+  }
+}
+
+// The thread hops from the top of each letter to the top of the next.
+fn paint_thread(pen: Pen, thread: Thread) {
+  neon = side_color(thread.side)
+  knots = thread.places.map(place => Point { x: place.frame.center().x, y: place.frame.y - 9.0 })
+  hops = Path2D()
+  for at in 1..knots.size {
+    (from, to) = (knots[at - 1], knots[at])
+    rise = 10.0 + min((to.x - from.x).abs() / 8.0, 26.0)
+    hops.move_to(from.x, from.y)
+    hops.quadratic_curve_to((from.x + to.x) / 2.0, (from.y + to.y) / 2.0 - rise, to.x, to.y)
+  }
+
+  stroke(pen, hops, "{neon.glow}50", 6.0)
+  stroke(pen, hops, neon.core, 1.6)
+  for knot in knots { fill_circle(pen, knot, 4.0, neon.core) }
 }
 
 // A sagging cable joins the letters that share a circuit.

@@ -2,7 +2,7 @@
 import ./deal { Side }
 import ./game { Game }
 import ./round { Round }
-import ./routes { Tally, tallies }
+import ./routes { Tally, Trace, tallies, weak_spot }
 import ./sign { is_letter }
 
 pub fn headline(round: Round) -> Text {
@@ -78,6 +78,17 @@ fn cost(game: Game, side: Side, circuit: Int) -> Text {
   } else {
     "{side.label} {routes} (putting out {list_words(dead)})"
   }
+}
+
+pub fn describe_trace(game: Game, trace: Trace) -> Text {
+  if trace.total == 1 {
+    return "{trace.word} has one route left, and no spare letters."
+  }
+
+  position = "{trace.word}, route {trace.number.with_commas()} of {trace.total.with_commas()}."
+  spot = weak_spot(game, trace.word) else return position
+  carried = if spot.routes == trace.total { "them all" } else { spot.routes.with_commas() }
+  "{position} Its weak spot is circuit {spot.circuit}, which carries {carried}."
 }
 
 // The sign for a screen reader, with an underscore for each dark letter.

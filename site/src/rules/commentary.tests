@@ -1,4 +1,5 @@
 import ./round { tartan }
+import ./routes { trace_word }
 
 // At the start, TAR has 3 routes, TAN has 8, RAN has 1 and ANN has 2.
 test "the headline says whose turn it is, or who has won" {
@@ -33,4 +34,16 @@ test "a forecast adds up the routes that each side would lose" {
 
 test "dark letters are blanked out of the sign's text" {
   expect lit_text(tartan(none, [2, 6])) == "T_TAR _AN"
+}
+
+test "a trace is described with its word's weak spot" {
+  game = tartan(none, []).game
+  expect ["TAN", "TAR", "RAN"]
+      .filter_map(word => trace_word(game, word, 1))
+      .map(trace => describe_trace(game, trace))
+    == [
+      "TAN, route 2 of 8. Its weak spot is circuit 1, which carries 5.",
+      "TAR, route 2 of 3. Its weak spot is circuit 5, which carries them all.",
+      "RAN has one route left, and no spare letters.",
+    ]
 }

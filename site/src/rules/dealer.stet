@@ -8,6 +8,9 @@ import ./spelling { count_spellings }
 
 const most_attempts = 30
 
+// Some signs have no close game and are slow to solve. This many positions take about a second.
+const most_effort = 900_000
+
 // Pairs of words are drawn from this many of the most playable.
 const shortlist_size = 36
 
@@ -16,31 +19,35 @@ const few_winning_cuts = 5
 
 type Candidate { word: Text, routes: Int }
 
+// `lean` is how one-sided a deal is: the number of first cuts that win, or more if none does.
+type Assessment { deal: Deal, lean: Int, effort: Int }
+
 // Looks for a close game: one that Pink, who goes first, can win, but only by starting well.
 pub fn deal(sign: Sign, seed: Int) -> Deal fails Refusal {
   claim fails == (sign.hidden_words().size < words_needed)
 
   supply = sign.word_supply()
   var rng = random.new(seed)
-  var best = propose(sign, supply, edit rng), best_lean = lean(best)
+  var best = assess(propose(sign, supply, edit rng)), effort = best.effort
   for _ in 1..most_attempts {
-    if best_lean <= few_winning_cuts { break }
-    other = propose(sign, supply, edit rng)
-    other_lean = lean(other)
-    if other_lean < best_lean { (best, best_lean) = (other, other_lean) }
+    if best.lean <= few_winning_cuts or effort > most_effort { break }
+    other = assess(propose(sign, supply, edit rng))
+    effort += other.effort
+    if other.lean < best.lean { best = other }
   }
 
-  best
+  best.deal
 }
 
-// How one-sided a deal is. That's the number of first cuts that win, and more if none does.
-fn lean(deal: Deal) -> Int {
+fn assess(take deal: Deal) -> Assessment {
   var solver = Solver(deal)
-  match solver.ending([]) {
+  lean = match solver.ending([]) {
     :won(:pink) => solver.best_cuts(Game(deal)).size
     :draw => most_circuits + 1
     :won(:blue) => most_circuits + 2
   }
+
+  Assessment { deal, lean, effort: solver.positions_searched() }
 }
 
 fn propose(sign: Sign, supply: [Text], edit rng: Rng) -> Deal {

@@ -18,7 +18,7 @@ test "each sample gets a close game that Pink can win, with hidden words" {
   sign = Sign.read(samples.signs[each(0..samples.signs.size)])
   dealt = deal(sign, 7)
   expect_playable(dealt, sign)
-  expect dealt.circuit_count == 16 and 1 <= lean(dealt) <= 5
+  expect dealt.circuit_count == 16 and 1 <= assess(dealt).lean <= 5
   expect (dealt.pink_words + dealt.blue_words).all(word => not sign.text().contains(word))
 }
 
@@ -46,4 +46,10 @@ test "any sign is either dealt or too poor" (choices: [u8; 4], seed: Int) {
   }
 
   expect_playable(dealt, sign)
+}
+
+test "the longest and most repetitive sign is still dealt" {
+  set_time_limit(2m)
+  sign = Sign.read("EATSR".repeat(18))
+  expect_playable(deal(sign, 1), sign)
 }

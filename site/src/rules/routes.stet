@@ -2,7 +2,7 @@
 // how many a cut would leave it.
 import ./deal { Side, tubes_of }
 import ./game { Game }
-import ./spelling { count_spellings }
+import ./spelling { count_spellings, nth_spelling, places_in_use }
 import ./spelling_proof { all_spellings }
 
 // `after` is what would be left after the cut that's being weighed, if there is one.
@@ -36,3 +36,50 @@ pub fn tallies(game: Game, side: Side, cut: Int?) -> List<Tally> {
 pub fn Tally.lost(self) -> Int { @now - @after }
 
 pub fn Tally.is_doomed(self) -> Bool { @now > 0 and @after == 0 }
+
+// One of a word's routes, for showing on the sign. `number` counts from 1, and `in_use` has the
+// letters of all of its routes.
+pub data Trace {
+  word: Text,
+  side: Side,
+  number: Int,
+  total: Int,
+  route: List<Int>,
+  in_use: List<Int>,
+}
+
+// Each step goes on to the next route, and round again. A dead word has no trace.
+pub fn trace_word(game: Game, word: Str, step: Int) -> Trace? {
+  side = try Side.all.first_where(side => game.deal.words(side).has(word))
+  tubes = game.tubes()
+  total = count_spellings(tubes, word)
+  if total == 0 { return none }
+  index = step % total
+  Trace {
+    word,
+    side,
+    number: index + 1,
+    total,
+    route: nth_spelling(tubes, word, index),
+    in_use: places_in_use(tubes, word),
+  }
+}
+
+pub data WeakSpot { circuit: Int, routes: Int }
+
+// The circuit that carries the most of a word's routes.
+pub fn weak_spot(game: Game, word: Str) -> WeakSpot? {
+  total = count_spellings(game.tubes(), word)
+  spots = game.live_circuits().map(circuit => {
+    left = count_spellings(tubes_of(game.deal.sockets, copy game.cuts + [circuit]), word)
+    WeakSpot { circuit, routes: total - left }
+  })
+
+  copy spots.min_by(spot => -spot.routes)
+}
+
+// The winner's sturdiest word.
+pub fn last_word_standing(game: Game) -> Text? {
+  some(:won(winner)) = game.outcome() else return none
+  copy tallies(game, winner, none).max_by(tally => tally.now)?.word
+}

@@ -48,6 +48,8 @@ pub fn Solver.best_cuts(edit self, game: Game) -> List<Int> {
   best
 }
 
+pub fn Solver.positions_searched(self) -> Int { @solved.count(ending => ending is not none) }
+
 pub fn worth_to(side: Side, outcome: Outcome) -> Int {
   match outcome {
     :won(winner) => if winner == side { 1 } else { -1 }

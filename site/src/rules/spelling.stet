@@ -41,6 +41,32 @@ pub fn count_spellings(tubes: [Tube], word: [u8]) -> Int {
   ways[word.size]
 }
 
+// The spelling that has this index, when they're sorted by their places.
+pub fn nth_spelling(tubes: [Tube], word: [u8], index: Int) -> List<Int> {
+  var places = List<Int>(), to_skip = index
+  for at, tube in tubes {
+    if places.size == word.size { break }
+    if not tube.is_lit or tube.letter != word[places.size] { continue }
+    from_here = count_spellings(tubes[at + 1..], word[places.size + 1..])
+    if to_skip < from_here { places.push(at) } else { to_skip -= from_here }
+  }
+
+  places
+}
+
+// The tubes that at least one spelling uses, which are those that it would miss if they went dark.
+pub fn places_in_use(tubes: [Tube], word: [u8]) -> List<Int> {
+  total = count_spellings(tubes, word)
+  var places = List<Int>(), trial: List<Tube> = tubes
+  for at, tube in tubes {
+    trial[at].is_lit = false
+    if count_spellings(trial, word) < total { places.push(at) }
+    trial[at].is_lit = tube.is_lit
+  }
+
+  places
+}
+
 pub fn is_readable(tubes: [Tube], word: [u8]) -> Bool {
   claim result == any places: List<Int> { is_spelling(tubes, word, places) }
 

@@ -49,3 +49,23 @@ test "the count agrees with trying every choice" (sign: [(Letter, Bool); 16], wo
   letters = word.map(letter => u8(letter))
   expect count_spellings(tubes, letters) == count_slowly(tubes, letters)
 }
+
+test "the spellings can be gone through in order" {
+  tubes = tubes_of("TOTOtOT")
+  expect List.filled_by(6, index => nth_spelling(tubes, "TOT", index))
+    == [[0, 1, 2], [0, 1, 6], [0, 3, 6], [0, 5, 6], [2, 3, 6], [2, 5, 6]]
+  expect places_in_use(tubes_of("NAVAcANCY"), "VAN") == [2, 3, 5, 6]
+}
+
+test "each index gives another true spelling" (sign: [(Letter, Bool); 20], word: [Letter; 3]) {
+  tubes = sign.map(((letter, is_lit)) => Tube { letter, is_lit })
+  letters = word.map(letter => u8(letter))
+  all = List.filled_by(count_slowly(tubes, letters), index => nth_spelling(tubes, letters, index))
+  for index, places in all {
+    expect places.map(at => tubes[at]) == letters.map(letter => Tube { letter })
+    expect places[0] < places[1] < places[2] and (index == 0 or all[index - 1] < places)
+  }
+
+  used = Set.of(all.flat_map(places => places))
+  expect places_in_use(tubes, letters) == List.filled_by(20, at => at).filter(at => used.has(at))
+}

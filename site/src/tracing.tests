@@ -1,0 +1,50 @@
+import test_tabs { css, wait }
+import ./helpers { color_of, spoken_letters, start_game, stems }
+import ./rules/spelling { count_slowly, tubes_of }
+
+with test_tabs
+
+test "pointing at a word goes through its routes" {
+  tab = start_game()
+  word = tab.texts(css(".blue .word strong"))[0]
+  total = count_slowly(tubes_of(spoken_letters(tab)), word)
+  tab.hover(css(".blue .word", showing: word))
+  expect tab.has_text(css(".tip"), "{word}, route 1 of {total}. Its weak spot is circuit")
+  wait(1200ms)
+  expect tab.has_text(css(".tip"), "{word}, route 2 of {total}.")
+  tab.hover(css("h1"))
+  expect tab.has_text(css(".tip"), "Pick a word to see its routes.")
+}
+
+test "the sign shows just the letters that a word can use in its side's color" {
+  set_time_limit(2m)
+  tab = start_game()
+  tubes = tubes_of(spoken_letters(tab))
+  var blue_letters = 0
+  for word in tab.texts(css(".blue .word strong")) {
+    tab.hover(css(".blue .word", showing: word))
+    for at in stems() {
+      var without = copy tubes
+      without[at].is_lit = false
+      is_used = count_slowly(without, word) < count_slowly(tubes, word)
+      expect (color_of(tab, at).b > 190) == is_used
+      if is_used { blue_letters += 1 }
+    }
+  }
+
+  expect blue_letters > 0
+}
+
+test "a tapped word stays on show until it's tapped again, or a circuit is cut" {
+  tab = start_game()
+  word = css(".pink li:first-child .word")
+  tab.tap(word)
+  expect tab.count(css(".traced")) == 1
+  tab.tap(word)
+  expect tab.count(css(".traced")) == 0
+  tab.click(word)
+  tab.hover("Circuit 1")
+  expect tab.count(css(".traced")) == 1
+  tab.click("Circuit 1")
+  expect tab.count(css(".traced")) == 0
+}
