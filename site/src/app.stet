@@ -35,6 +35,12 @@ view Page() {
 view Toolbar() {
   <div class="toolbar">
     if play.current is some(round) {
+      <Tool
+        label="Undo"
+        icon={icons.undo_2}
+        disabled={round.last_choice() is none}
+        on.click={play.undo()}
+      />
       <Tool label="New sign" icon={icons.pencil} on.click={play.leave()}/>
       <Tool label="Share deal" icon={icons.link} on.click={address.copy_link(round)}/>
     }

@@ -9,6 +9,7 @@
   border-top: 1px solid var(--edge);
   background: linear-gradient(#14112a, var(--night));
   text-align: center;
+  outline: none;
 }
 
 p { margin: 0; max-width: none }

@@ -2,13 +2,14 @@
 import ./play
 import ./rules/commentary
 import ./rules/game { Game, side_for_turn }
+import ./rules/hindsight { last_slip }
 import ./rules/round { Round }
 import ./tracing
 
 pub view FuseBox(round: Round) {
   live subject = commentary.headline_side(round.game)
 
-  <section class="fuse-box" aria-label="Fuse box">
+  <section class="fuse-box" aria-label="Fuse box" tabindex="-1">
     <p class="news" class.pink={@subject == :pink} class.blue={@subject == :blue} role="status">
       <strong>{commentary.headline(round)}</strong>
       " "
@@ -22,11 +23,22 @@ pub view FuseBox(round: Round) {
       </div>
       <p class="tip">{tip(round.game)}</p>
     } else {
-      <div class="choices">
-        <button class="primary" on.click={play.deal_again()}>"Deal again"</button>
-      </div>
+      <Ending round={round}/>
     }
   </section>
+}
+
+view Ending(round: Round) {
+  live slip = last_slip(round)
+
+  <div class="choices">
+    <button class="primary" on.click={play.deal_again()}>"Deal again"</button>
+    <button on.click={play.rewind(0)}>"Replay this deal"</button>
+    if @slip is some(slip) {
+      <button on.click={play.rewind(slip.turns)}>"Go back to the slip"</button>
+    }
+  </div>
+  <p class="tip">{@slip?.describe(round) else commentary.epitaph(round.game)}</p>
 }
 
 fn tip(game: Game) -> Text {
@@ -59,7 +71,7 @@ view Breaker(game: Game, circuit: Int) {
     on.pointerleave={if not event.touch { play.point_at(none) }}
     on.focus={play.point_at(circuit)}
     on.blur={play.point_at(none)}
-    on.click={play.press(circuit)}
+    on.click={play.press(circuit, event.click_count)}
   >
     <span class="lever"></span>
     <b>"{circuit}"</b>

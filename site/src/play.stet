@@ -38,6 +38,14 @@ pub fn deal_again() {
   if @current is some(round) { start(copy round.sign, copy round.rival) }
 }
 
+pub fn rewind(turns: Int) {
+  if @current is some(round) { show(Round { ..round, game: round.game.rewound(turns) }) }
+}
+
+pub fn undo() {
+  if @current?.last_choice() is some(turns) { rewind(turns) }
+}
+
 pub fn leave() { show(none) }
 
 pub fn show(take next: Round?) {
@@ -54,8 +62,9 @@ pub fn point_at(circuit: Int?) {
 // Some browsers report every click as a mouse's, so the page says what was last pressed down.
 pub fn note_input(is_touch: Bool) { @is_touch = is_touch }
 
-pub fn press(circuit: Int) {
-  if not @is_persons_turn { return }
+// The second half of a double click may land on something that wasn't there for the first.
+pub fn press(circuit: Int, click_count: Int) {
+  if not @is_persons_turn or (click_count > 1 and not @is_touch) { return }
   point_at(circuit)
   if @is_touch and not @is_armed { @is_armed = true } else { cut(circuit) }
 }

@@ -136,3 +136,16 @@ test "a rival's cut doesn't follow a player into the next game" {
   wait(5s)
   expect thrown(tab).is_empty() and tab.count(css(".breaker.aimed")) == 0
 }
+
+test "Undo goes back to the player's own turn, even while the rival is aiming" {
+  tab = start_game(rival: "clerk")
+  dealt = word_rows(tab)
+  expect tab.is_disabled("Undo")
+  for pause in [1500ms, 3s] {
+    tab.click("Circuit 1")
+    wait(pause)
+    tab.click("Undo")
+    wait(3s)
+    expect thrown(tab).is_empty() and word_rows(tab) == dealt
+  }
+}

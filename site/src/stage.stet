@@ -36,7 +36,11 @@ fn circuit_under(event: PointerEvent) -> Int? {
 }
 
 fn click_sign(event: PointerEvent) {
-  if circuit_under(event) is some(circuit) { play.press(circuit) } else { play.point_at(none) }
+  if circuit_under(event) is some(circuit) {
+    play.press(circuit, event.click_count)
+  } else {
+    play.point_at(none)
+  }
 }
 
 live wording = if play.current is some(round) { commentary.lit_text(round) } else { draft.typed }

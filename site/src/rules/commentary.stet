@@ -63,6 +63,12 @@ fn list_words(words: [Tally]) -> Text {
   if last == 0 { names[0] } else { "{names[..last].join(", ")} and {names[last]}" }
 }
 
+pub fn epitaph(game: Game) -> Text {
+  some(:won(winner)) = game.outcome() else return "Both last words went out together."
+  standing = tallies(game, winner, none).filter(tally => tally.now > 0)
+  "After {game.cuts.size.with_noun("cut", "cuts")}, the sign still says {list_words(standing)}."
+}
+
 // What a cut would do to each side.
 pub fn forecast(game: Game, circuit: Int) -> Text {
   "Circuit {circuit} costs {cost(game, :pink, circuit)}, and {cost(game, :blue, circuit)}."

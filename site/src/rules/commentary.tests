@@ -47,3 +47,9 @@ test "a trace is described with its word's weak spot" {
       "RAN has one route left, and no spare letters.",
     ]
 }
+
+test "the epitaph has the winner's words" {
+  expect epitaph(tartan(none, [8]).game) == "After 1 cut, the sign still says TAR and TAN."
+  expect epitaph(tartan(none, [5, 2, 4]).game) == "After 3 cuts, the sign still says TAN."
+  expect epitaph(tartan(none, [5, 7, 2, 4]).game) == "Both last words went out together."
+}

@@ -1,7 +1,7 @@
 // A game, with all that it was set up from.
 import ./deal { Side }
 import ./dealer
-import ./game { Game }
+import ./game { Game, side_for_turn }
 import ./rival { Rival }
 import ./sign { Refusal, Sign }
 
@@ -24,6 +24,15 @@ pub fn Round.awaits_rival(self) -> Bool {
 pub fn Round.name(self, side: Side) -> Text {
   rival = @rival else return side.label
   if side == :pink { "You" } else { "The {rival.title.lower_ascii()}" }
+}
+
+// How many turns had been played when a person last cut. Undo goes back to there.
+pub fn Round.last_choice(self) -> Int? {
+  for turns in reverse 0..@game.cuts.size {
+    if @is_person(side_for_turn(turns)) { return turns }
+  }
+
+  none
 }
 
 // The cuts so far, such as "7.12.3".

@@ -27,3 +27,9 @@ test "a record is replayed for as long as it's legal" {
   expect replayed("2.2.1") == "2" and replayed("2.9.1") == "2" and replayed("2.x.1") == "2"
   expect replayed("8.1") == "8"
 }
+
+test "undo takes back a rival's reply along with the cut before it" {
+  expect tartan(:clerk, []).last_choice() is none
+  expect tartan(:clerk, [2, 6]).last_choice() == 0 and tartan(:clerk, [2, 6, 1]).last_choice() == 2
+  expect tartan(none, [2, 6]).last_choice() == 1
+}

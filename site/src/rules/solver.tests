@@ -10,7 +10,7 @@ test "both winning cuts are found" {
 }
 
 // Plays every game out by the rules themselves, and remembers nothing.
-fn slow_ending(game: Game) -> Outcome {
+pub fn slow_ending(game: Game) -> Outcome {
   if game.outcome() is some(outcome) { return outcome }
   endings = game.live_circuits().map(circuit => slow_ending(played(game, [circuit])))
   if endings.has(:won(game.mover())) { return :won(game.mover()) }

@@ -1,0 +1,49 @@
+import random
+import test_tabs { css, wait }
+import ./helpers { news, start_game, test_sign, thrown, word_rows }
+import ./rules/dealer
+import ./rules/game { Game, Outcome }
+import ./rules/sign { Sign }
+
+with test_tabs
+
+// Plays the test deal at random until a game ends in this way, and gives its cuts.
+fn cuts_ending_in(outcome: Outcome) -> List<Text> {
+  start = Game(dealer.deal(Sign.read(test_sign), 1))
+  var rng = random.new(1)
+  loop {
+    var game = copy start
+    while game.outcome() is none { _ = game.cut(rng.between(1, 16)) }
+    if game.outcome() == outcome { return game.cuts.map(circuit => "{circuit}") }
+  }
+}
+
+test "a draw is announced, and a double click on the last cut doesn't dismiss it" {
+  cuts = cuts_ending_in(:draw)
+  tab = start_game(cuts: cuts[..cuts.size - 1].join("."))
+  tab.double_click("Circuit {cuts[cuts.size - 1]}")
+  expect news(tab).starts_with("It's a draw.") and word_rows(tab).all(row => row.ends_with(" out"))
+}
+
+test "a win shows the last word standing, and the deal can be replayed" {
+  tab = start_game(rival: "clerk", cuts: cuts_ending_in(:won(:pink)).join("."))
+  words = tab.texts(css(".word strong"))
+  expect news(tab).starts_with("You win!")
+  expect tab.has_text(css(".tip"), tab.texts(css(".pink .traced strong"))[0])
+  tab.double_click("Replay this deal")
+  expect thrown(tab).is_empty() and tab.texts(css(".word strong")) == words
+}
+
+test "a loser is shown a cut that would have won, and can go back to make it" {
+  cuts = cuts_ending_in(:won(:blue))
+  tab = start_game(rival: "electrician", cuts: cuts.join("."))
+  expect news(tab).starts_with("The electrician wins.")
+  advice = tab.texts(css(".tip"))[0]
+  expect advice.starts_with("You could have forced a win by cutting circuit")
+  (better, played) = (advice.words().list()[9], advice.words().list()[12].replace(".", ""))
+  tab.click("Go back to the slip")
+  expect news(tab).starts_with("Your turn.") and cuts[thrown(tab).size] == played
+  tab.click("Circuit {better}")
+  wait(3s)
+  expect not news(tab).starts_with("The electrician wins.")
+}
