@@ -90,6 +90,7 @@ h1 span { color: #e0f8ff; text-shadow: 0 0 4px var(--blue), 0 0 16px var(--blue)
   margin: auto;
 }
 
+#effects { pointer-events: none }
 #sign { touch-action: manipulation; -webkit-tap-highlight-color: transparent }
 #sign.aiming { cursor: pointer }
 

@@ -10,6 +10,9 @@ const rival_aiming_time = 1300ms
 // This is none while a sign is being written.
 pub var current: Round? = none
 
+// This counts cuts as they happen, for the sparks. Undo and a reload don't add to it.
+pub var cuts_made = 0
+
 pub live is_persons_turn = @current is some(round) and round.awaits_person()
 
 // The circuit that the pointer, the focus or a first tap is on.
@@ -70,7 +73,10 @@ pub fn press(circuit: Int, click_count: Int) {
 }
 
 fn cut(circuit: Int) {
-  if edit @current is some(round) and round.game.cut(circuit) { @is_armed = false }
+  if edit @current is some(round) and round.game.cut(circuit) {
+    @is_armed = false
+    @cuts_made += 1
+  }
 }
 
 // Any change to the round abandons the turn, so a cut never lands in a game that it wasn't for.

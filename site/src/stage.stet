@@ -3,7 +3,8 @@ import browser
 import ./tracing
 import ./draft
 import ./picture/display { Display }
-import ./picture/layout { Layout, Point, lay_out, picture_height, picture_width }
+import ./picture/effects { Effects }
+import ./picture/layout { Layout, Place, Point, lay_out, picture_height, picture_width }
 import ./picture/lettering
 import ./picture/scenery
 import ./play
@@ -45,6 +46,30 @@ fn click_sign(event: PointerEvent) {
 
 live wording = if play.current is some(round) { commentary.lit_text(round) } else { draft.typed }
 
+fn last_cut_places() -> List<Place> {
+  round = play.current else return []
+  var places = List<Place>()
+  for at, socket in round.game.deal.sockets {
+    if socket.circuit == round.game.cuts.last() { places.push(@placed.letters[at]) }
+  }
+
+  places
+}
+
+fn animate(canvas: HTMLCanvasElement) {
+  if Window.matches_media("(prefers-reduced-motion: reduce)") { return }
+  pen = canvas.get_context("2d") else return
+  var moving = Effects(), cuts_shown = play.cuts_made, last_frame = await Window.next_frame()
+  loop {
+    now = await Window.next_frame()
+    moving.advance((now - last_frame) / 1000.0)
+    last_frame = now
+    if cuts_shown != play.cuts_made { moving.burn_out(last_cut_places()) }
+    cuts_shown = play.cuts_made
+    moving.paint(pen, @shown)
+  }
+}
+
 pub view Scenery() {
   <canvas
     class="scenery"
@@ -76,6 +101,12 @@ pub view NeonSign() {
       on.pointermove={if not event.touch { play.point_at(circuit_under(event)) }}
       on.pointerleave={if not event.touch { play.point_at(none) }}
       on.click={click_sign(event)}
+    ></canvas>
+    <canvas
+      id="effects"
+      width={@pixels_across}
+      height={@pixels_down}
+      on.mount={await animate(element)}
     ></canvas>
   </div>
 }

@@ -15,7 +15,12 @@ pub data Lamp { place: Place, glow: Glow, tag: Int? = none }
 // A line that joins the letters of a route.
 pub data Thread { side: Side, places: List<Place> }
 
-pub data Display { lamps: List<Lamp> = [], thread: Thread? = none, is_over: Bool = false }
+pub data Display {
+  lamps: List<Lamp> = [],
+  thread: Thread? = none,
+  is_over: Bool = false,
+  winner: Side? = none,
+}
 
 // A sign that's being written lights up once it's fit to play.
 pub fn of_draft(sign: Sign, is_playable: Bool) -> Display {
@@ -49,6 +54,7 @@ pub fn of_round(round: Round, layout: Layout, aim: Int?, trace: Trace?) -> Displ
       places: traced.route.map(at => layout.letters[at]),
     }),
     is_over: round.game.outcome() is not none,
+    winner: round.game.winner(),
   }
 }
 

@@ -19,11 +19,7 @@ pub fn headline(round: Round) -> Text {
 
 // The side that the headline is about.
 pub fn headline_side(game: Game) -> Side? {
-  match game.outcome() {
-    none => game.mover()
-    some(:won(winner)) => winner
-    some(:draw) => none
-  }
+  if game.outcome() is none { game.mover() } else { game.winner() }
 }
 
 pub fn last_cut(round: Round) -> Text {
@@ -64,7 +60,7 @@ fn list_words(words: [Tally]) -> Text {
 }
 
 pub fn epitaph(game: Game) -> Text {
-  some(:won(winner)) = game.outcome() else return "Both last words went out together."
+  winner = game.winner() else return "Both last words went out together."
   standing = tallies(game, winner, none).filter(tally => tally.now > 0)
   "After {game.cuts.size.with_noun("cut", "cuts")}, the sign still says {list_words(standing)}."
 }

@@ -61,6 +61,10 @@ pub fn Game.outcome(self) -> Outcome? {
   }
 }
 
+pub fn Game.winner(self) -> Side? {
+  if @outcome() is some(:won(side)) { side } else { none }
+}
+
 pub fn Game.can_cut(self, circuit: Int) -> Bool {
   1 <= circuit <= @deal.circuit_count and not @cuts.has(circuit) and @outcome() is none
 }

@@ -80,6 +80,6 @@ pub fn weak_spot(game: Game, word: Str) -> WeakSpot? {
 
 // The winner's sturdiest word.
 pub fn last_word_standing(game: Game) -> Text? {
-  some(:won(winner)) = game.outcome() else return none
+  winner = try game.winner()
   copy tallies(game, winner, none).max_by(tally => tally.now)?.word
 }
