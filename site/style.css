@@ -53,6 +53,7 @@ h1 {
 h1 span { color: #e0f8ff; text-shadow: 0 0 4px var(--blue), 0 0 16px var(--blue) }
 
 .toolbar { display: flex; gap: 0.15rem }
+.toolbar button[aria-pressed]:not(:hover) { background: none }
 .toasts { --toasts-inset: 3.5rem 1rem auto auto }
 
 /* The parking lot holds the scenery, the sign, and the panels that stand beside it. */

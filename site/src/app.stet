@@ -4,6 +4,7 @@ import ./address
 import ./front_desk { FrontDesk }
 import ./fuse_box { FuseBox }
 import ./play
+import ./sound
 import ./stage { NeonSign, Scenery }
 import ./word_list { WordList }
 
@@ -12,6 +13,9 @@ view Page() {
     class="motel dark"
     on.pointerdown={play.note_input(event.touch)}
     on.keydown={play.note_input(false)}
+    on.pointerup={sound.wake()}
+    on.keyup.enter={sound.wake()}
+    on.keyup.space={sound.wake()}
   >
     <header>
       <h1>"No Vacancy, " <span>"Fewer Letters"</span></h1>
@@ -44,6 +48,12 @@ view Toolbar() {
       <Tool label="New sign" icon={icons.pencil} on.click={play.leave()}/>
       <Tool label="Share deal" icon={icons.link} on.click={address.copy_link(round)}/>
     }
+    <Tool
+      label="Sound"
+      icon={if sound.is_on { icons.volume_2 } else { icons.volume_x }}
+      aria-pressed={sound.is_on}
+      on.click={sound.toggle()}
+    />
   </div>
 }
 
