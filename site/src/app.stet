@@ -3,6 +3,7 @@ import widgets/toasts { ToastList }
 import ./address
 import ./front_desk { FrontDesk }
 import ./fuse_box { FuseBox }
+import ./house_rules { HouseRules }
 import ./play
 import ./sound
 import ./stage { NeonSign, Scenery }
@@ -37,6 +38,8 @@ view Page() {
 }
 
 view Toolbar() {
+  var is_reading_rules = false
+
   <div class="toolbar">
     if play.current is some(round) {
       <Tool
@@ -48,6 +51,7 @@ view Toolbar() {
       <Tool label="New sign" icon={icons.pencil} on.click={play.leave()}/>
       <Tool label="Share deal" icon={icons.link} on.click={address.copy_link(round)}/>
     }
+    <Tool label="Rules" icon={icons.book_open} on.click={@is_reading_rules = true}/>
     <Tool
       label="Sound"
       icon={if sound.is_on { icons.volume_2 } else { icons.volume_x }}
@@ -55,6 +59,7 @@ view Toolbar() {
       on.click={sound.toggle()}
     />
   </div>
+  if @is_reading_rules { <HouseRules on.close={@is_reading_rules = false}/> }
 }
 
 // A phone has room for only the icon.

@@ -1,9 +1,16 @@
 // The sign that's being written, before any words are dealt.
+import ./play
 import ./rules/rival { Rival }
 import ./rules/samples
 import ./rules/sign { Refusal, Sign }
+import ./rules/spelling { Tube, nth_spelling }
 
-pub type Verdict = ready(Sign, word_count: Int) | refused(Refusal)
+const time_per_example = 3s
+
+// One of the hidden words, which the sign picks out to show what the game is about.
+pub data Example { word: Text, route: List<Int> }
+
+pub type Verdict = ready(Sign, words: List<Text>) | refused(Refusal)
 
 pub var typed: Text = samples.signs[0]
 
@@ -14,12 +21,39 @@ pub live verdict = judge(@typed)
 // A sign that's too poor to play can still be shown.
 pub live drawable: Sign? = Sign.read(@typed) catch _ { none }
 
+var example_step = 0
+
+pub live example: Example? = if @verdict is :ready(sign, words) {
+  pick_example(sign, words, @example_step)
+} else {
+  none
+}
+
 fn judge(typed: Str) -> Verdict {
   {
     sign = Sign.read(typed)
-    Verdict.ready(sign, sign.word_supply().size)
+    Verdict.ready(sign, sign.word_supply())
   } catch refusal {
     :refused(refusal)
+  }
+}
+
+// The words are in alphabetical order, so a long stride keeps the examples varied.
+fn pick_example(sign: Sign, words: [Text], step: Int) -> Example {
+  longest = words.map(word => word.size).max() else 0
+  long_words = words.filter(word => word.size == longest)
+  word = long_words[(long_words.size / 2 + 101 * step) % long_words.size]
+  Example { word, route: nth_spelling(sign.letters().map(letter => Tube { letter }), word, 0) }
+}
+
+task change_example {
+  run while play.current is none
+  restart on @typed
+
+  @example_step = 0
+  loop {
+    await sleep(time_per_example)
+    @example_step += 1
   }
 }
 

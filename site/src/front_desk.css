@@ -25,7 +25,8 @@ textarea {
   background: var(--night);
 }
 
-#verdict { font-size: 0.875rem; color: var(--faint) }
+.example-word { letter-spacing: 0.08em; color: var(--blue) }
+.findings { font-size: 0.875rem; color: var(--faint) }
 #verdict.refused { color: var(--alarm) }
 
 fieldset { display: grid; grid-template-columns: 1fr 1fr; gap: 0.4rem; margin: 0; padding: 0; border: 0 }

@@ -33,12 +33,17 @@ pub view FrontDesk() {
       value={draft.typed}
       on.input={draft.retype(value)}
     ></textarea>
-    <p id="verdict" role="status" class.refused={@is_refused}>
-      match draft.verdict {
-        :ready(
-          sign, word_count,
-        ) => "{sign.letters().size} letters, hiding {word_count.with_commas()} words."
-        :refused(refusal) => "{refusal.reason()}"
+    <p class="findings">
+      <span id="verdict" role="status" class.refused={@is_refused}>
+        match draft.verdict {
+          :ready(
+            sign, words,
+          ) => "{sign.letters().size} letters, hiding {words.size.with_commas()} words."
+          :refused(refusal) => "{refusal.reason()}"
+        }
+      </span>
+      if draft.example is some(example) {
+        " Here's " <b class="example-word">{example.word}</b> "."
       }
     </p>
     <fieldset>

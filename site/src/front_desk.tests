@@ -1,5 +1,5 @@
-import test_tabs { css }
-import ./helpers { open_page }
+import test_tabs { css, wait }
+import ./helpers { color_of, open_page, stems, test_sign }
 
 with test_tabs
 
@@ -31,4 +31,17 @@ test "the game that's dealt has the sign and the opponent that were chosen" {
   expect tab.count(css(".word")) == 10 and tab.count(css(".breaker")) == 8
   tab.click("New sign")
   expect tab.value("Your sign") == "Rest camp" and tab.is_checked("Electrician")
+}
+
+test "the sign shows off its hidden words, and goes dark while it's too poor" {
+  link: Href = "/?sign={test_sign}"
+  tab = open_page("{link}")
+  first = tab.texts(css(".example-word"))
+  wait(3100ms)
+  expect first.size == 1 and tab.texts(css(".example-word")) != first
+  expect stems().all(at => color_of(tab, at).g > 200)
+  tab.type("Your sign", "I")
+  expect tab.count(css(".example-word")) == 0
+  sign = tab.bounding_box(css("#sign"))
+  expect tab.color_at(css("#sign"), sign.width / 2.0, 0.45 * sign.height).r < 80
 }

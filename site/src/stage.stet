@@ -23,10 +23,9 @@ fn follow_size(canvas: HTMLCanvasElement) {
 live sign_on_show = if play.current is some(round) { some(round.sign) } else { draft.drawable }
 live placed = @sign_on_show.map(lay_out) else Layout {}
 
-live shown = match (play.current, draft.drawable) {
-  (some(round), _) => display.of_round(round, @placed, play.aim, tracing.trace)
-  (none, some(sign)) => display.of_draft(sign, draft.verdict is :ready(_, _))
-  (none, none) => Display {}
+live shown = match play.current {
+  some(round) => display.of_round(round, @placed, play.aim, tracing.trace)
+  none => display.of_draft(@placed, draft.example?.route)
 }
 
 // The event gives pixels on the screen, and the picture may be drawn at any size.

@@ -2,8 +2,7 @@
 import ../rules/deal { Side }
 import ../rules/round { Round }
 import ../rules/routes { Trace }
-import ../rules/sign { Sign }
-import ./layout { Layout, Place, lay_out }
+import ./layout { Layout, Place }
 
 // While a word is traced, a letter is on the route that's showing, a spare on another of its
 // routes, or dimmed since the word has no use for it.
@@ -22,11 +21,14 @@ pub data Display {
   winner: Side? = none,
 }
 
-// A sign that's being written lights up once it's fit to play.
-pub fn of_draft(sign: Sign, is_playable: Bool) -> Display {
-  layout = lay_out(sign)
-  glow = if is_playable { Glow.lit } else { Glow.dark }
-  Display { lamps: (layout.letters + layout.ornaments).map(place => Lamp { place, glow }) }
+// A sign that's being written lights up once it's fit to play, and then has an example to show.
+pub fn of_draft(layout: Layout, example_route: [Int]?) -> Display {
+  places = layout.letters + layout.ornaments
+  route = example_route
+    else return Display { lamps: places.map(place => Lamp { place, glow: :dark }) }
+  var lamps = places.map(place => Lamp { place, glow: :lit })
+  for at in route { lamps[at].glow = :on_route(:blue) }
+  Display { lamps, thread: Thread { side: :blue, places: route.map(at => places[at]) } }
 }
 
 pub fn of_round(round: Round, layout: Layout, aim: Int?, trace: Trace?) -> Display {

@@ -1,0 +1,25 @@
+import test_tabs { css, role }
+import ./helpers { open_page }
+
+with test_tabs
+
+test "the house rules open and close" {
+  tab = open_page()
+  tab.click("Rules")
+  expect tab.has_text(role(:dialog), "If both last words go together, it's a draw.")
+  tab.press("escape")
+  expect tab.count(role(:dialog)) == 0
+}
+
+test "the front desk fits a phone" {
+  tab = open_page()
+  tab.resize(320, 640)
+  expect not tab.overflows_horizontally(css("html")) and not tab.overflows_horizontally(css("form"))
+}
+
+test "nothing that a person does at random breaks the page" {
+  set_time_limit(4m)
+  tab = open_page()
+  tab.click("Deal the words")
+  tab.run_random_steps(60)
+}

@@ -1,0 +1,33 @@
+import widgets/dialog { Dialog }
+
+pub view HouseRules(on.close) {
+  <Dialog aria-label="House rules" class="house-rules" on.close={on.close()}>
+    <h2>"House rules"</h2>
+    <ol>
+      <li>
+        <b>"Your words hide in the sign. "</b>
+        "Read it from left to right and line by line, skipping any letters you like."
+      </li>
+      <li>
+        <b>"Each way to spell a word is a route. "</b>
+        "VAN has two here, since either A will do."
+        <span class="example" role="img" aria-label="NO VACANCY, with V, the first A and N marked">
+          "NO " <mark>"VA"</mark> "CA" <mark>"N"</mark> "CY"
+        </span>
+        <span class="example" role="img" aria-label="NO VACANCY, with V, the second A and N marked">
+          "NO " <mark>"V"</mark> "AC" <mark>"AN"</mark> "CY"
+        </span>
+      </li>
+      <li>
+        <b>"On your turn, cut one circuit. "</b>
+        "Every letter with its number goes dark, for both of you. You can't pass."
+      </li>
+      <li>
+        <b>"The last player with a readable word wins. "</b>
+        "A word is out when it has no routes left. If both last words go together, it's a draw."
+      </li>
+    </ol>
+    <p>"Point at a circuit, or tap it once, to see what cutting it would cost each side."</p>
+    <footer><button class="primary" on.click={on.close()}>"Got it"</button></footer>
+  </Dialog>
+}
