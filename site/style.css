@@ -9,7 +9,7 @@
   --amber: #ffc35c;
   --alarm: #ff8d75;
   --night: #0a0816;
-  --panel: #0e0c22e0;
+  --panel: #0e0c22f7;
   --edge: #352f5a;
   --ink: #f3eefe;
   --faint: #aaa2c8;

@@ -49,7 +49,7 @@ legend { margin-bottom: 0.4rem; padding: 0 }
 .opponent:has(:checked) { border-color: var(--blue); box-shadow: 0 0 12px -3px var(--blue) }
 .opponent:has(:checked) b { color: var(--blue) }
 .opponent:has(:focus-visible) { outline: 2px solid var(--ink); outline-offset: 2px }
-.primary { width: 100%; min-height: 2.75rem; margin-top: 0.3rem; font-size: 1rem; font-weight: 600 }
+.primary { align-items: center; width: 100%; min-height: 2.75rem; margin-top: 0.3rem; font-size: 1rem; font-weight: 600 }
 
 @media (max-width: 62rem) {
   .front-desk { grid-column: 1 / 3; margin-bottom: 1rem; padding: 1rem }

@@ -10,7 +10,13 @@ pub view FuseBox(round: Round) {
   live subject = commentary.headline_side(round.game)
 
   <section class="fuse-box" aria-label="Fuse box" tabindex="-1">
-    <p class="news" class.pink={@subject == :pink} class.blue={@subject == :blue} role="status">
+    <p
+      class="news"
+      class.final={round.game.outcome() is not none}
+      class.pink={@subject == :pink}
+      class.blue={@subject == :blue}
+      role="status"
+    >
       <strong>{commentary.headline(round)}</strong>
       " "
       <span>{commentary.last_cut(round)}</span>
@@ -21,7 +27,7 @@ pub view FuseBox(round: Round) {
           <Breaker game={round.game} circuit={circuit}/>
         }
       </div>
-      <p class="tip">{tip(round.game)}</p>
+      <p class="tip">{tip(round)}</p>
     } else {
       <Ending round={round}/>
     }
@@ -41,13 +47,13 @@ view Ending(round: Round) {
   <p class="tip">{@slip?.describe(round) else commentary.epitaph(round.game)}</p>
 }
 
-fn tip(game: Game) -> Text {
+fn tip(round: Round) -> Text {
   if play.aim is some(circuit) {
-    forecast = commentary.forecast(game, circuit)
+    forecast = commentary.forecast(round, circuit)
     return if play.is_armed { "{forecast} Tap it again to cut." } else { forecast }
   }
 
-  if tracing.trace is some(trace) { return commentary.describe_trace(game, trace) }
+  if tracing.trace is some(trace) { return commentary.describe_trace(round.game, trace) }
   "Pick a letter or its breaker to cut it. Pick a word to see its routes."
 }
 

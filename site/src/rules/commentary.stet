@@ -66,20 +66,17 @@ pub fn epitaph(game: Game) -> Text {
 }
 
 // What a cut would do to each side.
-pub fn forecast(game: Game, circuit: Int) -> Text {
-  "Circuit {circuit} costs {cost(game, :pink, circuit)}, and {cost(game, :blue, circuit)}."
+pub fn forecast(round: Round, circuit: Int) -> Text {
+  "Circuit {circuit} costs {cost(round, :pink, circuit)}, and {cost(round, :blue, circuit)}."
 }
 
-fn cost(game: Game, side: Side, circuit: Int) -> Text {
-  words = tallies(game, side, circuit)
-  if words.all(tally => tally.after == 0) { return "{side.label} every word that's left" }
+fn cost(round: Round, side: Side, circuit: Int) -> Text {
+  who = if round.rival is none { round.name(side) } else { round.name(side).lower_ascii() }
+  words = tallies(round.game, side, circuit)
+  if words.all(tally => tally.after == 0) { return "{who} every word that's left" }
   routes = words.sum(tally => tally.lost()).with_noun("route", "routes")
   dead = words.filter(tally => tally.is_doomed())
-  if dead.is_empty() {
-    "{side.label} {routes}"
-  } else {
-    "{side.label} {routes} (putting out {list_words(dead)})"
-  }
+  if dead.is_empty() { "{who} {routes}" } else { "{who} {routes} (putting out {list_words(dead)})" }
 }
 
 pub fn describe_trace(game: Game, trace: Trace) -> Text {

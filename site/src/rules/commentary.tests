@@ -26,10 +26,12 @@ test "a cut is described by the words that it killed, or the one that it hurt mo
 }
 
 test "a forecast adds up the routes that each side would lose" {
-  game = tartan(none, []).game
-  expect forecast(game, 2) == "Circuit 2 costs Pink 3 routes, and Blue 1 route."
-  expect forecast(game, 7) == "Circuit 7 costs Pink 2 routes, and Blue 1 route (putting out RAN)."
-  expect forecast(game, 8) == "Circuit 8 costs Pink 5 routes, and Blue every word that's left."
+  round = tartan(none, [])
+  expect forecast(tartan(:manager, []), 2)
+    == "Circuit 2 costs you 3 routes, and the manager 1 route."
+  expect forecast(round, 2) == "Circuit 2 costs Pink 3 routes, and Blue 1 route."
+  expect forecast(round, 7) == "Circuit 7 costs Pink 2 routes, and Blue 1 route (putting out RAN)."
+  expect forecast(round, 8) == "Circuit 8 costs Pink 5 routes, and Blue every word that's left."
 }
 
 test "dark letters are blanked out of the sign's text" {
