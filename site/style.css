@@ -32,7 +32,6 @@ body { background: var(--night); color: var(--ink) }
 
 .motel > header {
   display: flex;
-  flex-wrap: wrap;
   align-items: center;
   justify-content: space-between;
   gap: 0.25rem 1rem;
@@ -98,7 +97,8 @@ h1 span { color: #e0f8ff; text-shadow: 0 0 4px var(--blue), 0 0 16px var(--blue)
 @media (max-width: 62rem) {
   .motel { height: auto; min-height: 100dvh; grid-template-rows: auto auto 1fr }
   .motel > header { padding-inline: 0.75rem }
-  h1 { font-size: 0.95rem; letter-spacing: 0 }
+  h1 { font-size: 0.95rem; line-height: 1.15; letter-spacing: 0 }
+  h1 span { white-space: nowrap }
   .toolbar { gap: 0 }
   .toolbar button { padding-inline: 0.45rem }
   .tool-label { display: none }

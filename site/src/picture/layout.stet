@@ -60,7 +60,7 @@ fn break_into_rows(sign: Sign) -> List<Text> {
 fn row_limit(sign: Sign) -> Int {
   if sign.lines.size > 1 { return longest_row }
   longest_word = sign.text().words().list().map(word => word.size).max() else 0
-  balanced = F64(5 * sign.text().size).sqrt().to_int_clamped(8, longest_row)
+  balanced = F64(7 * sign.text().size).sqrt().to_int_clamped(8, longest_row)
   min(max(balanced, longest_word), longest_row)
 }
 

@@ -11,7 +11,7 @@ fn rows_of(typed: Str) -> List<Text> {
 }
 
 test "one long line is folded at its spaces, and a writer's own lines are kept" {
-  expect rows_of("Starlite Motel has a heated pool") == ["STARLITE", "MOTELHASA", "HEATEDPOOL"]
+  expect rows_of("Starlite Motel has a heated pool") == ["STARLITEMOTEL", "HASAHEATED", "POOL"]
   expect rows_of("Starlite Motel has\na heated pool") == ["STARLITEMOTELHAS", "AHEATEDPOOL"]
   expect rows_of("W".repeat(30)) == ["W".repeat(24), "W".repeat(6)]
 }
