@@ -4,6 +4,7 @@ import ./helpers { news, open_page, start_game, thrown, word_rows }
 with test_tabs
 
 test "a reload carries on with the same game, even in the rival's turn" {
+  set_time_limit(2m)
   tab = open_page()
   tab.click("Deal the words")
   tab.click("Circuit 5")
@@ -15,6 +16,7 @@ test "a reload carries on with the same game, even in the rival's turn" {
 }
 
 test "a shared link opens the same deal from its start" {
+  set_time_limit(2m)
   tab = start_game()
   dealt = word_rows(tab)
   tab.click("Circuit 5")
@@ -25,11 +27,13 @@ test "a shared link opens the same deal from its start" {
 }
 
 test "a link to a poor sign gives the reason" {
+  set_time_limit(2m)
   tab = open_page("/?sign=zzz&deal=1")
   expect tab.has_text(css("#verdict"), "This sign hides none of our words")
 }
 
 test "a game that's been left doesn't come back on a reload" {
+  set_time_limit(2m)
   tab = start_game()
   tab.click("New sign")
   tab.reload()

@@ -4,6 +4,7 @@ import ./helpers { open_page }
 with test_tabs
 
 test "the house rules open and close" {
+  set_time_limit(2m)
   tab = open_page()
   tab.click("Rules")
   expect tab.has_text(role(:dialog), "If both last words go together, it's a draw.")
@@ -12,6 +13,7 @@ test "the house rules open and close" {
 }
 
 test "the front desk fits a phone" {
+  set_time_limit(2m)
   tab = open_page()
   tab.resize(320, 640)
   expect not tab.overflows_horizontally(css("html")) and not tab.overflows_horizontally(css("form"))

@@ -4,6 +4,7 @@ import ./helpers { color_of, open_page, stems, test_sign }
 with test_tabs
 
 test "a poor sign is refused with a reason as it's typed" {
+  set_time_limit(2m)
   tab = open_page()
   tab.type("Your sign", "No vacancy")
   expect tab.has_text(css("#verdict"), "only 5 of our words (ANY, CAN, NAY, VAN, NOVA)")
@@ -13,6 +14,7 @@ test "a poor sign is refused with a reason as it's typed" {
 }
 
 test "borrowing goes through the sample signs" {
+  set_time_limit(2m)
   tab = open_page()
   tab.click("Borrow a sign")
   expect tab.value("Your sign").starts_with("Desert Rose Inn")
@@ -22,6 +24,7 @@ test "borrowing goes through the sample signs" {
 }
 
 test "the game that's dealt has the sign and the opponent that were chosen" {
+  set_time_limit(2m)
   tab = open_page()
   tab.type("Your sign", "Rest camp")
   tab.click("Electrician")
@@ -34,6 +37,7 @@ test "the game that's dealt has the sign and the opponent that were chosen" {
 }
 
 test "the sign shows off its hidden words, and goes dark while it's too poor" {
+  set_time_limit(2m)
   link: Href = "/?sign={test_sign}"
   tab = open_page("{link}")
   first = tab.texts(css(".example-word"))

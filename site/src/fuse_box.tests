@@ -19,6 +19,7 @@ fn cuts_ending_in(outcome: Outcome) -> List<Text> {
 }
 
 test "a draw is announced, and a double click on the last cut doesn't dismiss it" {
+  set_time_limit(2m)
   cuts = cuts_ending_in(:draw)
   tab = start_game(cuts: cuts[..cuts.size - 1].join("."))
   tab.double_click("Circuit {cuts[cuts.size - 1]}")
@@ -26,6 +27,7 @@ test "a draw is announced, and a double click on the last cut doesn't dismiss it
 }
 
 test "a win shows the last word standing, and the deal can be replayed" {
+  set_time_limit(2m)
   tab = start_game(rival: "clerk", cuts: cuts_ending_in(:won(:pink)).join("."))
   words = tab.texts(css(".word strong"))
   expect news(tab).starts_with("You win!")
@@ -35,6 +37,7 @@ test "a win shows the last word standing, and the deal can be replayed" {
 }
 
 test "a loser is shown a cut that would have won, and can go back to make it" {
+  set_time_limit(2m)
   cuts = cuts_ending_in(:won(:blue))
   tab = start_game(rival: "electrician", cuts: cuts.join("."))
   expect news(tab).starts_with("The electrician wins.")

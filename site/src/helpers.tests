@@ -1,4 +1,5 @@
-// Steps and readings that the page tests share.
+// Steps and readings that the page tests share. The canvas sends them to Chromium, and whichever
+// runs first waits for it to start, so each of them sets a longer time limit.
 import test_tabs { BrowserTab, TestColor, css, open_blank_tab }
 import ./picture/layout { Point, lay_out, picture_width }
 import ./rules/sign { Sign }

@@ -39,6 +39,7 @@ test "every count is right through a whole game, and so is the winner" {
 }
 
 test "pointing at a circuit shows what cutting it then does" {
+  set_time_limit(2m)
   tab = start_game()
   before = expected_routes(tab, ".word")
   tab.hover("Circuit 4")
@@ -53,6 +54,7 @@ test "pointing at a circuit shows what cutting it then does" {
 }
 
 test "a breaker lists the letters that it darkens" {
+  set_time_limit(2m)
   tab = start_game()
   lit = spoken_letters(tab)
   listed = tab.texts(css(".breaker small"))[6]
@@ -67,6 +69,7 @@ test "a breaker lists the letters that it darkens" {
 }
 
 test "a click on a letter cuts its circuit, and the canvas darkens just those letters" {
+  set_time_limit(2m)
   tab = start_game()
   middle = middle_of(tab, 2)
   tab.point_at(css("#sign"), middle.x, middle.y)
@@ -79,12 +82,14 @@ test "a click on a letter cuts its circuit, and the canvas darkens just those le
 }
 
 test "a double click takes one turn" {
+  set_time_limit(2m)
   tab = start_game()
   tab.double_click("Circuit 2")
   expect thrown(tab) == ["2"] and news(tab).starts_with("Blue's turn.")
 }
 
 test "a finger has to tap the same circuit twice" {
+  set_time_limit(2m)
   tab = start_game()
   tab.tap("Circuit 2")
   tab.tap("Circuit 3")
@@ -95,6 +100,7 @@ test "a finger has to tap the same circuit twice" {
 }
 
 test "the keyboard can look at a circuit and cut it" {
+  set_time_limit(2m)
   tab = start_game()
   tab.press_in("Circuit 1", "tab")
   expect tab.has_text(css(".tip"), "Circuit 2 costs")
@@ -103,6 +109,7 @@ test "the keyboard can look at a circuit and cut it" {
 }
 
 test "a game fits a phone" {
+  set_time_limit(2m)
   tab = start_game()
   tab.resize(360, 740)
   expect not tab.overflows_horizontally(css("html"))
@@ -111,6 +118,7 @@ test "a game fits a phone" {
 }
 
 test "the rival shows its choice and then cuts it, and its turn can't be taken from it" {
+  set_time_limit(2m)
   tab = start_game(rival: "manager")
   tab.click("Circuit 1")
   expect news(tab).starts_with("The manager is counting routes… You cut circuit 1")
@@ -128,6 +136,7 @@ test "the rival shows its choice and then cuts it, and its turn can't be taken f
 }
 
 test "a rival's cut doesn't follow a player into the next game" {
+  set_time_limit(2m)
   tab = start_game(rival: "clerk")
   tab.click("Circuit 1")
   wait(1500ms)
@@ -138,6 +147,7 @@ test "a rival's cut doesn't follow a player into the next game" {
 }
 
 test "Undo goes back to the player's own turn, even while the rival is aiming" {
+  set_time_limit(2m)
   tab = start_game(rival: "clerk")
   dealt = word_rows(tab)
   expect tab.is_disabled("Undo")
@@ -147,5 +157,17 @@ test "Undo goes back to the player's own turn, even while the rival is aiming" {
     tab.click("Undo")
     wait(3s)
     expect thrown(tab).is_empty() and word_rows(tab) == dealt
+  }
+}
+
+test "a gauge shows the share of a word's routes that's left" {
+  set_time_limit(2m)
+  tab = start_game()
+  at_start = expected_routes(tab, ".word")
+  tab.click("Circuit 4")
+  left = expected_routes(tab, ".word")
+  for row in 0..5 {
+    style = tab.attribute(css(".pink li:nth-child({row + 1}) .safe"), "style") else ""
+    expect style.contains("width: {(100 * left[row]).ceil_div(at_start[row])}%")
   }
 }

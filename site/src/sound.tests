@@ -4,6 +4,7 @@ import ./helpers { start_game, thrown }
 with test_tabs
 
 test "the sound can be turned off, and stays off" {
+  set_time_limit(2m)
   tab = start_game()
   tab.click("Circuit 1")
   expect tab.attribute("Sound", "aria-pressed") == "true"

@@ -13,6 +13,7 @@ fn flash_from_cut(tab: BrowserTab) -> Int {
 }
 
 test "a cut letter flashes, and then nothing is left to make it look lit" {
+  set_time_limit(2m)
   tab = start_game()
   expect flash_from_cut(tab) > 200
   wait(2s)
@@ -21,6 +22,7 @@ test "a cut letter flashes, and then nothing is left to make it look lit" {
 }
 
 test "there's no flash for someone who has asked for less motion" {
+  set_time_limit(2m)
   tab = start_game()
   tab.set_reduced_motion(true)
   tab.reload()

@@ -5,6 +5,7 @@ import ./rules/spelling { count_slowly, tubes_of }
 with test_tabs
 
 test "pointing at a word goes through its routes" {
+  set_time_limit(2m)
   tab = start_game()
   word = tab.texts(css(".blue .word strong"))[0]
   total = count_slowly(tubes_of(spoken_letters(tab)), word)
@@ -36,6 +37,7 @@ test "the sign shows just the letters that a word can use in its side's color" {
 }
 
 test "a tapped word stays on show until it's tapped again, or a circuit is cut" {
+  set_time_limit(2m)
   tab = start_game()
   word = css(".pink li:first-child .word")
   tab.tap(word)

@@ -53,3 +53,11 @@ test "the longest and most repetitive sign is still dealt" {
   sign = Sign.read("EATSR".repeat(18))
   expect_playable(deal(sign, 1), sign)
 }
+
+// A link holds only the sign and the seed, so a change that fails this breaks every shared link.
+test "a seed still gives the deal that it used to" {
+  dealt = deal(Sign.read("Little Tahiti Inn\nTwin suites, tiki torches"), 1)
+  expect dealt.pink_words == ["TEST", "LANCE", "STIR", "HIKE", "STORE"]
+  expect dealt.blue_words == ["TWICE", "TENOR", "NEST", "EAST", "TUSK"]
+  expect dealt.sockets[2].circuit == 11
+}

@@ -78,7 +78,7 @@ pub fn Game.cut(edit self, circuit: Int) -> Bool {
       and was.outcome() is none)
   claim if not result { identical(self, was) }
   claim if result {
-    @deal == was.deal and @cuts == was.cuts + [circuit] and @mover() == was.mover().other()
+    @deal == was.deal and @cuts == was.cuts + [circuit] and @mover() != was.mover()
   }
 
   // The letters on that circuit go dark, and no other letter changes.
