@@ -113,8 +113,6 @@ pub proof fn spare_route_saves_word(
   require is_spelling(before.tubes(), word, places)
   require every place in places { before.deal.sockets[place].circuit != circuit }
   claim is_readable(after.tubes(), word)
-
-  prove is_spelling(after.tubes(), word, places)
 }
 
 pub proof fn dead_word_stays_dead(before: Game, after: Game, later_cuts: [Int], word: Str) {

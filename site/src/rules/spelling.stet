@@ -22,18 +22,12 @@ pub fn count_spellings(tubes: [Tube], word: [u8]) -> Int {
   var ways = List.filled(word.size + 1, 0)
   ways[0] = 1
   for at, tube in tubes {
-    invariant ways.size == word.size + 1
     invariant every n in 0..=word.size { ways[n] == spellings_within(tubes, word, at, n).size }
 
     if not tube.is_lit { continue }
 
     // Going backward stops one tube from giving both halves of a double letter.
     for i in reverse 0..word.size {
-      invariant ways.size == word.size + 1
-      invariant every n in 0..=word.size {
-        ways[n] == spellings_within(tubes, word, if n > i { at + 1 } else { at }, n).size
-      }
-
       if word[i] == tube.letter { ways[i + 1] += ways[i] }
     }
   }
@@ -71,9 +65,6 @@ pub fn is_readable(tubes: [Tube], word: [u8]) -> Bool {
   claim result == any places: List<Int> { is_spelling(tubes, word, places) }
 
   proof spellings_are_exact(tubes, word)
-  prove if all_spellings(tubes, word).size > 0 {
-    is_spelling(tubes, word, all_spellings(tubes, word)[0])
-  }
 
   count_spellings(tubes, word) > 0
 }

@@ -77,7 +77,6 @@ proof fn lists_each_spelling(tubes: [Tube], word: [u8], end: Int, length: Int, p
   if length > 0 {
     if places[length - 1] == end - 1 {
       lists_each_spelling(tubes, word, end - 1, length - 1, places[..length - 1])
-      prove places == places[..length - 1] + [end - 1]
     } else {
       lists_each_spelling(tubes, word, end - 1, length, places)
     }
@@ -96,6 +95,5 @@ proof fn lists_none_twice(tubes: [Tube], word: [u8], end: Int, length: Int) {
     lists_none_twice(tubes, word, end - 1, length)
     lists_none_twice(tubes, word, end - 1, length - 1)
     lists_only_spellings(tubes, word, end - 1, length)
-    lists_only_spellings(tubes, word, end - 1, length - 1)
   }
 }
