@@ -32,6 +32,8 @@ test "the game that's dealt has the sign and the opponent that were chosen" {
   expect tab.name_of(css(".neon-sign")) == "A neon sign that says REST CAMP"
   expect tab.texts(css(".word-list h2")) == ["You", "Electrician"]
   expect tab.count(css(".word")) == 10 and tab.count(css(".breaker")) == 8
+  expect tab.texts(css(".routes")) == List.filled(10, Text("1 route"))
+  expect tab.texts(css(".word-list header p")) == ["5 of 5 lit", "5 of 5 lit"]
   tab.click("New sign")
   expect tab.value("Your sign") == "Rest camp" and tab.is_checked("Electrician")
 }

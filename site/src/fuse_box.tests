@@ -1,5 +1,5 @@
 import random
-import test_tabs { css, wait }
+import test_tabs { BrowserTab, css, wait }
 import ./helpers { news, start_game, test_sign, thrown, word_rows }
 import ./rules/dealer
 import ./rules/game { Game, Outcome }
@@ -18,6 +18,12 @@ fn cuts_ending_in(outcome: Outcome) -> List<Text> {
   }
 }
 
+// Reads the upright of the N, on the small sign between the poles.
+fn says_no_vacancy(tab: BrowserTab) -> Bool {
+  scale = tab.bounding_box(css("#sign")).width / 900.0
+  tab.color_at(css("#sign"), 310.0 * scale, 640.0 * scale).r > 200
+}
+
 test "a draw is announced, and a double click on the last cut doesn't dismiss it" {
   set_time_limit(2m)
   cuts = cuts_ending_in(:draw)
@@ -30,10 +36,11 @@ test "a win shows the last word standing, and the deal can be replayed" {
   set_time_limit(2m)
   tab = start_game(rival: "clerk", cuts: cuts_ending_in(:won(:pink)).join("."))
   words = tab.texts(css(".word strong"))
-  expect news(tab).starts_with("You win!")
+  expect news(tab).starts_with("You win!") and says_no_vacancy(tab)
   expect tab.has_text(css(".tip"), tab.texts(css(".pink .traced strong"))[0])
   tab.double_click("Replay this deal")
   expect thrown(tab).is_empty() and tab.texts(css(".word strong")) == words
+  expect not says_no_vacancy(tab)
 }
 
 test "a loser is shown a cut that would have won, and can go back to make it" {

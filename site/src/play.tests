@@ -153,6 +153,7 @@ test "Undo goes back to the player's own turn, even while the rival is aiming" {
   expect tab.is_disabled("Undo")
   for pause in [1500ms, 3s] {
     tab.click("Circuit 1")
+    expect tab.count(css(".breaker.aimed")) == 0
     wait(pause)
     tab.click("Undo")
     wait(3s)
