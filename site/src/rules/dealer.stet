@@ -2,7 +2,7 @@
 import random { Rng }
 import ./deal { Deal, Socket, tubes_of }
 import ./game { Game }
-import ./sign { Refusal, Sign, words_needed, words_per_side }
+import ./sign { Refusal, Sign, words_per_side }
 import ./solver { Solver, most_circuits }
 import ./spelling { count_spellings }
 
@@ -24,7 +24,7 @@ type Assessment { deal: Deal, lean: Int, effort: Int }
 
 // Looks for a close game: one that Pink, who goes first, can win, but only by starting well.
 pub fn deal(sign: Sign, seed: Int) -> Deal fails Refusal {
-  claim fails == (sign.hidden_words().size < words_needed)
+  claim fails == (sign.hidden_words().size < 10)
 
   supply = sign.word_supply()
   var rng = random.new(seed)

@@ -1,6 +1,8 @@
 // Turns what someone has typed into a sign, or says why it can't be one.
 import ./dictionary
-import ./spelling { Tube }
+import ./spelling { Tube, is_spelling }
+
+part sign_proof
 
 pub const most_characters = 90
 pub const most_lines = 5
@@ -17,16 +19,56 @@ pub type Refusal =
   | too_many_lines
   | too_few_words(List<Text>)
 
-// The lines are in capitals. None is blank, and there's one space between words.
 pub type Sign { pub readonly lines: List<Text> }
+  claim fits_board(@lines)
+  claim every line in @lines { line.size > 0 and is_well_spaced(line) }
+
+// A line break counts as one of the 90 characters.
+spec fn fits_board(lines: [Text]) -> Bool {
+  1 <= lines.size <= 5
+    and lines.join(" ").size <= 90
+    and every line in lines { all_have_tubes(line) }
+}
+
+spec fn all_have_tubes(line: [u8]) -> Bool {
+  every byte in line { byte is 'A'..='Z' | ' ' or ornaments.bytes.has(byte) }
+}
+
+// Every space is between two words.
+spec fn is_well_spaced(line: [u8]) -> Bool {
+  every at, byte in line {
+    if byte == ' ' { 0 < at < line.size - 1 and line[at + 1] != ' ' }
+  }
+}
+
+// The letters of a text in the order that they're written, as capitals.
+pub spec fn letters_in(text: [u8]) -> [u8] {
+  text.filter(byte => byte is 'A'..='Z' | 'a'..='z').map(byte => byte.upper_ascii())
+}
 
 pub fn Sign.read(typed: Str) -> Sign fails Refusal {
-  lines = typed.lines().map(tidy).filter(line => not line.is_empty())
+  spec tidied = tidy_lines(typed)
+  claim succeeds == fits_board(tidied)
+  claim if succeeds {
+    result.lines == tidied and result.letters() == letters_in(typed)
+  }
+
+  // The reason that's given is a true one.
+  claim if fails refusal {
+    match refusal {
+      :blank => tidied.is_empty()
+      :no_tube_for(character) => not has_tube(character)
+        and any line in tidied { line.chars.has(character) }
+      :too_long(characters) => characters == tidied.join(" ").size > 90
+      :too_many_lines => tidied.size > 5
+      :too_few_words(_) => false
+    }
+  }
+
+  lines = tidy_lines(typed)
   if lines.is_empty() { fail Refusal.blank }
   for line in lines {
-    for character in line.chars {
-      if not has_tube(character) { fail Refusal.no_tube_for(character) }
-    }
+    if first_without_tube(line) is some(character) { fail Refusal.no_tube_for(character) }
   }
 
   characters = lines.join(" ").size
@@ -35,13 +77,47 @@ pub fn Sign.read(typed: Str) -> Sign fails Refusal {
   Sign { lines }
 }
 
+fn tidy_lines(typed: Str) -> List<Text> {
+  claim every line in result { line.size > 0 and is_well_spaced(line) }
+  claim result.flat_map(line => letters_in(line)) == letters_in(typed)
+
+  proof lines_keep_letters(typed)
+  prove typed.lines().flat_map(line => letters_in(line)) == letters_in(typed)
+
+  tidied = typed.lines().map(tidy)
+  proof flat_map_same(tidied, line => letters_in(line), typed.lines(), line => letters_in(line))
+  proof filter_flat_map(tidied, line => not line.is_empty(), line => letters_in(line))
+  tidied.filter(line => not line.is_empty())
+}
+
 // A phone curls apostrophes and lengthens dashes as they're typed, so this undoes that.
 fn tidy(line: Str) -> Text {
+  claim is_well_spaced(result) and letters_in(result) == letters_in(line)
+
   plain = line.replace("’", "'").replace("‘", "'").replace("–", "-").replace("—", "-")
-  plain.upper_ascii().words().list().join(" ")
+  capitals = plain.upper_ascii()
+  words = capitals.words().list()
+  proof capitals_keep_letters(plain, capitals)
+  proof words_keep_letters(capitals)
+  proof joining_keeps_letters(words, " ")
+  proof joined_words_are_well_spaced(words)
+  words.join(" ")
+}
+
+fn first_without_tube(line: Str) -> Char? {
+  claim (result is none) == all_have_tubes(line)
+  claim if result is some(character) { line.chars.has(character) and not has_tube(character) }
+
+  for character in line.chars {
+    if not has_tube(character) { return character }
+  }
+
+  none
 }
 
 fn has_tube(character: Char) -> Bool {
+  claim result == (Int(character) < 128 and all_have_tubes([u8(Int(character))]))
+
   character is 'A'..='Z' | ' ' or ornaments.contains("{character}")
 }
 
@@ -50,16 +126,35 @@ pub fn is_letter(byte: u8) -> Bool { byte is 'A'..='Z' }
 pub fn Sign.text(self) -> Text { @lines.join("\n") }
 
 // The letters in reading order, which runs on from each line to the next.
-pub fn Sign.letters(self) -> List<u8> { @text().bytes.filter(is_letter) }
+pub fn Sign.letters(self) -> List<u8> {
+  claim result == @lines.flat_map(line => letters_in(line))
+  claim result.size <= 90
+
+  proof joining_keeps_letters(@lines, "\n")
+  proof joined_lines_are_capitals(@lines)
+  proof capitals_are_their_own_letters(@text())
+
+  @text().bytes.filter(is_letter)
+}
+
+// Whether some choice of these letters spells the word, when all of them are lit.
+pub spec fn is_hidden_in(letters: [u8], word: [u8]) -> Bool {
+  any places: List<Int> {
+    is_spelling(letters.map(letter => Tube { letter }), word, places)
+  }
+}
 
 pub fn Sign.hidden_words(self) -> List<Text> {
+  claim result == dictionary.words.filter(word => is_hidden_in(@letters(), word))
+
   dictionary.words_within(@letters().map(letter => Tube { letter }))
 }
 
 // The words to deal from. It's refused if, and only if, there are too few to fill both lists.
 pub fn Sign.word_supply(self) -> List<Text> fails Refusal {
-  claim fails == (@hidden_words().size < words_needed)
+  claim fails == (@hidden_words().size < 10)
   claim if succeeds { result == @hidden_words() }
+  claim if fails refusal { refusal == :too_few_words(@hidden_words()) }
 
   found = @hidden_words()
   if found.size < words_needed { fail Refusal.too_few_words(found) }

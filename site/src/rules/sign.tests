@@ -38,3 +38,60 @@ test "a sign reads back from its own text" (typed: Text) {
   sign = Sign.read(typed) catch _ { return }
   expect Sign.read(sign.text()) == sign
 }
+
+// Tidies a key at a time, without any of the calls that Sign.read makes.
+fn tidy_slowly(keys: [Str]) -> List<Text> {
+  var lines = List<Text>(), line = "", owes_space = false
+  for key in keys + ["\n"] {
+    if key is "\n" | "\r\n" {
+      if line != "" { lines.push(line) }
+      (line, owes_space) = ("", false)
+    } else if key is " " | "\t" {
+      owes_space = line != ""
+    } else {
+      if owes_space { line.add(" ") }
+      owes_space = false
+      line.add(match key {
+        "a" => "A"
+        "z" => "Z"
+        "’" | "‘" => "'"
+        "–" | "—" => "-"
+        else => key
+      })
+    }
+  }
+
+  lines
+}
+
+const keyboard: List<Str> = [
+  "a", "z", "M", "7", "&", "*", "’", "‘", "–", "—", " ", " ", " ", "\t", "\n", "\r\n",
+]
+
+test "ornaments and line breaks stay where they were typed, and a link's text reads back" (
+  presses: [u8; 24],
+) {
+  keys = presses.map(press => keyboard[Int(press) % keyboard.size])
+  lines = tidy_slowly(keys)
+  sign = Sign.read(keys.join("")) catch refusal {
+    expect refusal == if lines.is_empty() { :blank } else { :too_many_lines }
+    expect lines.size is not 1..=5
+    return
+  }
+
+  expect sign.lines == lines and Sign.read(sign.text()) == sign
+}
+
+test "the keys that have tubes are the letters, the digits and plain punctuation" {
+  typed = List.filled_by(94, at => u8('!' + at)).filter(key => {
+    (Sign.read([key].utf8_lossy()) catch _ { none }) is not none
+  })
+
+  expect typed.filter(key => not is_letter(key.upper_ascii())) == "!$&'*,-./0123456789:?".bytes
+  expect typed.count(key => is_letter(key.upper_ascii())) == 52
+}
+
+test "a line break counts as a character, and spare spaces don't" {
+  expect refusal_of("  STARLITE   ".repeat(10)) == "accepted"
+  expect refusal_of(("STARLITE*".repeat(5) + "\n").repeat(2)).starts_with("That's 91 characters")
+}
