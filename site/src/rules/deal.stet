@@ -1,6 +1,6 @@
 // A deal is all that's settled before the first turn: how the sign is wired, and who has which
 // words.
-import ./spelling { Tube, is_readable }
+import ./spelling { Tube, is_readable, is_spelling }
 
 pub table Side | label: Str {
   pink         | "Pink"
@@ -21,17 +21,23 @@ pub type Deal {
   pub readonly pink_words: List<Text>,
   pub readonly blue_words: List<Text>,
 }
-  // Every letter is on a circuit, and every circuit feeds a letter.
-  claim every socket in @sockets { 1 <= socket.circuit <= @circuit_count }
-  claim every circuit in 1..=@circuit_count {
-    any socket in @sockets { socket.circuit == circuit }
-  }
-  // The lists are equally long, no word is dealt twice, and each can be read on the lit sign.
-  claim @pink_words.size == @blue_words.size > 0
-  claim (@pink_words + @blue_words).all_distinct(word => word)
-  claim every word in @pink_words + @blue_words {
-    word.size > 0 and is_readable(tubes_of(@sockets, []), word)
-  }
+  claim is_fully_wired(@sockets, @circuit_count)
+  claim are_playable(@sockets, @pink_words, @blue_words)
+
+// Every letter is on a circuit, and every circuit feeds a letter.
+pub spec fn is_fully_wired(sockets: [Socket], circuit_count: Int) -> Bool {
+  (every socket in sockets { 1 <= socket.circuit <= circuit_count })
+    and every circuit in 1..=circuit_count {
+      any socket in sockets { socket.circuit == circuit }
+    }
+}
+
+// The lists are equally long, no word is dealt twice, and each can be read on the lit sign.
+spec fn are_playable(sockets: [Socket], pink_words: [Text], blue_words: [Text]) -> Bool {
+  pink_words.size == blue_words.size > 0
+    and (pink_words + blue_words).all_distinct(word => word)
+    and every word in pink_words + blue_words { word.size > 0 and outlasts(sockets, [], word) }
+}
 
 // Returns none unless the parts make a playable deal.
 pub fn Deal.of(
@@ -40,6 +46,16 @@ pub fn Deal.of(
   pink_words: [Text],
   blue_words: [Text],
 ) -> Deal? {
+  claim if result is some(deal) {
+    deal.sockets == sockets
+      and deal.circuit_count == circuit_count
+      and deal.pink_words == pink_words
+      and deal.blue_words == blue_words
+  }
+
+  claim (result is not none)
+    == (is_fully_wired(sockets, circuit_count) and are_playable(sockets, pink_words, blue_words))
+
   if sockets.any(socket => socket.circuit < 1 or socket.circuit > circuit_count) { return none }
   for circuit in 1..=circuit_count {
     if not sockets.any(socket => socket.circuit == circuit) { return none }
@@ -60,6 +76,13 @@ pub fn Deal.words(self, side: Side) -> [Text] {
     :pink => @pink_words
     :blue => @blue_words
   }
+}
+
+// Whether some ordered choice of lit letters spells the word, when these circuits have been cut.
+pub spec fn outlasts(sockets: [Socket], cuts: [Int], word: [u8]) -> Bool {
+  tubes =
+    sockets.map(socket => Tube { letter: socket.letter, is_lit: not cuts.has(socket.circuit) })
+  any places: List<Int> { is_spelling(tubes, word, places) }
 }
 
 // The sign as it looks when these circuits have been cut.
