@@ -42,7 +42,7 @@ pub fn deal_again() {
 }
 
 pub fn rewind(turns: Int) {
-  if @current is some(round) { show(Round { ..round, game: round.game.rewound(turns) }) }
+  if @current is some(round) { show(round.rewound(turns)) }
 }
 
 pub fn undo() {
@@ -73,7 +73,7 @@ pub fn press(circuit: Int, click_count: Int) {
 }
 
 fn cut(circuit: Int) {
-  if edit @current is some(round) and round.game.cut(circuit) {
+  if edit @current is some(round) and round.cut(circuit) {
     @is_armed = false
     @cuts_made += 1
   }

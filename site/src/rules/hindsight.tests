@@ -1,6 +1,6 @@
 import random
 import ./game { played }
-import ./round { tartan }
+import ./round { round_of, tartan }
 import ./solver { slow_ending, small_game }
 
 test "a missed win is found" {
@@ -16,9 +16,9 @@ test "there's nothing to regret in a win over a rival, or before the end" {
 }
 
 test "the better cut really does force its ending, and the played one doesn't" (seed: Int) {
-  var round = Round { ..tartan(none, []), game: small_game(seed) }
+  var round = round_of(small_game(seed), none)
   var rng = random.new(seed)
-  while round.game.outcome() is none { _ = round.game.cut(rng.between(1, 6)) }
+  while round.game.outcome() is none { _ = round.cut(rng.between(1, 6)) }
   slip = last_slip(round) else return
   before = round.game.rewound(slip.turns)
   expect slow_ending(played(before, [slip.better])) == slip.ending

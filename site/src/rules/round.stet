@@ -1,15 +1,52 @@
 // A game, with all that it was set up from.
 import ./deal { Side }
-import ./dealer
+import ./dealer { has_letters_of, is_full_size }
 import ./game { Game, side_for_turn }
 import ./rival { Rival }
 import ./sign { Refusal, Sign }
 
 // A rival plays Blue. With none, two people share the screen.
-pub data Round { sign: Sign, seed: Int, rival: Rival?, game: Game }
+pub type Round {
+  pub readonly sign: Sign,
+  pub readonly seed: Int,
+  pub readonly rival: Rival?,
+  pub readonly game: Game,
+}
+  // The game is played on this sign, and the solver has room for it.
+  claim has_letters_of(@game.deal, @sign) and @game.deal.circuit_count <= 16
+
+// Only the cuts differ, so a link to either round opens the same deal.
+spec fn is_same_setup(a: Round, b: Round) -> Bool {
+  a.sign == b.sign and a.seed == b.seed and a.rival == b.rival and a.game.deal == b.game.deal
+}
 
 pub fn Round.new(sign: Sign, seed: Int, rival: Rival?) -> Round fails Refusal {
+  claim fails == (sign.hidden_words().size < 10)
+  claim if succeeds {
+    result.sign == sign and result.seed == seed and result.rival == rival
+  }
+
+  claim if succeeds {
+    result.game == Game(dealer.deal(sign, seed)) and is_full_size(result.game.deal)
+  }
+
   Round { sign, seed, rival, game: Game(dealer.deal(sign, seed)) }
+}
+
+// Returns false, and changes nothing, if that circuit can't be cut.
+pub fn Round.cut(edit self, circuit: Int) -> Bool {
+  claim result == (old @game).can_cut(circuit) and is_same_setup(self, old self)
+  claim @game.cuts == if result { old @game.cuts + [circuit] } else { old @game.cuts }
+
+  @game.cut(circuit)
+}
+
+// The round as it stood after this many turns.
+pub fn Round.rewound(self, turns: Int) -> Round {
+  require 0 <= turns <= @game.cuts.size
+  claim is_same_setup(result, self) and result.game.cuts == @game.cuts[..turns]
+
+  Round { ..self, game: @game.rewound(turns) }
 }
 
 pub fn Round.is_person(self, side: Side) -> Bool { @rival is none or side == :pink }
@@ -28,6 +65,14 @@ pub fn Round.name(self, side: Side) -> Text {
 
 // How many turns had been played when a person last cut. Undo goes back to there.
 pub fn Round.last_choice(self) -> Int? {
+  claim if result is some(turns) {
+    0 <= turns < @game.cuts.size and @is_person(side_for_turn(turns))
+  }
+
+  claim every later in (result else -1) + 1..@game.cuts.size {
+    not @is_person(side_for_turn(later))
+  }
+
   for turns in reverse 0..@game.cuts.size {
     if @is_person(side_for_turn(turns)) { return turns }
   }
@@ -40,8 +85,10 @@ pub fn Round.record(self) -> Text { @game.cuts.map(circuit => "{circuit}").join(
 
 // Makes a record's cuts. Anyone can edit a link, so it stops at the first that the rules refuse.
 pub fn Round.replay(edit self, record: Str) {
+  claim is_same_setup(self, old self) and (old @game.cuts).is_prefix_of(@game.cuts)
+
   for part in record.split('.') {
     circuit = part.to_int() else return
-    if not @game.cut(circuit) { return }
+    if not @cut(circuit) { return }
   }
 }

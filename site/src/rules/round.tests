@@ -9,6 +9,12 @@ pub fn tartan(rival: Rival?, cuts: [Int]) -> Round {
   Round { sign: Sign.read("Tatar nan"), seed: 0, rival, game: played(game, cuts) }
 }
 
+// A round whose sign is just the game's letters.
+pub fn round_of(game: Game, rival: Rival?) -> Round {
+  sign = Sign.read(game.deal.sockets.map(socket => socket.letter).utf8_lossy())
+  Round { sign, seed: 0, rival, game }
+}
+
 test "a rival only ever plays Blue, and nobody plays after the end" {
   expect tartan(none, [1]).awaits_person() and not tartan(none, [1]).awaits_rival()
   expect tartan(:clerk, []).awaits_person() and not tartan(:clerk, []).awaits_rival()
@@ -32,4 +38,13 @@ test "undo takes back a rival's reply along with the cut before it" {
   expect tartan(:clerk, []).last_choice() is none
   expect tartan(:clerk, [2, 6]).last_choice() == 0 and tartan(:clerk, [2, 6, 1]).last_choice() == 2
   expect tartan(none, [2, 6]).last_choice() == 1
+}
+
+test "a sign, a seed and a record bring back the same round" (cuts: [u8; 6], seed: Int) {
+  var round = Round(Sign.read("Rest camp\n& spa"), seed, :manager)
+  start = copy round
+  for cut in cuts { _ = round.cut(Int(cut) % 13) }
+  var reopened = Round(Sign.read(round.sign.text()), round.seed, round.rival)
+  reopened.replay(round.record())
+  expect reopened == round and round.rewound(0) == start
 }
