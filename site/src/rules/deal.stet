@@ -78,11 +78,14 @@ pub fn Deal.words(self, side: Side) -> [Text] {
   }
 }
 
+// This is tubes_of, for proofs about cuts that the code never makes.
+pub spec fn tubes_after(sockets: [Socket], cuts: [Int]) -> [Tube] {
+  sockets.map(socket => Tube { letter: socket.letter, is_lit: not cuts.has(socket.circuit) })
+}
+
 // Whether some ordered choice of lit letters spells the word, when these circuits have been cut.
 pub spec fn outlasts(sockets: [Socket], cuts: [Int], word: [u8]) -> Bool {
-  tubes =
-    sockets.map(socket => Tube { letter: socket.letter, is_lit: not cuts.has(socket.circuit) })
-  any places: List<Int> { is_spelling(tubes, word, places) }
+  any places: List<Int> { is_spelling(tubes_after(sockets, cuts), word, places) }
 }
 
 // The sign as it looks when these circuits have been cut.

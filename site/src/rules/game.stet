@@ -25,6 +25,10 @@ pub fn Game.tubes(self) -> List<Tube> { tubes_of(@deal.sockets, @cuts) }
 
 // The circuits that haven't been cut.
 pub fn Game.live_circuits(self) -> List<Int> {
+  claim every circuit: Int {
+    result.has(circuit) == (1 <= circuit <= @deal.circuit_count and not @cuts.has(circuit))
+  }
+
   var circuits = List<Int>()
   for circuit in 1..=@deal.circuit_count {
     if not @cuts.has(circuit) { circuits.push(circuit) }

@@ -1,18 +1,44 @@
 // The figures that the page shows and the computer plays by: how many routes each word has, and
 // how many a cut would leave it.
-import ./deal { Side, tubes_of }
+import ./deal { Side, Socket, tubes_after, tubes_of }
 import ./game { Game }
 import ./spelling { count_spellings, nth_spelling, places_in_use }
-import ./spelling_proof { all_spellings }
+import ./spelling_proof {
+  all_spellings, dimming_loses_its_spellings, spellings_are_exact, stays_lit,
+}
 
 // `after` is what would be left after the cut that's being weighed, if there is one.
 pub data Tally { key word: Text, at_start: Int, now: Int, after: Int }
+
+// How many of a word's routes have a letter on this circuit.
+pub spec fn routes_carried(game: Game, word: Str, circuit: Int) -> Int {
+  all_spellings(game.tubes(), word)
+    .count(places => uses_circuit(game.deal.sockets, places, circuit))
+}
+
+spec fn uses_circuit(sockets: [Socket], places: [Int], circuit: Int) -> Bool {
+  any place in places { sockets.get(place)?.circuit == circuit }
+}
+
+// A cut takes away just the routes that its circuit carries.
+pub proof fn cut_loses_routes_carried(game: Game, word: Str, circuit: Int) {
+  spec after = tubes_after(game.deal.sockets, game.cuts + [circuit])
+  claim all_spellings(game.tubes(), word).size - all_spellings(after, word).size
+    == routes_carried(game, word, circuit)
+
+  dimming_loses_its_spellings(game.tubes(), after, word)
+  spellings_are_exact(game.tubes(), word)
+  prove every places in all_spellings(game.tubes(), word) {
+    stays_lit(after, places) != uses_circuit(game.deal.sockets, places, circuit)
+  }
+}
 
 pub fn tallies(game: Game, side: Side, cut: Int?) -> List<Tally> {
   spec sockets = game.deal.sockets
   claim result.size == game.deal.words(side).size
   claim every at, word in game.deal.words(side) {
     result[at].word == word
+      and result[at].at_start == all_spellings(tubes_of(sockets, []), word).size
       and result[at].now == all_spellings(game.tubes(), word).size
       and match cut {
         some(circuit) =>
@@ -69,13 +95,28 @@ pub data WeakSpot { circuit: Int, routes: Int }
 
 // The circuit that carries the most of a word's routes.
 pub fn weak_spot(game: Game, word: Str) -> WeakSpot? {
-  total = count_spellings(game.tubes(), word)
-  spots = game.live_circuits().map(circuit => {
-    left = count_spellings(tubes_of(game.deal.sockets, copy game.cuts + [circuit]), word)
-    WeakSpot { circuit, routes: total - left }
-  })
+  claim (result is none) == game.live_circuits().is_empty()
+  claim if result is some(spot) {
+    game.live_circuits().has(spot.circuit)
+      and spot.routes == routes_carried(game, word, spot.circuit)
+      and every circuit in game.live_circuits() {
+        routes_carried(game, word, circuit) <= spot.routes
+      }
+  }
 
+  total = count_spellings(game.tubes(), word)
+  spots = game.live_circuits().map(circuit => spot_at(game, word, total, circuit))
   copy spots.min_by(spot => -spot.routes)
+}
+
+fn spot_at(game: Game, word: Str, total: Int, circuit: Int) -> WeakSpot {
+  proved require total == all_spellings(game.tubes(), word).size
+  claim result.circuit == circuit and result.routes == routes_carried(game, word, circuit)
+
+  proof cut_loses_routes_carried(game, word, circuit)
+
+  left = count_spellings(tubes_of(game.deal.sockets, copy game.cuts + [circuit]), word)
+  WeakSpot { circuit, routes: total - left }
 }
 
 // The winner's sturdiest word.

@@ -97,3 +97,52 @@ proof fn lists_none_twice(tubes: [Tube], word: [u8], end: Int, length: Int) {
     lists_only_spellings(tubes, word, end - 1, length)
   }
 }
+
+// `after` is the same sign as `before`, with some more of its tubes dark.
+pub spec fn is_dimmed(before: [Tube], after: [Tube]) -> Bool {
+  after.size == before.size and every at, tube in after {
+    tube.letter == before[at].letter and (before[at].is_lit or not tube.is_lit)
+  }
+}
+
+pub spec fn stays_lit(after: [Tube], places: [Int]) -> Bool {
+  every place in places { 0 <= place < after.size and after[place].is_lit }
+}
+
+// Darkening tubes loses just the spellings that used one of them, and loses each of those once.
+pub proof fn dimming_loses_its_spellings(before: [Tube], after: [Tube], word: [u8]) {
+  require is_dimmed(before, after)
+
+  spec listed = all_spellings(before, word)
+  claim listed.size - all_spellings(after, word).size
+    == listed.count(places => not stays_lit(after, places))
+
+  dimming_filters_spellings(before, after, word, before.size, word.size)
+}
+
+proof fn dimming_filters_spellings(
+  before: [Tube],
+  after: [Tube],
+  word: [u8],
+  end: Int,
+  length: Int,
+) {
+  require is_dimmed(before, after), 0 <= end <= before.size, 0 <= length <= word.size
+  claim spellings_within(after, word, end, length).size
+    == spellings_within(before, word, end, length).count(places => stays_lit(after, places))
+
+  if end > 0 and length > 0 {
+    dimming_filters_spellings(before, after, word, end - 1, length)
+    dimming_filters_spellings(before, after, word, end - 1, length - 1)
+    extending_stays_lit(after, spellings_within(before, word, end - 1, length - 1), end - 1)
+  }
+}
+
+proof fn extending_stays_lit(after: [Tube], starts: [[Int]], last: Int) {
+  require 0 <= last < after.size
+  claim starts.map(places => places + [last]).count(places => stays_lit(after, places))
+    == if after[last].is_lit { starts.count(places => stays_lit(after, places)) } else { 0 }
+  decreases starts.size
+
+  if starts.size > 0 { extending_stays_lit(after, starts[..starts.size - 1], last) }
+}
