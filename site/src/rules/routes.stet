@@ -2,7 +2,7 @@
 // how many a cut would leave it.
 import ./deal { Side, Socket, tubes_after, tubes_of }
 import ./game { Game }
-import ./spelling { count_spellings, nth_spelling, places_in_use }
+import ./spelling { count_spellings, is_in_use, is_spelling, nth_spelling, places_in_use }
 import ./spelling_proof {
   all_spellings, dimming_loses_its_spellings, spellings_are_exact, stays_lit,
 }
@@ -76,6 +76,20 @@ pub data Trace {
 
 // Each step goes on to the next route, and round again. A dead word has no trace.
 pub fn trace_word(game: Game, word: Str, step: Int) -> Trace? {
+  spec routes = all_spellings(game.tubes(), word)
+  spec is_dealt = game.deal.pink_words.has(word) or game.deal.blue_words.has(word)
+  claim (result is not none) == (is_dealt and routes.size > 0)
+  claim if result is some(traced) {
+    traced.word == word
+      and game.deal.words(traced.side).has(word)
+      and traced.total == routes.size
+      and every at: Int { traced.in_use.has(at) == is_in_use(game.tubes(), word, at) }
+  }
+
+  claim if result is some(traced) and step >= 0 {
+    1 <= traced.number <= traced.total and is_spelling(game.tubes(), word, traced.route)
+  }
+
   side = try Side.all.first_where(side => game.deal.words(side).has(word))
   tubes = game.tubes()
   total = count_spellings(tubes, word)

@@ -62,3 +62,14 @@ test "a weak spot is the lowest of the circuits that carry most of the listed ro
     _ = game.cut(rng.between(1, 6))
   }
 }
+
+test "a trace shows each listed route in turn, and starts again after the last" (seed: Int) {
+  game = played(small_game(seed), [1 + seed.floor_mod(6)])
+  for word in game.deal.pink_words + game.deal.blue_words {
+    routes = list_routes(game, word)
+    for step, route in routes + routes {
+      traced = trace_word(game, word, step) else panic("{word} has no trace")
+      expect traced.route == route and routes[traced.number - 1] == route
+    }
+  }
+}

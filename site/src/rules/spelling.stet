@@ -1,6 +1,9 @@
 // Reads words in a row of neon letters. A spelling, which the page calls a route, is a choice of
 // lit letters that gives the word when it's read from left to right.
-import ./spelling_proof { all_spellings, spellings_are_exact, spellings_within }
+import ./spelling_proof {
+  all_spellings, first_tube_splits_spellings, spellings_are_exact, spellings_within,
+  tube_is_missed_if_used,
+}
 
 pub data Tube { letter: u8, is_lit: Bool = true }
 
@@ -37,9 +40,21 @@ pub fn count_spellings(tubes: [Tube], word: [u8]) -> Int {
 
 // The spelling that has this index, when they're sorted by their places.
 pub fn nth_spelling(tubes: [Tube], word: [u8], index: Int) -> List<Int> {
+  spec exists = 0 <= index < all_spellings(tubes, word).size
+  claim if exists { is_spelling(tubes, word, result) }
+
   var places = List<Int>(), to_skip = index
   for at, tube in tubes {
+    invariant places.size <= word.size and is_spelling(tubes, word[..places.size], places)
+    invariant every place in places { place < at }
+    invariant if exists {
+      0 <= to_skip < all_spellings(tubes[at..], word[places.size..]).size
+    }
+
     if places.size == word.size { break }
+    proof first_tube_splits_spellings(tubes[at..], word[places.size..])
+    prove tubes[at..][1..] == tubes[at + 1..]
+      and word[places.size..][1..] == word[places.size + 1..]
     if not tube.is_lit or tube.letter != word[places.size] { continue }
     from_here = count_spellings(tubes[at + 1..], word[places.size + 1..])
     if to_skip < from_here { places.push(at) } else { to_skip -= from_here }
@@ -48,12 +63,24 @@ pub fn nth_spelling(tubes: [Tube], word: [u8], index: Int) -> List<Int> {
   places
 }
 
+pub spec fn is_in_use(tubes: [Tube], word: [u8], at: Int) -> Bool {
+  any places: List<Int> { is_spelling(tubes, word, places) and places.has(at) }
+}
+
 // The tubes that at least one spelling uses, which are those that it would miss if they went dark.
 pub fn places_in_use(tubes: [Tube], word: [u8]) -> List<Int> {
+  claim every at: Int { result.has(at) == is_in_use(tubes, word, at) }
+
   total = count_spellings(tubes, word)
   var places = List<Int>(), trial: List<Tube> = tubes
   for at, tube in tubes {
+    invariant trial == tubes
+    invariant every place: Int {
+      places.has(place) == (0 <= place < at and is_in_use(tubes, word, place))
+    }
+
     trial[at].is_lit = false
+    proof tube_is_missed_if_used(tubes, trial, word, at)
     if count_spellings(trial, word) < total { places.push(at) }
     trial[at].is_lit = tube.is_lit
   }

@@ -1,6 +1,6 @@
 // Shows that the counts are exact. It builds a list of all of a word's spellings, which the page
 // never does, and count_spellings claims to return that list's size.
-import ./spelling { Tube, is_spelling }
+import ./spelling { Tube, is_in_use, is_spelling }
 
 // Lists the spellings of the word's first `length` letters in the first `end` tubes.
 pub spec fn spellings_within(tubes: [Tube], word: [u8], end: Int, length: Int) -> [[Int]] {
@@ -145,4 +145,44 @@ proof fn extending_stays_lit(after: [Tube], starts: [[Int]], last: Int) {
   decreases starts.size
 
   if starts.size > 0 { extending_stays_lit(after, starts[..starts.size - 1], last) }
+}
+
+// A spelling either starts at the first tube, or lies wholly after it.
+pub proof fn first_tube_splits_spellings(tubes: [Tube], word: [u8]) {
+  require tubes.size > 0, word.size > 0
+  claim all_spellings(tubes, word).size
+    == all_spellings(tubes[1..], word).size
+      + if tubes[0].is_lit and tubes[0].letter == word[0] {
+        all_spellings(tubes[1..], word[1..]).size
+      } else {
+        0
+      }
+
+  splits_within(tubes, word, tubes.size, word.size)
+}
+
+proof fn splits_within(tubes: [Tube], word: [u8], end: Int, length: Int) {
+  require 1 <= end <= tubes.size, 1 <= length <= word.size
+
+  spec from_first = spellings_within(tubes[1..], word[1..], end - 1, length - 1).size
+  claim spellings_within(tubes, word, end, length).size
+    == spellings_within(tubes[1..], word, end - 1, length).size
+      + if tubes[0].is_lit and tubes[0].letter == word[0] { from_first } else { 0 }
+
+  if end > 1 {
+    splits_within(tubes, word, end - 1, length)
+    if length > 1 { splits_within(tubes, word, end - 1, length - 1) }
+  }
+}
+
+// A word has fewer spellings without a tube just when one of them uses it.
+pub proof fn tube_is_missed_if_used(tubes: [Tube], without: [Tube], word: [u8], at: Int) {
+  require 0 <= at < tubes.size,
+    without == tubes.with_item_at(at, Tube { letter: tubes[at].letter, is_lit: false })
+  claim (all_spellings(without, word).size < all_spellings(tubes, word).size)
+    == is_in_use(tubes, word, at)
+
+  dimming_loses_its_spellings(tubes, without, word)
+  spellings_are_exact(tubes, word)
+  prove every places in all_spellings(tubes, word) { stays_lit(without, places) != places.has(at) }
 }
