@@ -1,7 +1,12 @@
 // Works out how a game ends if both sides play perfectly. A position is just the set of dark
 // circuits, so there are few enough to search them all.
-import ./deal { Deal, Side, Socket }
+import ./deal { Deal, Side, Socket, outlasts, tubes_after }
 import ./game { Game, Outcome, side_for_turn }
+import ./perfect_play { standing }
+import ./spelling { is_spelling }
+import ./spelling_proof { all_spellings, spellings_are_exact, spellings_within }
+
+part solver_proof
 
 // The search keeps an entry for each of 2^16 positions.
 pub const most_circuits = 16
@@ -10,17 +15,23 @@ pub const most_circuits = 16
 type Word { letters: Text, sockets: List<Socket> }
 
 pub type Solver {
+  pub readonly deal: ProofOnly<Deal>,
   circuit_count: Int,
   pink_words: List<Word>,
   blue_words: List<Word>,
   // The index has a bit for each dark circuit.
   solved: List<Outcome?>,
 }
+  claim @circuit_count == @deal.circuit_count <= 16
+  claim are_words_of(@pink_words, @deal.pink_words, @deal.sockets)
+  claim are_words_of(@blue_words, @deal.blue_words, @deal.sockets)
 
 pub fn Solver.new(deal: Deal) -> Solver {
   require deal.circuit_count <= most_circuits
+  claim result.deal == deal
 
   Solver {
+    deal: proof_only(deal),
     circuit_count: deal.circuit_count,
     pink_words: deal.pink_words.map(word => Word(word, deal.sockets)),
     blue_words: deal.blue_words.map(word => Word(word, deal.sockets)),
@@ -78,6 +89,11 @@ fn Solver.try_each_cut(edit self, dark: Int, mover: Side) -> Outcome {
 
 // This is a faster form of Game.outcome.
 fn Solver.outcome(self, dark: Int) -> Outcome? {
+  claim result == standing(@deal, cuts_in(dark))
+
+  proof words_read_as_on_the_sign(@pink_words, @deal.pink_words, @deal.sockets, cuts_in(dark))
+  proof words_read_as_on_the_sign(@blue_words, @deal.blue_words, @deal.sockets, cuts_in(dark))
+
   pink_can_read = @pink_words.any(word => word.survives(dark))
   blue_can_read = @blue_words.any(word => word.survives(dark))
   if pink_can_read and blue_can_read { return none }
@@ -90,8 +106,15 @@ fn Word.new(letters: Str, sockets: [Socket]) -> Word {
 
 // Taking the earliest lit tube for each letter finds a spelling whenever there is one.
 fn Word.survives(self, dark: Int) -> Bool {
+  proved require @letters.size > 0 and every socket in @sockets { 1 <= socket.circuit <= 16 }
+  claim result == is_found(self, cuts_in(dark))
+
   var found = 0
-  for socket in @sockets {
+  for at, socket in @sockets {
+    invariant found == letters_found(@sockets[..at], cuts_in(dark), @letters) < @letters.size
+
+    prove @sockets[..at + 1][..at] == @sockets[..at]
+    proof found_letters_stay_found(@sockets, cuts_in(dark), @letters, at + 1)
     if socket.letter == @letters[found] and (dark & bit_of(socket.circuit)) == 0 { found += 1 }
     if found == @letters.size { return true }
   }
