@@ -1,5 +1,5 @@
 // The turns of a game, and how it ends.
-import ./deal { Deal, Side, tubes_of }
+import ./deal { Deal, Side, outlasts, tubes_after, tubes_of }
 import ./spelling { Tube, is_readable, is_spelling }
 
 pub type Outcome = won(Side) | draw
@@ -8,6 +8,20 @@ pub type Outcome = won(Side) | draw
 pub type Game { pub readonly deal: Deal, pub readonly cuts: List<Int> }
   claim every circuit in @cuts { 1 <= circuit <= @deal.circuit_count }
   claim @cuts.all_distinct(circuit => circuit)
+  // No cut was made after the end.
+  claim every turns in 0..@cuts.size { standing(@deal, @cuts[..turns]) is none }
+
+// How the game has ended after these cuts, or none if it goes on.
+pub spec fn standing(deal: Deal, cuts: [Int]) -> Outcome? {
+  pink_can_read = any word in deal.pink_words { outlasts(deal.sockets, cuts, word) }
+  blue_can_read = any word in deal.blue_words { outlasts(deal.sockets, cuts, word) }
+  match (pink_can_read, blue_can_read) {
+    (true, true) => none
+    (true, false) => :won(:pink)
+    (false, true) => :won(:blue)
+    (false, false) => :draw
+  }
+}
 
 pub fn Game.new(deal: Deal) -> Game {
   claim result.deal == deal and result.cuts.is_empty() and result.outcome() is none
@@ -56,6 +70,9 @@ pub fn Game.outcome(self) -> Outcome? {
   claim (result == :won(:pink)) == (pink_can_read and not blue_can_read)
   claim (result == :won(:blue)) == (blue_can_read and not pink_can_read)
   claim (result == :draw) == (not pink_can_read and not blue_can_read)
+  claim result == standing(@deal, @cuts)
+
+  prove tubes_after(@deal.sockets, @cuts) == @tubes()
 
   match (@has_word(:pink), @has_word(:blue)) {
     (true, true) => none

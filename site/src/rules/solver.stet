@@ -1,8 +1,11 @@
 // Works out how a game ends if both sides play perfectly. A position is just the set of dark
 // circuits, so there are few enough to search them all.
 import ./deal { Deal, Side, Socket, outlasts, tubes_after }
-import ./game { Game, Outcome, side_for_turn }
-import ./perfect_play { standing }
+import ./game { Game, Outcome, side_for_turn, standing }
+import ./perfect_play {
+  are_same_position, mover_after, order_of_cuts_is_ignored, perfect_ending, some_cut_is_perfect,
+  is_perfect_cut,
+}
 import ./spelling { is_spelling }
 import ./spelling_proof { all_spellings, spellings_are_exact, spellings_within }
 
@@ -15,6 +18,7 @@ pub const most_circuits = 16
 type Word { letters: Text, sockets: List<Socket> }
 
 pub type Solver {
+  // The deal that it solves. Only proofs read this, so it isn't stored.
   pub readonly deal: ProofOnly<Deal>,
   circuit_count: Int,
   pink_words: List<Word>,
@@ -25,6 +29,10 @@ pub type Solver {
   claim @circuit_count == @deal.circuit_count <= 16
   claim are_words_of(@pink_words, @deal.pink_words, @deal.sockets)
   claim are_words_of(@blue_words, @deal.blue_words, @deal.sockets)
+  // What it remembers is never wrong.
+  claim every dark, entry in @solved {
+    entry is none or entry == perfect_ending(@deal, cuts_in(dark))
+  }
 
 pub fn Solver.new(deal: Deal) -> Solver {
   require deal.circuit_count <= most_circuits
@@ -41,15 +49,44 @@ pub fn Solver.new(deal: Deal) -> Solver {
 
 // How the game ends after these cuts.
 pub fn Solver.ending(edit self, cuts: [Int]) -> Outcome {
+  proved require cuts.all_distinct(circuit => circuit)
+  proved require every circuit in cuts { 1 <= circuit <= @deal.circuit_count }
+  claim result == perfect_ending(@deal, cuts) and @deal == old @deal
+
+  proof bits_stand_for_cuts(cuts)
+  proof order_of_cuts_is_ignored(@deal, cuts_in(bits_of(cuts)), cuts)
+
   @search(cuts.sum(bit_of), side_for_turn(cuts.size))
 }
 
 // The mover's cuts that lead to the best ending that they can force.
 pub fn Solver.best_cuts(edit self, game: Game) -> List<Int> {
+  proved require game.deal == @deal and standing(game.deal, game.cuts) is none
+  claim every circuit: Int { result.has(circuit) == is_perfect_cut(game, circuit) }
+  claim result.size > 0 and @deal == old @deal
+
+  proof bits_stand_for_cuts(game.cuts)
+  proof some_cut_is_perfect(game)
+
   dark = game.cuts.sum(bit_of)
+  prove dark == bits_of(game.cuts)
   mover = game.mover()
+  circuits = game.live_circuits()
   var best = List<Int>(), best_worth = -1
-  for circuit in game.live_circuits() {
+  for at, circuit in circuits {
+    invariant @deal == old @deal
+      and -1 <= best_worth <= worth_to(mover, perfect_ending(@deal, game.cuts))
+    invariant every tried in circuits[..at] {
+      worth_to(mover, perfect_ending(@deal, game.cuts + [tried])) <= best_worth
+    }
+
+    invariant every tried: Int {
+      best.has(tried)
+        == (circuits[..at].has(tried)
+          and worth_to(mover, perfect_ending(@deal, game.cuts + [tried])) == best_worth)
+    }
+
+    proof next_position(@deal, game.cuts, dark, circuit)
     worth = worth_to(mover, @search(dark | bit_of(circuit), mover.other()))
     if worth > best_worth { best.clear() }
     best_worth = max(best_worth, worth)
@@ -69,6 +106,9 @@ pub fn worth_to(side: Side, outcome: Outcome) -> Int {
 }
 
 fn Solver.search(edit self, dark: Int, mover: Side) -> Outcome {
+  proved require 0 <= dark < 1 << 16 and mover == mover_after(cuts_in(dark))
+  claim result == perfect_ending(@deal, cuts_in(dark)) and @deal == old @deal
+
   if @solved[dark] is some(ending) { return ending }
   ending = @outcome(dark) else @try_each_cut(dark, mover)
   @solved[dark] = ending
@@ -76,9 +116,25 @@ fn Solver.search(edit self, dark: Int, mover: Side) -> Outcome {
 }
 
 fn Solver.try_each_cut(edit self, dark: Int, mover: Side) -> Outcome {
+  spec cuts = cuts_in(dark)
+  proved require 0 <= dark < 1 << 16
+    and mover == mover_after(cuts)
+    and standing(@deal, cuts) is none
+  claim result == perfect_ending(@deal, cuts) and @deal == old @deal
+
   var best = Outcome.won(mover.other())
-  for circuit in 1..=@circuit_count {
+  for circuit in 1..@circuit_count + 1 {
+    invariant @deal == old @deal and best != :won(mover)
+    invariant every tried in 1..circuit {
+      cuts.has(tried) or perfect_ending(@deal, cuts + [tried]) != :won(mover)
+    }
+
+    invariant (best == :draw) == any tried in 1..circuit {
+      not cuts.has(tried) and perfect_ending(@deal, cuts + [tried]) == :draw
+    }
+
     if (dark & bit_of(circuit)) != 0 { continue }
+    proof next_position(@deal, cuts, dark, circuit)
     ending = @search(dark | bit_of(circuit), mover.other())
     if ending == :won(mover) { return ending }
     if ending == :draw { best = :draw }

@@ -1,5 +1,7 @@
 import random
+import ./dealer
 import ./game { game_of, played, van_against_nay }
+import ./sign { Sign }
 
 // Circuit 1 has the only N that comes before an A, and circuit 6 has the Y.
 test "both winning cuts are found" {
@@ -39,4 +41,38 @@ test "the search agrees with playing out every game" {
   }
 
   expect endings.size == 3
+}
+
+// Plays by the rules themselves too, but remembers each position, so it can manage a real deal.
+pub fn remembered_ending(game: Game, edit known: Map<List<Int>, Outcome>) -> Outcome {
+  position = game.cuts.sorted()
+  if known.get(position) is some(ending) { return ending }
+  if game.outcome() is some(outcome) { return outcome }
+  var ending = Outcome.won(game.mover().other())
+  for circuit in game.live_circuits() {
+    reply = remembered_ending(played(game, [circuit]), edit known)
+    if reply != :won(game.mover().other()) { ending = reply }
+    if ending == :won(game.mover()) { break }
+  }
+
+  known[position] = ending
+  ending
+}
+
+test "on sixteen circuits, the search agrees with the rules at each turn of a game" {
+  set_time_limit(2m)
+  seed = each(1, 2)
+  var game = Game(dealer.deal(Sign.read("Starlite Motel, no vacancy"), seed))
+  var solver = Solver(game.deal), known = Map<List<Int>, Outcome>(), rng = random.new(seed)
+  expect game.deal.circuit_count == 16
+  while game.outcome() is none {
+    ending = remembered_ending(game, edit known)
+    var best = List<Int>()
+    for circuit in game.live_circuits() {
+      if remembered_ending(played(game, [circuit]), edit known) == ending { best.push(circuit) }
+    }
+
+    expect solver.ending(game.cuts) == ending and solver.best_cuts(game) == best
+    _ = game.cut(rng.between(1, 16))
+  }
 }

@@ -99,3 +99,60 @@ proof fn words_read_as_on_the_sign(words: [Word], list: [Text], sockets: [Socket
     other_letters_are_no_help(sockets, cuts, list[at])
   }
 }
+
+proof fn bit_adds_its_cut(dark: Int, circuit: Int) {
+  require 0 <= dark < 1 << 16, 1 <= circuit <= 16, not is_dark(dark, circuit)
+
+  spec darker = dark | (1 << (circuit - 1))
+  claim darker == dark + (1 << (circuit - 1)) and 0 <= darker < 1 << 16
+  claim are_same_position(cuts_in(darker), cuts_in(dark) + [circuit])
+
+  prove every other in 1..=16 {
+    is_dark(darker, other) == (is_dark(dark, other) or other == circuit)
+  }
+
+  one_more_is_dark(dark, darker, circuit, 17)
+}
+
+proof fn one_more_is_dark(dark: Int, darker: Int, circuit: Int, end: Int) {
+  require 1 <= end <= 17, 1 <= circuit <= 16, not is_dark(dark, circuit)
+  require every other in 1..=16 {
+    is_dark(darker, other) == (is_dark(dark, other) or other == circuit)
+  }
+
+  claim range_list(1, end).count(other => is_dark(darker, other))
+    == range_list(1, end).count(other => is_dark(dark, other)) + if circuit < end { 1 } else { 0 }
+
+  if end > 1 { one_more_is_dark(dark, darker, circuit, end - 1) }
+}
+
+spec fn bits_of(cuts: [Int]) -> Int {
+  require every circuit in cuts { 1 <= circuit <= 16 }
+
+  cuts.sum(circuit => 1 << (circuit - 1))
+}
+
+proof fn bits_stand_for_cuts(cuts: [Int]) {
+  require every circuit in cuts { 1 <= circuit <= 16 }
+  require cuts.all_distinct(circuit => circuit)
+  claim 0 <= bits_of(cuts) < 1 << 16 and are_same_position(cuts_in(bits_of(cuts)), cuts)
+  decreases cuts.size
+
+  if cuts.last() is some(last) {
+    earlier = cuts[..cuts.size - 1]
+    bits_stand_for_cuts(earlier)
+    bit_adds_its_cut(bits_of(earlier), last)
+  }
+}
+
+proof fn next_position(deal: Deal, cuts: [Int], dark: Int, circuit: Int) {
+  require 0 <= dark < 1 << 16, are_same_position(cuts_in(dark), cuts)
+  require 1 <= circuit <= 16, not cuts.has(circuit)
+
+  spec darker = dark | (1 << (circuit - 1))
+  claim 0 <= darker < 1 << 16 and mover_after(cuts_in(darker)) == mover_after(cuts).other()
+  claim perfect_ending(deal, cuts_in(darker)) == perfect_ending(deal, cuts + [circuit])
+
+  bit_adds_its_cut(dark, circuit)
+  order_of_cuts_is_ignored(deal, cuts_in(darker), cuts + [circuit])
+}
