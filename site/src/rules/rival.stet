@@ -3,6 +3,7 @@
 import random
 import ./deal { Side }
 import ./game { Game }
+import ./perfect_play { is_perfect_cut }
 import ./routes { tallies }
 import ./solver { Solver, worth_to }
 
@@ -23,6 +24,8 @@ type Choice { circuit: Int, score: F64 }
 // The same position and seed always give the same cut, so a player can try another line against it.
 pub fn Rival.choose_cut(self, game: Game, seed: Int) -> Int {
   require game.outcome() is none
+  claim game.can_cut(result)
+  claim if self == :electrician { is_perfect_cut(game, result) }
 
   match self {
     :clerk => drowsy_cut(game, seed)
@@ -36,6 +39,8 @@ pub fn Rival.choose_cut(self, game: Game, seed: Int) -> Int {
 
 // Even the clerk takes a win that's there, and won't put out their own last word by choice.
 fn drowsy_cut(game: Game, seed: Int) -> Int {
+  claim game.live_circuits().has(result)
+
   choices = rank(game, game.live_circuits(), lead)
   close_choices = choices.filter(choice => choices[0].score - choice.score < win_score / 2.0)
   var rng = random.stream(seed, game.cuts.size)
@@ -44,6 +49,8 @@ fn drowsy_cut(game: Game, seed: Int) -> Int {
 
 // The mover's cuts, best first. `judge` scores the game that each leads to.
 fn rank(game: Game, circuits: [Int], judge: fn(Game, Side) -> F64) -> List<Choice> {
+  claim result.size == circuits.size and every choice in result { circuits.has(choice.circuit) }
+
   var choices = circuits.map(circuit => {
     Choice { circuit, score: judge(after_cut(game, circuit), game.mover()) }
   })
