@@ -1,5 +1,6 @@
 import random
 import ./game { played }
+import ./rival { Rival }
 import ./round { round_of, tartan }
 import ./solver { slow_ending, small_game }
 
@@ -15,13 +16,54 @@ test "there's nothing to regret in a win over a rival, or before the end" {
   expect last_slip(tartan(:clerk, [8])) is none and last_slip(tartan(none, [1])) is none
 }
 
-test "the better cut really does force its ending, and the played one doesn't" (seed: Int) {
-  var round = round_of(small_game(seed), none)
-  var rng = random.new(seed)
+// The turns at which a person could have forced a better ending, found by playing out every game.
+fn chances_missed(round: Round) -> List<Int> {
+  outcome = round.game.outcome() else panic("the game isn't over")
+  List.filled_by(round.game.cuts.size, turns => turns).filter(turns => {
+    before = round.game.rewound(turns)
+    side = before.mover()
+    (round.rival is none or side == :pink)
+      and worth_to(side, slow_ending(before)) > worth_to(side, outcome)
+  })
+}
+
+fn played_at_random(seed: Int, rival: Rival?) -> Round {
+  var round = round_of(small_game(seed), rival), rng = random.new(seed)
   while round.game.outcome() is none { _ = round.cut(rng.between(1, 6)) }
-  slip = last_slip(round) else return
+  round
+}
+
+fn expect_last_chance(round: Round) {
+  found = last_slip(round)
+  expect found?.turns == chances_missed(round).last()
+  slip = found else return
   before = round.game.rewound(slip.turns)
+  expect slip.side == before.mover() and slip.played == round.game.cuts[slip.turns]
   expect slow_ending(played(before, [slip.better])) == slip.ending
   expect worth_to(slip.side, slow_ending(played(before, [slip.played])))
     < worth_to(slip.side, slip.ending)
+}
+
+test "the last chance is found, the better cut forces its ending, and the played one doesn't" (
+  seed: Int,
+  rival: Rival?,
+) {
+  expect_last_chance(played_at_random(seed, rival))
+}
+
+test "games with no chance, several chances, and a chance of only a draw are all judged rightly" {
+  var chance_counts = Set<Int>(), prizes = Set<Text>()
+  for seed in 0..60 {
+    round = played_at_random(seed, if seed % 2 == 0 { :clerk } else { none })
+    expect_last_chance(round)
+    chance_counts.add(chances_missed(round).size)
+    slip = last_slip(round) else continue
+    prize = if slip.ending == :draw { "a draw" } else { "a win" }
+    who = if round.rival is none { slip.side.label } else { "You" }
+    expect slip.describe(round)
+      == "{who} could have forced {prize} by cutting circuit {slip.better} instead of {slip.played}."
+    prizes.add(prize)
+  }
+
+  expect chance_counts.has(0) and chance_counts.has(1) and chance_counts.has(2) and prizes.size == 2
 }

@@ -9,6 +9,8 @@ pub spec fn mover_after(cuts: [Int]) -> Side {
 
 // The mover wins if any cut leads to their win, and otherwise draws if any leads to a draw.
 pub spec fn perfect_ending(deal: Deal, cuts: [Int]) -> Outcome {
+  opaque
+
   decreases live_count(cuts, deal.circuit_count)
 
   if standing(deal, cuts) is some(outcome) { return outcome }
