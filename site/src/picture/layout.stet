@@ -17,9 +17,16 @@ pub const face = Frame { x: 76.0, y: 122.0, width: 748.0, height: 428.0 }
 // The room under each row, for the letters' circuit numbers.
 pub const tag_room = 42.0
 
+// A number is squeezed if it would otherwise come any closer than this to the next.
+const widest_tag = 22.0
+const tag_gap = 3.0
+
 // These are in a glyph's units.
 const letter_gap = 2.9
 const largest_scale = 9.0
+
+// Smaller letters are still spaced at this scale, where the row has room, so their numbers fit.
+const least_spacing = 4.1
 
 // A letter may be stretched or squashed by this much, to fill the board.
 const most_stretch = 1.4
@@ -28,7 +35,21 @@ const most_squash = 1.1
 const longest_row = 24
 const most_rows = 6
 
-pub data Place { character: u8, row: Int, frame: Frame }
+// `margin` is the character's own half of the gap on each side of it.
+pub data Place { character: u8, row: Int, frame: Frame, margin: F64 = 0.0 }
+
+fn Place.span(self) -> F64 { @frame.width + 2.0 * @margin }
+
+// Where a letter's circuit number is written.
+pub fn Place.tag_frame(self) -> Frame {
+  width = min(widest_tag, @span() - tag_gap)
+  Frame {
+    x: @frame.center().x - width / 2.0,
+    y: @frame.y + @frame.height + 7.0,
+    width,
+    height: 20.0,
+  }
+}
 
 // `letters` is in the same order as Sign.letters.
 pub data Layout { letters: List<Place> = [], ornaments: List<Place> = [] }
@@ -89,11 +110,21 @@ fn row_heights(rows: [Text]) -> List<F64> {
 
 fn place_row(text: Str, row: Int, top: F64, height: F64) -> List<Place> {
   scale = min(widest_scale(text), most_squash * height / glyphs.height)
-  var places = List<Place>(), left = face.center().x - scale * natural_width(text) / 2.0
+  spacing = max(scale, min(widest_scale(text), least_spacing))
+  var places = List<Place>()
+  var left = face.center().x - spacing * (natural_width(text) + letter_gap) / 2.0
   for character in text.bytes {
     width = scale * glyph(character).width
-    places.push(Place { character, row, frame: Frame { x: left, y: top, width, height } })
-    left += width + scale * letter_gap
+    span = spacing * (glyph(character).width + letter_gap)
+    margin = (span - width) / 2.0
+    places.push(Place {
+      character,
+      row,
+      frame: Frame { x: left + margin, y: top, width, height },
+      margin,
+    })
+
+    left += span
   }
 
   places
@@ -101,14 +132,9 @@ fn place_row(text: Str, row: Int, top: F64, height: F64) -> List<Place> {
 
 // Which letter a pointer is on. Its number and half of the gap on each side count too.
 pub fn Layout.letter_at(self, point: Point) -> Int? {
-  reach = letter_gap * largest_scale / 2.0
-  var nearest: Int? = none, least_gap = reach
-  for at, place in @letters {
+  @letters.find_where(place => {
     frame = place.frame
-    gap = (point.x - frame.center().x).abs() - frame.width / 2.0
     is_in_row = frame.y - 6.0 <= point.y < frame.y + frame.height + tag_room - 6.0
-    if is_in_row and gap < least_gap { (nearest, least_gap) = (at, gap) }
-  }
-
-  nearest
+    is_in_row and (point.x - frame.center().x).abs() <= place.span() / 2.0
+  })
 }

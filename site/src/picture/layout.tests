@@ -22,8 +22,31 @@ test "every character that a sign may have has a shape" {
   )
 }
 
+fn corners(frame: Frame) -> List<Point> {
+  (right, bottom) = (frame.x + frame.width, frame.y + frame.height)
+  [(frame.x, frame.y), (right, frame.y), (frame.x, bottom), (right, bottom)].map(((x, y)) => Point {
+    x,
+    y,
+  })
+}
+
+// Since a point finds only one letter, this also shows that no two numbers overlap.
+fn expect_true_aim(layout: Layout) {
+  for at, place in layout.letters {
+    tag = place.tag_frame()
+    expect tag.width > 13.0 and (tag.center().x - place.frame.center().x).abs() < 0.01
+    expect tag.y > place.frame.y + place.frame.height
+    for point in corners(place.frame) + corners(tag) { expect layout.letter_at(point) == at }
+  }
+
+  for place in layout.ornaments {
+    for point in corners(place.frame) { expect layout.letter_at(point) is none }
+  }
+}
+
 fn expect_tidy(sign: Sign) {
   layout = lay_out(sign)
+  expect_true_aim(layout)
   expect layout.letters.map(place => place.character) == sign.letters()
   for at, place in layout.letters {
     frame = place.frame
@@ -49,6 +72,34 @@ test "letters are on the board, in reading order, and found by pointing" (
 
 test "the most awkward signs fit" {
   expect_tidy(Sign.read(each("I", "W".repeat(90), "I\nI\nI\nI\n" + "WWWWWWWWWWWW ".repeat(6))))
+}
+
+// Short lines take most of the height, which leaves the letters of a long one small.
+test "the numbers under small letters don't run together" {
+  expect_tidy(
+    Sign.read(
+      each(
+        "Inn\nPool\nSpa\nBar\nFilling station with little tiki grill",
+        "I " + ("WWWWWWWWWWWIIIWWWWWWWWWW I ").repeat(3) + "IIIIIII",
+      )
+    )
+  )
+}
+
+test "an ornament is no letter, even when it's close to one" {
+  expect_tidy(Sign.read("Mama's, Momo's & Wawa's!\nW.M.W.M.W.M.W.M.W.M.W.M."))
+}
+
+test "lines of very different lengths fit" (lengths: [u8; 5], keys: [u8; 90]) {
+  var typed = keys.map(key => "WMIILETS'. "[Int(key) % 11]), end = 0
+  for length in lengths[..4] {
+    end += 2 + Int(length) % 20
+    typed[end] = '\n'
+  }
+
+  expect_tidy(Sign.read(typed[..end + Int(lengths[4]) % (90 - end)].utf8_lossy()) catch _ {
+    return
+  })
 }
 
 test "the sky is no letter" {

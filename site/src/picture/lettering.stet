@@ -37,17 +37,15 @@ fn paint_tubes(pen: Pen, places: [Place], glow: Glow) {
   }
 }
 
-pub fn tag_center(place: Place) -> Point {
-  Point { x: place.frame.center().x, y: place.frame.y + place.frame.height + 17.0 }
-}
+fn tag_center(place: Place) -> Point { place.tag_frame().center() }
 
 fn paint_tag(pen: Pen, lamp: Lamp) {
   number = lamp.tag else return
-  center = tag_center(lamp.place)
+  frame = lamp.place.tag_frame()
   if lamp.glow == :aimed {
     pen.fill_style = "#ffffff"
     pen.begin_path()
-    pen.round_rect(center.x - 13.0, center.y - 10.0, 26, 20, 6)
+    pen.round_rect(frame.x - 2.0, frame.y, frame.width + 4.0, frame.height, 6)
     pen.fill()
   }
 
@@ -55,7 +53,7 @@ fn paint_tag(pen: Pen, lamp: Lamp) {
   pen.text_align = :center
   pen.text_baseline = :middle
   pen.fill_style = tag_color(lamp.glow)
-  pen.fill_text("{number}", center.x, center.y + 1.0, 22)
+  pen.fill_text("{number}", frame.center().x, frame.center().y + 1.0, frame.width)
 }
 
 fn tag_color(glow: Glow) -> Str {
