@@ -32,6 +32,22 @@ pub fn of_draft(layout: Layout, example_route: [Int]?) -> Display {
 }
 
 pub fn of_round(round: Round, layout: Layout, aim: Int?, trace: Trace?) -> Display {
+  spec sockets = round.game.deal.sockets
+  claim result.lamps.size == sockets.size + layout.ornaments.size
+
+  // A letter is dark just when its circuit has been cut, and until then has that circuit's number.
+  claim every at, socket in sockets {
+    lamp = result.lamps[at]
+    is_cut = round.game.cuts.has(socket.circuit)
+    at < layout.letters.size
+      and identical(lamp.place, layout.letters[at])
+      and (lamp.glow == :dark) == is_cut
+      and lamp.tag == if is_cut { none } else { some(socket.circuit) }
+  }
+
+  // An ornament has no number, and never goes dark.
+  claim every lamp in result.lamps[sockets.size..] { lamp.tag is none and lamp.glow != :dark }
+
   var lamps = List<Lamp>()
   for at, tube in round.game.tubes() {
     place = layout.letters[at]

@@ -51,15 +51,18 @@ pub fn Place.tag_frame(self) -> Frame {
   }
 }
 
-// `letters` is in the same order as Sign.letters.
 pub data Layout { letters: List<Place> = [], ornaments: List<Place> = [] }
 
 pub fn lay_out(sign: Sign) -> Layout {
+  claim result.letters.map(place => place.character) == sign.letters()
+
   rows = break_into_rows(sign)
   heights = row_heights(rows)
   spare = (face.height - heights.sum() - tag_room * F64(rows.size)) / F64(rows.size + 1)
   var places = List<Place>(), top = face.y + spare
   for row, text in rows {
+    invariant places.map(place => place.character).filter(is_letter) == letters_of(rows[..row])
+
     places.append(place_row(text, row, top, heights[row]))
     top += heights[row] + tag_room + spare
   }
@@ -70,11 +73,33 @@ pub fn lay_out(sign: Sign) -> Layout {
   }
 }
 
+spec fn letters_of(rows: [Text]) -> [u8] { rows.flat_map(text => text.bytes.filter(is_letter)) }
+
 // The writer's own line breaks are kept, unless there would be too many rows to read.
 fn break_into_rows(sign: Sign) -> List<Text> {
+  claim letters_of(result) == sign.letters()
+
   limit = row_limit(sign)
-  rows = sign.lines.flat_map(line => wrap(line, limit))
+  proof joining_keeps_letters(sign.lines, '\n')
+  proof joining_keeps_letters(sign.lines, ' ')
+  prove sign.letters() == letters_of(sign.lines)
+
+  var rows = List<Text>()
+  for at, line in sign.lines {
+    invariant letters_of(rows) == letters_of(sign.lines[..at])
+
+    rows.append(wrap(line, limit))
+  }
+
   if rows.size <= most_rows { rows } else { wrap(sign.lines.join(" "), longest_row) }
+}
+
+proof fn joining_keeps_letters(lines: [Text], gap: u8) {
+  require not is_letter(gap)
+  claim lines.join([gap]).filter(is_letter) == letters_of(lines)
+  decreases lines.size
+
+  if lines.size > 1 { joining_keeps_letters(lines[..lines.size - 1], gap) }
 }
 
 // A single line is folded into about the board's shape.
@@ -87,6 +112,8 @@ fn row_limit(sign: Sign) -> Int {
 
 // Breaks at spaces, and inside a word only if it's longer than a whole row.
 fn wrap(line: Str, limit: Int) -> List<Text> {
+  claim letters_of(result) == line.bytes.filter(is_letter)
+
   if line.size <= limit { return [line] }
   if line.bytes[..=limit].find_last(' ') is some(space) {
     return [Text(line[..space])] + wrap(line[space + 1..], limit)
@@ -109,6 +136,8 @@ fn row_heights(rows: [Text]) -> List<F64> {
 }
 
 fn place_row(text: Str, row: Int, top: F64, height: F64) -> List<Place> {
+  claim result.map(place => place.character) == text.bytes
+
   scale = min(widest_scale(text), most_squash * height / glyphs.height)
   spacing = max(scale, min(widest_scale(text), least_spacing))
   var places = List<Place>()

@@ -3,7 +3,7 @@ import browser
 import ./board { paint_board, paint_vacancy }
 import ./display { Display, Glow, Lamp, Thread }
 import ./drawing { Pen, fill_circle, row_color, side_color, start_picture, stroke, white_hot }
-import ./layout { Place, Point }
+import ./layout { Frame, Place, Point }
 import ./tubes { paint_glass, paint_neon, path_of, thickness }
 
 pub fn paint(pen: Pen, display: Display) {
@@ -40,6 +40,11 @@ fn paint_tubes(pen: Pen, places: [Place], glow: Glow) {
 fn tag_center(place: Place) -> Point { place.tag_frame().center() }
 
 fn paint_tag(pen: Pen, lamp: Lamp) {
+  claim write.calls.size == if lamp.tag is none { 0 } else { 1 }
+  claim before write(_, text, within, _) {
+    lamp.tag is some(circuit) and text == "{circuit}" and identical(within, lamp.place.tag_frame())
+  }
+
   number = lamp.tag else return
   frame = lamp.place.tag_frame()
   if lamp.glow == :aimed {
@@ -49,11 +54,15 @@ fn paint_tag(pen: Pen, lamp: Lamp) {
     pen.fill()
   }
 
+  write(pen, "{number}", frame, tag_color(lamp.glow))
+}
+
+fn write(pen: Pen, text: Str, within: Frame, color: Str) {
   pen.font = "600 17px system-ui, sans-serif"
   pen.text_align = :center
   pen.text_baseline = :middle
-  pen.fill_style = tag_color(lamp.glow)
-  pen.fill_text("{number}", frame.center().x, frame.center().y + 1.0, frame.width)
+  pen.fill_style = color
+  pen.fill_text(text, within.center().x, within.center().y + 1.0, within.width)
 }
 
 fn tag_color(glow: Glow) -> Str {
