@@ -1,5 +1,8 @@
 import test_tabs { BrowserTab, css, wait }
-import ./helpers { middle_of, start_game }
+import ./helpers { middle_of, open_page, spoken_letters, start_game, thrown }
+import ./picture/layout { Frame, Point, lay_out, picture_width }
+import ./rules/dealer
+import ./rules/sign { Sign }
 
 with test_tabs
 
@@ -27,4 +30,82 @@ test "there's no flash for someone who has asked for less motion" {
   tab.set_reduced_motion(true)
   tab.reload()
   expect flash_from_cut(tab) == 0
+}
+
+// One long line that's folded, a sign full of ornaments, and one whose letters are crowded.
+const awkward_signs: List<Text> = [
+  "Starlite Motel has a heated pool and a bar",
+  "24/7: Joe's B&B!\n* $9.11 *\nIt's hip, it's a steal",
+  "Inn\nPool\nSpa\nBar\nFilling station with little tiki grill",
+]
+
+fn open_sign(typed: Str) -> BrowserTab {
+  link: Href = "/?sign={typed}&deal=1&rival=friend"
+  open_page("{link}")
+}
+
+fn pixels_per_unit(tab: BrowserTab) -> F64 { tab.bounding_box(css("#sign")).width / picture_width }
+
+fn point_at(tab: BrowserTab, point: Point) {
+  scale = pixels_per_unit(tab)
+  tab.point_at(css("#sign"), point.x * scale, point.y * scale)
+}
+
+// A number's shape depends on the device's font, but the width of its ink gives away its digits.
+fn digits_painted(tab: BrowserTab, tag: Frame) -> Int {
+  scale = pixels_per_unit(tab)
+  middle = tag.center()
+  inked = List.filled_by(21, step => F64(step - 10)).filter(across => {
+    [-4.0, 0.0, 4.0].any(down => {
+      tab.color_at(css("#sign"), (middle.x + across) * scale, (middle.y + down) * scale).b > 120
+    })
+  })
+
+  left = inked.first() else return 0
+  if inked[inked.size - 1] - left < 12.0 { 1 } else { 2 }
+}
+
+test "every letter has its circuit's number under it, and pointing at either picks that circuit" {
+  set_time_limit(4m)
+  typed = awkward_signs[each(0..awkward_signs.size)]
+  sign = Sign.read(typed)
+  sockets = dealer.deal(sign, 1).sockets
+  tab = open_sign(typed)
+  places = lay_out(sign).letters
+  expect places.map(place => digits_painted(tab, place.tag_frame()))
+    == sockets.map(socket => "{socket.circuit}".size)
+  for at, place in places {
+    for frame in [place.frame, place.tag_frame()] {
+      point_at(tab, frame.center())
+      expect tab.texts(css(".breaker.aimed b")) == ["{sockets[at].circuit}"]
+    }
+  }
+}
+
+test "on a phone, a click on a number cuts that circuit, and one on an ornament cuts nothing" {
+  set_time_limit(4m)
+  typed = awkward_signs[each(0..awkward_signs.size)]
+  sign = Sign.read(typed)
+  sockets = dealer.deal(sign, 1).sockets
+  tab = open_sign(typed)
+  tab.resize(390, 800, pixel_ratio: 3.0)
+  layout = lay_out(sign)
+  last = layout.letters.size - 1
+  for frame in layout.ornaments.map(place => place.frame) + [layout.letters[last].tag_frame()] {
+    expect thrown(tab).is_empty()
+    point_at(tab, frame.center())
+    tab.pointer_down()
+    tab.pointer_up()
+    wait(1s)
+  }
+
+  circuit = sockets[last].circuit
+  expect thrown(tab) == ["{circuit}"]
+  expect spoken_letters(tab).bytes
+    == sockets.map(socket => if socket.circuit == circuit { '_' } else { socket.letter })
+  for at, socket in sockets {
+    if socket.circuit == circuit {
+      expect digits_painted(tab, layout.letters[at].tag_frame()) == 0
+    }
+  }
 }
