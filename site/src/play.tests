@@ -1,5 +1,10 @@
 import test_tabs { BrowserTab, css, wait }
-import ./helpers { color_of, middle_of, news, spoken_letters, start_game, stems, thrown, word_rows }
+import ./helpers {
+  color_of, middle_of, news, spoken_letters, start_game, stems, test_sign, thrown, word_rows,
+}
+import ./rules/rival { Rival }
+import ./rules/round { Round }
+import ./rules/sign { Sign }
 import ./rules/spelling { count_slowly, tubes_of }
 
 with test_tabs
@@ -133,6 +138,38 @@ test "the rival shows its choice and then cuts it, and its turn can't be taken f
   wait(1s)
   expect thrown(tab) == ["1", chosen]
   expect news(tab).starts_with("Your turn. The manager cut circuit {chosen},")
+}
+
+// The test deal, after a first cut to which each rival has a different reply.
+fn telling_opening(rival: Rival) -> Round {
+  start = Round(Sign.read(test_sign), 1, rival)
+  for circuit in 1..=16 {
+    var round = copy start
+    _ = round.cut(circuit)
+    replies = Set.of(Rival.all.map(other => other.choose_cut(round.game, 1)))
+    if replies.size == Rival.all.size { return round }
+  }
+
+  panic("no opening tells the rivals apart")
+}
+
+test "the rival that was chosen is the one that plays, through a whole game" {
+  set_time_limit(2m)
+  rival = Rival.all[each(0..Rival.all.size)]
+  var round = telling_opening(rival)
+  tab = start_game(rival: rival.name, cuts: round.record())
+  while round.game.outcome() is none {
+    if round.awaits_person() {
+      circuit = round.game.live_circuits()[0]
+      tab.click("Circuit {circuit}")
+      expect round.cut(circuit)
+    } else {
+      wait(3s)
+      expect round.cut(rival.choose_cut(round.game, 1))
+    }
+
+    expect tab.address().ends_with("&cuts={round.record()}")
+  }
 }
 
 test "a rival's cut doesn't follow a player into the next game" {

@@ -1,5 +1,8 @@
 import test_tabs { css, wait }
-import ./helpers { color_of, spoken_letters, start_game, stems }
+import ./helpers { color_of, spoken_letters, start_game, stems, test_sign }
+import ./rules/round { Round }
+import ./rules/routes { count_carried }
+import ./rules/sign { Sign }
 import ./rules/spelling { count_slowly, tubes_of }
 
 with test_tabs
@@ -15,6 +18,27 @@ test "pointing at a word goes through its routes" {
   expect tab.has_text(css(".tip"), "{word}, route 2 of {total}.")
   tab.hover(css("h1"))
   expect tab.has_text(css(".tip"), "Pick a word to see its routes.")
+}
+
+test "the weak spot that's shown is the circuit that most of the word's routes use" {
+  set_time_limit(2m)
+  tab = start_game(cuts: "4")
+  var round = Round(Sign.read(test_sign), 1, none), words_checked = 0
+  round.replay("4")
+  for word in round.game.deal.pink_words + round.game.deal.blue_words {
+    total = count_slowly(tubes_of(spoken_letters(tab)), word)
+    if total < 2 { continue }
+    carried = count_carried(round.game, word)
+    most = carried.max() else 0
+    share = if most == total { "them all" } else { "{most}" }
+    tab.hover(css(".word strong", text: word))
+    expect tab.texts(css(".tip")) == [
+      "{word}, route 1 of {total}. Its weak spot is circuit {carried.find(most) else 0}, which carries {share}.",
+    ]
+    words_checked += 1
+  }
+
+  expect words_checked >= 5
 }
 
 test "the sign shows just the letters that a word can use in its side's color" {
