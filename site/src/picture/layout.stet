@@ -82,7 +82,6 @@ fn break_into_rows(sign: Sign) -> List<Text> {
   limit = row_limit(sign)
   proof joining_keeps_letters(sign.lines, '\n')
   proof joining_keeps_letters(sign.lines, ' ')
-  prove sign.letters() == letters_of(sign.lines)
 
   var rows = List<Text>()
   for at, line in sign.lines {

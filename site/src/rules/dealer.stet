@@ -100,7 +100,6 @@ fn wire(letters: [u8], circuit_count: Int, edit rng: Rng) -> List<Socket> {
   var circuits = List.filled_by(letters.size, at => at % circuit_count + 1)
   prove every circuit in 1..=circuit_count { circuits[circuit - 1] == circuit }
   rng.shuffle(edit circuits)
-  prove every circuit in 1..=circuit_count { circuits.has(circuit) }
   sockets =
     List.filled_by(letters.size, at => Socket { letter: letters[at], circuit: circuits[at] })
   prove every at, circuit in circuits { sockets[at].circuit == circuit }
@@ -123,7 +122,6 @@ fn shortlist(sign: Sign, sockets: [Socket], supply: [Text], edit rng: Rng) -> Li
   candidates.sort_by(candidate => dullness(candidate, text))
   prove if has_no_repeats { candidates.all_distinct(candidate => candidate.word) }
   candidates.truncate(shortlist_size)
-  prove if has_no_repeats { candidates.all_distinct(candidate => candidate.word) }
   candidates.sorted_by(candidate => -candidate.routes)
 }
 

@@ -52,14 +52,14 @@ pub fn last_slip(round: Round) -> Slip? {
   var solver = Solver(round.game.deal)
   for turns in reverse 0..cuts.size {
     invariant solver.deal == game.deal
+
+    // It works back from the end, so the first chance that it meets is the last that there was.
     invariant every later in turns..cuts.size { not had_chance(round, later) }
 
     proof last_chance_was_wasted(round, turns)
     side = side_for_turn(turns)
     ending = solver.ending(cuts[..turns])
     was_wasted = solver.ending(cuts[..=turns]) != ending
-    prove had_chance(round, turns)
-      == (round.is_person(side) and worth_to(side, ending) > worth_to(side, outcome))
     if round.is_person(side) and was_wasted and worth_to(side, ending) > worth_to(side, outcome) {
       better = solver.best_cuts(round.game.rewound(turns))[0]
       return Slip { turns, side, played: cuts[turns], better, ending }
@@ -81,9 +81,7 @@ proof fn last_chance_was_wasted(round: Round, turns: Int) {
     )
   }
 
-  no_cut_improves_its_ending(round.game, turns)
   no_cut_improves_its_ending(round.game, turns + 1)
-  prove round.game.cuts[..round.game.cuts.size] == round.game.cuts
   prove if turns + 2 < round.game.cuts.size { not had_chance(round, turns + 2) }
 }
 
@@ -92,10 +90,7 @@ proof fn no_cut_improves_its_ending(game: Game, turn: Int) {
     not is_better_for(side_for_turn(turn), ending_at(game, turn + 1), ending_at(game, turn))
   }
 
-  if 0 <= turn < game.cuts.size {
-    prove game.cuts[..turn + 1] == game.cuts[..turn] + [game.cuts[turn]]
-    prove not game.cuts[..turn].has(game.cuts[turn])
-  }
+  if 0 <= turn < game.cuts.size { prove not game.cuts[..turn].has(game.cuts[turn]) }
 }
 
 pub fn Slip.describe(self, round: Round) -> Text {

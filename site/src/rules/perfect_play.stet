@@ -57,8 +57,6 @@ pub proof fn some_cut_is_perfect(game: Game) {
         perfect_ending(game.deal, game.cuts),
       )
   }
-
-  prove any circuit in 1..=game.deal.circuit_count { not game.cuts.has(circuit) }
 }
 
 // "Forced" means what it says. From any turn on, a side that makes only perfect cuts ends up no
@@ -77,7 +75,6 @@ pub proof fn perfect_cuts_force_their_ending(game: Game, side: Side, from: Int, 
 
   if from < game.cuts.size {
     perfect_cuts_force_their_ending(game, side, from + 1, outcome)
-    prove game.cuts[..from + 1] == game.cuts[..from] + [game.cuts[from]]
     prove not game.cuts[..from].has(game.cuts[from])
   }
 }

@@ -99,7 +99,6 @@ fn tidy(line: Str) -> Text {
   words = capitals.words().list()
   proof capitals_keep_letters(plain, capitals)
   proof words_keep_letters(capitals)
-  proof joining_keeps_letters(words, " ")
   proof joined_words_are_well_spaced(words)
   words.join(" ")
 }

@@ -2,20 +2,10 @@
 // its words leaves one space between them.
 part of sign
 
-proof fn letters_of_both(first: [u8], second: [u8]) {
-  claim letters_in(first + second) == letters_in(first) + letters_in(second)
-}
-
 proof fn letters_around(text: [u8], from: Int, to: Int) {
   require 0 <= from <= to <= text.size
   require every at in from..to { text[at] is not ('A'..='Z' | 'a'..='z') }
   claim letters_in(text) == letters_in(text[..from]) + letters_in(text[to..])
-
-  prove letters_in(text[from..to]) == []
-  prove text == text[..from] + text[from..to] + text[to..]
-
-  letters_of_both(text[..from], text[from..to])
-  letters_of_both(text[..from] + text[from..to], text[to..])
 }
 
 proof fn lines_keep_letters(text: [u8]) {
@@ -23,11 +13,7 @@ proof fn lines_keep_letters(text: [u8]) {
   decreases text.size
 
   end = text.find_or_end('\n')
-  if end < text.size {
-    content_end = if end > 0 and text[end - 1] == '\r' { end - 1 } else { end }
-    letters_around(text, content_end, end + 1)
-    lines_keep_letters(text[end + 1..])
-  }
+  if end < text.size { lines_keep_letters(text[end + 1..]) }
 }
 
 proof fn replacing_keeps_letters(text: [u8], part: [u8], by: [u8]) {
@@ -44,8 +30,6 @@ proof fn replacing_keeps_letters(text: [u8], part: [u8], by: [u8]) {
     letters_around(text, at, at + part.size)
     replacing_keeps_letters(rest, part, by)
     prove letters_in(by) == []
-    letters_of_both(text[..at], by)
-    letters_of_both(text[..at] + by, rest.replace(part, by))
   }
 }
 
@@ -65,11 +49,8 @@ proof fn words_keep_letters(text: [u8]) {
   decreases text.size
 
   start = text.word_start(0)
-  letters_around(text, 0, start)
   if start < text.size {
     end = text.word_end(start + 1)
-    prove text[start..] == text[start..end] + text[end..]
-    letters_of_both(text[start..end], text[end..])
     words_keep_letters(text[end..])
   }
 }
@@ -82,8 +63,6 @@ proof fn joining_keeps_letters(parts: [[u8]], gap: [u8]) {
   if parts.size > 1 {
     earlier = parts[..parts.size - 1]
     joining_keeps_letters(earlier, gap)
-    letters_of_both(earlier.join(gap), gap)
-    letters_of_both(earlier.join(gap) + gap, parts[parts.size - 1])
   }
 }
 

@@ -167,9 +167,9 @@ fn Word.survives(self, dark: Int) -> Bool {
 
   var found = 0
   for at, socket in @sockets {
+    // The loop follows letters_found, and stops as soon as the word is whole.
     invariant found == letters_found(@sockets[..at], cuts_in(dark), @letters) < @letters.size
 
-    prove @sockets[..at + 1][..at] == @sockets[..at]
     proof found_letters_stay_found(@sockets, cuts_in(dark), @letters, at + 1)
     if socket.letter == @letters[found] and (dark & bit_of(socket.circuit)) == 0 { found += 1 }
     if found == @letters.size { return true }

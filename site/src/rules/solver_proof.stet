@@ -36,7 +36,6 @@ proof fn earliest_tubes_find_a_spelling(sockets: [Socket], cuts: [Int], word: [u
   tubes = tubes_after(sockets, cuts)
   earliest_tubes_within(sockets, cuts, word, sockets.size, word.size)
   spellings_are_exact(tubes, word)
-  prove sockets[..sockets.size] == sockets
   prove if all_spellings(tubes, word).size > 0 {
     is_spelling(tubes, word, all_spellings(tubes, word)[0])
   }
@@ -50,7 +49,6 @@ proof fn earliest_tubes_within(sockets: [Socket], cuts: [Int], word: [u8], end: 
   if end > 0 and length > 0 {
     earliest_tubes_within(sockets, cuts, word, end - 1, length)
     earliest_tubes_within(sockets, cuts, word, end - 1, length - 1)
-    prove sockets[..end][..end - 1] == sockets[..end - 1]
   }
 }
 
@@ -69,10 +67,7 @@ proof fn found_letters_stay_found(sockets: [Socket], cuts: [Int], word: [u8], en
   claim letters_found(sockets[..end], cuts, word) <= letters_found(sockets, cuts, word)
   decreases sockets.size - end
 
-  if end < sockets.size {
-    found_letters_stay_found(sockets, cuts, word, end + 1)
-    prove sockets[..end + 1][..end] == sockets[..end]
-  }
+  if end < sockets.size { found_letters_stay_found(sockets, cuts, word, end + 1) }
 }
 
 // These are the list's words, each with the sockets that have its letters.
@@ -106,10 +101,6 @@ proof fn bit_adds_its_cut(dark: Int, circuit: Int) {
   spec darker = dark | (1 << (circuit - 1))
   claim darker == dark + (1 << (circuit - 1)) and 0 <= darker < 1 << 16
   claim are_same_position(cuts_in(darker), cuts_in(dark) + [circuit])
-
-  prove every other in 1..=16 {
-    is_dark(darker, other) == (is_dark(dark, other) or other == circuit)
-  }
 
   one_more_is_dark(dark, darker, circuit, 17)
 }

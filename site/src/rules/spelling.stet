@@ -53,8 +53,6 @@ pub fn nth_spelling(tubes: [Tube], word: [u8], index: Int) -> List<Int> {
 
     if places.size == word.size { break }
     proof first_tube_splits_spellings(tubes[at..], word[places.size..])
-    prove tubes[at..][1..] == tubes[at + 1..]
-      and word[places.size..][1..] == word[places.size + 1..]
     if not tube.is_lit or tube.letter != word[places.size] { continue }
     from_here = count_spellings(tubes[at + 1..], word[places.size + 1..])
     if to_skip < from_here { places.push(at) } else { to_skip -= from_here }
@@ -74,7 +72,6 @@ pub fn places_in_use(tubes: [Tube], word: [u8]) -> List<Int> {
   total = count_spellings(tubes, word)
   var places = List<Int>(), trial: List<Tube> = tubes
   for at, tube in tubes {
-    invariant trial == tubes
     invariant every place: Int {
       places.has(place) == (0 <= place < at and is_in_use(tubes, word, place))
     }
