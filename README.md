@@ -18,7 +18,7 @@ Whoever loses is shown the last chance that they missed, if there was one, and c
 
 ## The rules
 
-- A sign has up to 90 characters on up to five lines. It's read from left to right, and on from each line to the next. Digits and punctuation are ornaments, which are on no circuit and stay lit. Any other character, such as an accented letter, is refused.
+- A sign has up to 90 characters on up to five lines. It's read from left to right, and on from each line to the next. Digits and punctuation are ornaments, which are on no circuit, stay lit and take no clicks. Any other character, such as an accented letter, is refused.
 - Words come from a list of about 2,100 everyday ones, of three to five letters. A sign that hides fewer than ten is refused, and is told which it has.
 - The letters are scattered over 16 circuits. On a sign of fewer than 16 letters, each has its own.
 - Pink goes first, and a rival plays Blue. A turn cuts one live circuit, and nobody may pass.
@@ -28,30 +28,49 @@ Whoever loses is shown the last chance that they missed, if there was one, and c
 
 ## What's proved
 
-These hold for every sign and deal, whenever the code returns an answer.
+These hold for every sign and deal, whenever the code returns an answer. It isn't proved that the code never panics, or how long it takes.
 
-- **Counts are exact.** A word's count is the number of different ordered choices of lit letters that spell it. So is the count that's foretold for after a cut.
+**The sign and the deal**
+
+- **A sign's letters are the ones that were typed,** in order and in capitals. It has one to five lines, none of them blank, with single spaces and at most 90 characters, each of which has a tube. Typing is refused as unfit just when its tidied lines break those limits, and for a reason that's true. That tidying keeps ornaments, word breaks and line breaks in place is only tested, as is the list of ornaments.
+- **A sign is refused as too poor just when fewer than ten listed words can be read in its letters,** and the refusal names just those words.
+- **A deal has the sign's letters in reading order,** on 16 circuits, or one each if there are fewer letters. Each side gets five words from the list, no word is dealt twice, and each can be read on the lit sign. Every deal is checked as it's made, and the dealer is proved to pass so long as the list has no repeated or empty word. A test checks that of the whole list.
+- **A round's game is always on its own sign.** It starts with the deal for that sign and seed, and a cut, a rewind or a link's list of cuts changes nothing but the cuts.
+
+**The game**
+
+- **Counts are exact.** A word's count is the number of different ordered choices of lit letters that spell it. So are its count at the start, the count that's foretold for after a cut, and a trace's total.
 - **A word is readable if, and only if, such a choice exists.** It survives any cut that misses one of its routes, and no later cut brings it back.
 - **A cut darkens its own circuit's letters and no others,** and passes the turn. It's refused, and nothing changes, just when that circuit is dark or doesn't exist, or the game is over.
 - **The ending is right.** The game goes on while both sides can read a word. A side wins just when it alone can, and it's a draw just when neither can. An unfinished game always has a cut to make.
-- **A sign is refused as too poor just when fewer than ten listed words can be read in its letters.** Getting those letters from what was typed is only tested.
+- **A weak spot is a live circuit that carries as many of the word's routes as any other.** Its figure is exactly how many routes have a letter on it, which is how many cutting it would take away.
+- **A traced route is a real one,** and the letters that are marked as in use are just those on some route. That a trace visits each route once is only tested.
 
-Every deal is also checked as it's made: the lists are equally long, no word is dealt twice, each word can be read on the lit sign, and each circuit feeds a letter. It's proved that no game starts without that. That the dealer always passes the check, with five words a side, is only tested.
+**Perfect play**
+
+- **The search finds perfect play,** on up to 16 circuits. It reads words and ends games just as the game does. A side that makes only perfect cuts gets at least the ending that the search foretold, whatever the other side does.
+- **The electrician makes only perfect cuts,** and every rival's cut is a legal one.
+- **The missed chance is real, and is the last.** One is found just when a person, on their own turn, could have forced a better ending than they got. The better cut was there to make and forces that ending, and the one that was played gave it up. Which sides are people is only tested.
+
+**The picture**
+
+- **The layout has the sign's letters in reading order,** however its lines are folded. A letter is marked dark just when its circuit has been cut, and until then is tagged with that circuit. An ornament has no tag, and isn't marked dark during a game. Painting a tag writes that number, once, in its letter's tag frame. These proofs stop short of where the frames are, and of the canvas's pixels.
 
 ## What's only tested
 
-- The search for perfect play, which the dealer, the electrician and the missed chance rely on. It's compared with playing out every game on small signs.
-- The rivals' choices, the routes and weak spots that are traced, and the wording of refusals and commentary.
-- All that the page shows. Tests play it in Chromium by mouse, finger and keyboard. They recount both lists by brute force after each cut of a game, and read the canvas's pixels to see which letters are lit.
-- Undo, links, reloads, and fitting the lettering to the board and the page to a phone.
+- Where letters and numbers go, and what a click lands on. On generated signs, every corner of a letter and of its number picks that letter, and an ornament picks none. In Chromium, on a folded sign, an ornamented one and a crowded one, pointing at each letter and each number picks its circuit, and a click cuts it. Those tests read from the pixels whether a number has one digit or two, but not which digits.
+- How the rivals weigh routes, which is compared with writing every route out on small games. That the dealer finds a close game, which is tried on the sample signs.
+- The wording of refusals, commentary and advice, and the figures that forecasts add up.
+- That the page passes the rules the right values, and shows their answers. Tests play it in Chromium by mouse, finger and keyboard, and against each rival. They recount both lists after each cut of a game, and the weak spots, by brute force, and read the canvas's pixels to see which letters are lit.
+- The Undo button, links, reloads, and fitting the page to a phone.
 
-No test listens to the sound, or reads the circuit numbers off the canvas.
+No test listens to the sound.
 
 ## The code
 
 | In site/src | What it has |
 |-|-|
-| rules/ | The game, with no vars or views. Start with spelling.stet and game.stet |
+| rules/ | The game, with no vars or views. Start with spelling.stet and game.stet. perfect_play.stet defines what the solver has to find, and the files that end in _proof hold lemmas |
 | picture/ | The tubes' shapes, the layout, and the painting of the three canvases |
 | draft, play, tracing, address, sound | The page's state |
 | app, stage, front_desk, word_list, fuse_box, house_rules | Its views |
