@@ -58,7 +58,7 @@ These hold for every sign and deal, whenever the code returns an answer. It isn'
 
 ## What's only tested
 
-- Where letters and numbers go, and what a click lands on. On generated signs, every corner of a letter and of its number picks that letter, and an ornament picks none. In Chromium, on a folded sign, an ornamented one and a crowded one, pointing at each letter and each number picks its circuit, and a click cuts it. Those tests read from the pixels whether a number has one digit or two, but not which digits.
+- Where letters and numbers go, and what a click lands on. On generated signs, every corner of a letter and of its number picks that letter, and an ornament picks none. In Chromium, on a folded sign, an ornamented one and a crowded one, pointing at each letter and each number picks its circuit, and a click on the last number cuts that circuit. Those tests read from the pixels whether a number has one digit or two, but not which digits.
 - How the rivals weigh routes, which is compared with writing every route out on small games. That the dealer finds a close game, which is tried on the sample signs.
 - The wording of refusals, commentary and advice, and the figures that forecasts add up.
 - That the page passes the rules the right values, and shows their answers. Tests play it in Chromium by mouse, finger and keyboard, and against each rival. They recount both lists after each cut of a game, and the weak spots, by brute force, and read the canvas's pixels to see which letters are lit.
