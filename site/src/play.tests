@@ -1,6 +1,7 @@
 import test_tabs { BrowserTab, css, wait }
 import ./helpers {
-  color_of, middle_of, news, spoken_letters, start_game, stems, test_sign, thrown, word_rows,
+  color_of, middle_of, news, open_page, spoken_letters, start_game, stems, test_sign, thrown,
+  word_rows,
 }
 import ./rules/rival { Rival }
 import ./rules/round { Round }
@@ -208,4 +209,13 @@ test "a gauge shows the share of a word's routes that's left" {
     style = tab.attribute(css(".pink li:nth-child({row + 1}) .safe"), "style") else ""
     expect style.contains("width: {(100 * left[row]).ceil_div(at_start[row])}%")
   }
+}
+
+test "a long forecast isn't cut off on a small phone" {
+  set_time_limit(2m)
+  link: Href = "/?sign={"Motel ".repeat(15)}&deal=1&rival=friend"
+  tab = open_page("{link}")
+  tab.resize(320, 640)
+  tab.tap("Circuit 8")
+  expect tab.has_text(css(".word-list"), "→") and not tab.overflows_horizontally(css(".word-list"))
 }
