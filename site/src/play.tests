@@ -219,3 +219,30 @@ test "a long forecast isn't cut off on a small phone" {
   tab.tap("Circuit 8")
   expect tab.has_text(css(".word-list"), "→") and not tab.overflows_horizontally(css(".word-list"))
 }
+
+// An ordinary sign, and those with the longest counts and the widest letters on one breaker.
+const demanding_signs: List<Text> = [
+  test_sign,
+  "EATSR".repeat(18),
+  "P" + "S".repeat(17) + "T".repeat(17) + "E".repeat(17) + "A".repeat(17) + "M".repeat(17) + "PENS",
+  "W".repeat(82) + "Restcamp",
+]
+
+// A breaker that moved as it was pointed at would give the click to its neighbor.
+test "on any screen, every figure and letter fits its place, and pointing moves no breaker" {
+  set_time_limit(4m)
+  link: Href = "/?sign={demanding_signs[each(0..demanding_signs.size)]}&deal=1&rival=friend"
+  tab = open_page("{link}")
+  for width in [320, 360, 412, 1000, 1280] {
+    tab.resize(width, 1000)
+    tab.hover(css("h1"))
+    at_rest = tab.bounding_boxes(css(".breaker"))
+    for target in [css("h1"), "Circuit 1", "Circuit 8", "Circuit 16"] {
+      tab.hover(target)
+      spilling = ["html", ".word-list", ".word", ".fuse-box", ".breaker"].filter(
+        part => tab.overflows_horizontally(css(part))
+      )
+      expect spilling == [] and tab.bounding_boxes(css(".breaker")) == at_rest
+    }
+  }
+}
