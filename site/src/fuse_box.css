@@ -40,7 +40,17 @@ p { margin: 0; max-width: none }
 }
 
 .breaker b { font-size: 1.1rem; line-height: 1; color: var(--ink) }
-.breaker small { grid-column: 1 / 3; font-size: 0.72rem; letter-spacing: 0.06em; color: var(--amber) }
+
+.breaker small {
+  grid-column: 1 / 3;
+  font-size: 0.72rem;
+  line-height: 1.2;
+  letter-spacing: 0.06em;
+  white-space: normal;
+  overflow-wrap: anywhere;
+  color: var(--amber);
+}
+
 .breaker[aria-disabled="true"] { cursor: default }
 .breaker.aimed { border-color: #fff; box-shadow: 0 0 14px -2px #dfe6ff }
 .breaker.cut { border-color: #221e3d; background: #0c0a1a }

@@ -224,7 +224,7 @@ test "a long forecast isn't cut off on a small phone" {
 const demanding_signs: List<Text> = [
   test_sign,
   "EATSR".repeat(18),
-  "P" + "S".repeat(17) + "T".repeat(17) + "E".repeat(17) + "A".repeat(17) + "M".repeat(17) + "PENS",
+  "S".repeat(18) + "T".repeat(18) + "E".repeat(18) + "A".repeat(18) + "L".repeat(18),
   "W".repeat(82) + "Restcamp",
 ]
 
@@ -234,8 +234,8 @@ test "on any screen, every figure and letter fits its place, and pointing moves 
   link: Href = "/?sign={demanding_signs[each(0..demanding_signs.size)]}&deal=1&rival=friend"
   tab = open_page("{link}")
   for width in [320, 360, 412, 1000, 1280] {
-    tab.resize(width, 1000)
     tab.hover(css("h1"))
+    tab.resize(width, 1000)
     at_rest = tab.bounding_boxes(css(".breaker"))
     for target in [css("h1"), "Circuit 1", "Circuit 8", "Circuit 16"] {
       tab.hover(target)

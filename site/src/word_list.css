@@ -29,8 +29,8 @@ ul, li { margin: 0; padding: 0; list-style: none }
 li + li { margin-top: 2px }
 
 .word {
-  display: grid;
-  grid-template-columns: auto auto;
+  display: flex;
+  flex-wrap: wrap;
   align-items: baseline;
   justify-content: space-between;
   gap: 0.3rem 0.25rem;
@@ -49,7 +49,17 @@ strong {
   transition: color 0.6s, text-shadow 0.6s;
 }
 
-.routes { line-height: 1; font-size: 0.8rem; font-variant-numeric: tabular-nums; color: var(--faint) }
+/* A long count takes a line of its own. Its flex-basis decides that, and not the text that it has now. */
+.routes {
+  flex-grow: 1;
+  min-width: 0;
+  line-height: 1;
+  font-size: 0.8rem;
+  font-variant-numeric: tabular-nums;
+  text-align: end;
+  color: var(--faint);
+}
+
 .routes b { font-size: 1rem; color: var(--ink) }
 .traced { background: color-mix(in srgb, var(--side) 16%, transparent) }
 .word[aria-pressed="true"] { box-shadow: inset 0 0 0 1px var(--side) }
@@ -57,7 +67,7 @@ strong {
 .doomed .routes b { color: var(--alarm) }
 .dead strong { color: #7b7596; text-shadow: none; text-decoration: line-through 2px }
 
-.gauge { position: relative; grid-column: 1 / 3; height: 4px; border-radius: 2px; background: #262245 }
+.gauge { position: relative; flex-basis: 100%; height: 4px; border-radius: 2px; background: #262245 }
 .gauge span { position: absolute; inset: 0 auto 0 0; border-radius: 2px; transition: width 0.2s }
 .at-risk { background: #fff }
 .safe { background: var(--side) }

@@ -43,7 +43,7 @@ view Word(tally: Tally) {
   >
     <strong>{tally.word}</strong>
     " "
-    <span class="routes">
+    <span class="routes" style.flex-basis="{room_for_forecast(tally)}ch">
       if tally.now == 0 {
         "out"
       } else if tally.lost() > 0 {
@@ -59,6 +59,10 @@ view Word(tally: Tally) {
     </span>
   </button>
 }
+
+// The width, in digits, of the word's longest forecast. It's the same all game, so that a row doesn't
+// change its height, and move the breakers, when one of them is pointed at.
+fn room_for_forecast(tally: Tally) -> Int { 2 * tally.at_start.with_commas().size + 4 }
 
 // This rounds up, so that a word's last route still shows.
 fn percent_of_start(tally: Tally, routes: Int) -> Int { (100 * routes).ceil_div(tally.at_start) }
