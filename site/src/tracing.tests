@@ -1,5 +1,5 @@
-import test_tabs { css, wait }
-import ./helpers { color_of, spoken_letters, start_game, stems, test_sign }
+import test_tabs { BrowserTab, css, wait }
+import ./helpers { color_of, middle_of, spoken_letters, start_game, stems, test_sign }
 import ./rules/round { Round }
 import ./rules/routes { count_carried }
 import ./rules/sign { Sign }
@@ -73,4 +73,19 @@ test "a tapped word stays on show until it's tapped again, or a circuit is cut" 
   expect tab.count(css(".traced")) == 1
   tab.click("Circuit 1")
   expect tab.count(css(".traced")) == 0
+}
+
+fn tap_letter(tab: BrowserTab, letter: Int) {
+  middle = middle_of(tab, letter)
+  tab.finger_down(css("#sign"), middle.x, middle.y)
+  tab.finger_up()
+}
+
+test "a word that's tapped after a letter shows its weak spot" {
+  set_time_limit(2m)
+  tab = start_game()
+  tap_letter(tab, 2)
+  expect tab.has_text(css(".tip"), "Tap it again to cut.")
+  tab.tap(css(".pink li:first-child .word"))
+  expect tab.has_text(css(".tip"), "Its weak spot is circuit")
 }
