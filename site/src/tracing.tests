@@ -1,5 +1,5 @@
 import test_tabs { BrowserTab, css, wait }
-import ./helpers { color_of, middle_of, spoken_letters, start_game, stems, test_sign }
+import ./helpers { color_of, middle_of, spoken_letters, start_game, stems, test_sign, thrown }
 import ./rules/round { Round }
 import ./rules/routes { count_carried }
 import ./rules/sign { Sign }
@@ -88,4 +88,40 @@ test "a word that's tapped after a letter shows its weak spot" {
   expect tab.has_text(css(".tip"), "Tap it again to cut.")
   tab.tap(css(".pink li:first-child .word"))
   expect tab.has_text(css(".tip"), "Its weak spot is circuit")
+}
+
+type Look = tap_on_letter | tap_on_breaker | mouse_on_letter | mouse_on_breaker | focus_on_breaker
+type Pick = tap | click | enter
+
+// On the test deal, the sign's first T is on circuit 11.
+fn look_at_circuit(tab: BrowserTab, look: Look) {
+  middle = middle_of(tab, 2)
+  match look {
+    :tap_on_letter => tap_letter(tab, 2)
+    :tap_on_breaker => tab.tap("Circuit 11")
+    :mouse_on_letter => tab.point_at(css("#sign"), middle.x, middle.y)
+    :mouse_on_breaker => tab.hover("Circuit 11")
+    :focus_on_breaker => tab.press_in("Circuit 10", "tab")
+  }
+}
+
+test "however a circuit was looked at, picking a word shows that word and lets the circuit go" {
+  set_time_limit(2m)
+  pick = Pick.all[each(0..Pick.all.size)]
+  tab = start_game()
+  words = tab.texts(css(".pink .word strong"))
+  for at, look in Look.all {
+    word = words[at]
+    look_at_circuit(tab, look)
+    expect tab.has_text(css(".tip"), "Circuit 11 costs") and thrown(tab).is_empty()
+    button = css(".pink .word", showing: word)
+    match pick {
+      :tap => tab.tap(button)
+      :click => tab.click(button)
+      :enter => tab.press_in(button, "enter")
+    }
+
+    expect tab.texts(css(".tip"))[0].starts_with("{word}, route 1 of")
+    expect tab.count(css(".breaker.aimed")) == 0
+  }
 }
