@@ -20,7 +20,9 @@ fn trace_at(step: Int) -> Trace? { trace_word((try play.current).game, try @chos
 
 pub fn hover(word: Text?) { @hovered = word }
 
+// A finger never leaves the letter that it tapped, so picking a word has to let that circuit go.
 pub fn toggle_pin(word: Str) {
+  play.point_at(none)
   @pinned = if @pinned == word { none } else { word }
 }
 
