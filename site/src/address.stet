@@ -1,4 +1,5 @@
-// Keeps the round in the page's address, so that it outlasts a reload and can be sent to a friend.
+// Keeps the round, or else the sign that's being written, in the page's address, so that it
+// outlasts a reload and can be sent to a friend.
 import browser
 import router
 import widgets/toasts
@@ -7,6 +8,9 @@ import ./play
 import ./rules/rival { Rival }
 import ./rules/round { Round }
 import ./rules/sign { Sign }
+
+// A server refuses a very long address. This is many times what the board holds.
+const longest_draft = 1000
 
 var has_been_read = false
 
@@ -28,18 +32,24 @@ fn resume(typed: Str) {
 
 task write_address {
   run while @has_been_read
-  restart on play.current
+  restart on play.current, draft.typed, draft.rival
 
   match play.current {
     some(round) => router.replace(link_to(round, round.record()))
-    none => router.replace("?")
+    none => router.replace(link_to_draft())
   }
 }
 
-fn link_to(round: Round, cuts: Str) -> Href {
-  rival = round.rival?.name else "friend"
-  "?sign={round.sign.text()}&deal={round.seed}&rival={rival}&cuts={cuts}"
+fn link_to_draft() -> Href {
+  if draft.is_untouched { return "?" }
+  "?sign={draft.typed.first_bytes(longest_draft)}&rival={name_in_link(draft.rival)}"
 }
+
+fn link_to(round: Round, cuts: Str) -> Href {
+  "?sign={round.sign.text()}&deal={round.seed}&rival={name_in_link(round.rival)}&cuts={cuts}"
+}
+
+fn name_in_link(rival: Rival?) -> Str { rival?.name else "friend" }
 
 // The link is to the start of the game, so that whoever gets it can try the same deal.
 pub action copy_link(round: Round) {

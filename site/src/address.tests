@@ -39,3 +39,12 @@ test "a game that's been left doesn't come back on a reload" {
   tab.reload()
   expect tab.is_visible("Deal the words")
 }
+
+test "a huge paste leaves an address that can still be loaded" {
+  set_time_limit(2m)
+  tab = open_page()
+  tab.paste("Your sign", "é".repeat(20_000))
+  expect tab.address().size < 4000
+  tab.reload()
+  expect tab.value("Your sign").ends_with("é".repeat(400))
+}

@@ -1,4 +1,5 @@
 // The sign that's being written, before any words are dealt.
+import widgets/toasts
 import ./play
 import ./rules/rival { Rival }
 import ./rules/samples
@@ -15,6 +16,11 @@ pub type Verdict = ready(Sign, words: List<Text>) | refused(Refusal)
 pub var typed: Text = samples.signs[0]
 
 pub var rival: Rival? = :clerk
+
+pub live is_untouched = @typed == samples.signs[0] and @rival == :clerk
+
+// A person's own sign, while a borrowed one is in its place.
+var set_aside: Text? = none
 
 pub live verdict = judge(@typed)
 
@@ -57,11 +63,27 @@ task change_example {
   }
 }
 
-pub fn retype(text: Str) { @typed = text }
+pub fn retype(text: Str) {
+  @typed = text
+  @set_aside = none
+}
 
 pub fn choose_rival(rival: Rival?) { @rival = rival }
 
 pub fn borrow_next_sample() {
+  if not samples.signs.has(@typed) and not @typed.is_blank() { @set_aside = @typed }
   next = samples.signs.find(@typed).map(at => at + 1) else 0
   @typed = samples.signs[next % samples.signs.size]
+}
+
+// Typing ends the offer, so taking it up never writes over anything but a sample.
+task offer_own_sign_back {
+  run while @set_aside is not none and play.current is none
+
+  own = copy @set_aside else return
+  if await toasts.show_with_button("Your own sign was set aside.", "Bring it back", duration: 0s) {
+    @typed = own
+  }
+
+  @set_aside = none
 }
