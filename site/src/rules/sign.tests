@@ -95,3 +95,11 @@ test "a line break counts as a character, and spare spaces don't" {
   expect refusal_of("  STARLITE   ".repeat(10)) == "accepted"
   expect refusal_of(("STARLITE*".repeat(5) + "\n").repeat(2)).starts_with("That's 91 characters")
 }
+
+test "a semicolon isn't refused with the advice to use punctuation" {
+  expect refusal_of("Starlite Motel; no pets").ends_with("digits and . , ' ! ? - & $ * / :")
+}
+
+test "a pasted no-break space isn't quoted as if it were a space" {
+  expect refusal_of("Starlite\u{a0}Motel").starts_with("The sign has a hidden character (U+00A0)")
+}
