@@ -1,3 +1,5 @@
+import unicode
+
 fn refusal_of(typed: Str) -> Text {
   _ = Sign.read(typed).word_supply() catch refusal { return refusal.reason() }
   "accepted"
@@ -102,4 +104,28 @@ test "a semicolon isn't refused with the advice to use punctuation" {
 
 test "a pasted no-break space isn't quoted as if it were a space" {
   expect refusal_of("Starlite\u{a0}Motel").starts_with("The sign has a hidden character (U+00A0)")
+}
+
+// Whether Unicode gives a character any ink of its own.
+fn stands_alone(character: Char) -> Bool {
+  unicode.category(character).label[0] is 'L' | 'N' | 'P' | 'S'
+    and not unicode.is_default_ignorable(character)
+}
+
+test "a refused character is shown if it can be seen, and is otherwise given by its number" {
+  for code in 0..0x11000 {
+    character = Char.of(u32(code)) else continue
+    _ = Sign.read("A{character}A") catch refusal {
+      name = if stands_alone(character) { "“{character}”" } else { "U+{code.hex(4).upper_ascii()}" }
+      expect refusal.reason().contains(name)
+    }
+  }
+}
+
+test "the advice lists just the marks that a sign may have" {
+  advice = refusal_of("é").cut_text("digits and ").1 else panic("there's no advice")
+  for key in List.filled_by(94, at => u8('!' + at)) {
+    if key.is_digit() or is_letter(key.upper_ascii()) { continue }
+    expect advice.has(key) == ((Sign.read([key].utf8_lossy()) catch _ { none }) is not none)
+  }
 }
