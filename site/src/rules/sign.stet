@@ -1,4 +1,5 @@
 // Turns what someone has typed into a sign, or says why it can't be one.
+import unicode
 import ./dictionary
 import ./spelling { Tube, is_spelling }
 
@@ -163,13 +164,29 @@ pub fn Sign.word_supply(self) -> List<Text> fails Refusal {
 pub fn Refusal.reason(self) -> Text {
   match self {
     :blank => "The sign is blank. Type something long to put up in lights."
-    :no_tube_for(character) =>
-      "The sign shop has no tube for “{character}”. Use A to Z, digits and plain punctuation."
+    :no_tube_for(character) => describe_missing_tube(character)
     :too_long(characters) =>
       "That's {characters} characters, and the board holds {most_characters}."
     :too_many_lines => "The board holds {most_lines} lines. Join some together."
     :too_few_words(found) => "{describe_supply(found)}, and two lists need {words_needed}. Try a longer sign, with more kinds of letters."
   }
+}
+
+fn describe_missing_tube(character: Char) -> Text {
+  if not can_be_quoted(character) {
+    code = Int(character).hex(4).upper_ascii()
+    return "The sign has a hidden character (U+{code}), perhaps from pasting. Type it out afresh."
+  }
+
+  marks = ornaments.bytes.filter(mark => not mark.is_digit()).map(mark => "{Char(mark)}")
+  "The sign shop has no tube for “{character}”. Use A to Z, digits and {marks.join(" ")}"
+}
+
+// Between quotes, an odd space or a loose accent would look like nothing at all.
+fn can_be_quoted(character: Char) -> Bool {
+  unicode.is_printable(character)
+    and unicode.mark_category(character) is none
+    and not unicode.is_default_ignorable(character)
 }
 
 fn describe_supply(found: [Text]) -> Text {
