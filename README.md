@@ -8,22 +8,30 @@ It's a web page written in Stet, whose pages are experimental. It has been tried
     stet test           # needs Node 22.15 or later, and Chromium
     stet release        # writes the site to site/dist
 
+## Open questions for the owner
+
+1. **Should a sign that makes a poor game be refused, or get a warning?** Today any sign that hides ten words is dealt without comment. On "Rest camp" Pink could win with the first cut in 20 deals of 20, and on "Star motel" in 10. With "Motel" written 15 times, 12 deals of 20 were draws under perfect play, so the electrician couldn't be beaten. Such a sign also holds up the page for two or three seconds while it's dealt.
+2. **Should a game that's been left be recoverable?** Today New sign, Deal again and Replay this deal act at once, and Back doesn't undo them. On a phone, New sign is next to Undo. They could ask first, or be steps that Back undoes.
+3. **Should the forecast's sentence sit nearer the sign on a phone?** Today it's under the breakers. On a screen 664 pixels high, someone who taps a letter sees the lists change, but has to scroll to read "Tap it again to cut."
+
 ## How to play
 
 1. Type a sign or borrow one, choose a friend or one of three computer rivals, and deal.
 2. Point at a letter or its breaker to see what cutting that circuit would cost each side, and click to cut it. With a finger, tap once to look and again to cut. With a keyboard, use Tab and Enter.
 3. Point at a word to watch its *routes*, which are the ways to spell it, and to learn its weak spot. Click it to keep it on show.
 
-Whoever loses is shown the last chance that they missed, if there was one, and can go back to it. The address holds the game, so a reload carries on. **Share deal** copies a link to its start.
+Whoever loses is shown the last chance that they missed, if there was one, and can go back to it. The address holds the game, or the first 1,000 bytes of a sign that's being written, so a reload carries on. **Share deal** copies a link to the game's start.
+
+Borrowing a sign sets your own aside, and offers it back until you type, dismiss the offer or reload.
 
 ## The rules
 
-- A sign has up to 90 characters on up to five lines. It's read from left to right, and on from each line to the next. Digits and punctuation are ornaments, which are on no circuit, stay lit and take no clicks. Any other character, such as an accented letter, is refused.
+- A sign has up to 90 characters on up to five lines. It's read from left to right, and on from each line to the next. Digits and `. , ' ! ? - & $ * / :` are ornaments, which are on no circuit, stay lit and take no clicks. Curly apostrophes and long dashes are straightened. Any other character, such as an accented letter, a bracket or a no-break space, is refused.
 - Words come from a list of about 2,100 everyday ones, of three to five letters. A sign that hides fewer than ten is refused, and is told which it has.
 - The letters are scattered over 16 circuits. On a sign of fewer than 16 letters, each has its own.
 - Pink goes first, and a rival plays Blue. A turn cuts one live circuit, and nobody may pass.
 - A word is out only when no ordered choice of lit letters spells it. A player with no words left loses, even by their own cut. If both last words go together, it's a draw.
-- The dealer tries up to 30 deals for one that Pink can win, but only by starting well. On a short or repetitive sign it may have to settle for a lopsided one.
+- The dealer tries up to 30 deals for one that Pink can win, but only by starting well. On a very short sign that win may take just one cut. On a repetitive one it may have to settle for a lopsided deal, or a drawn one.
 - The night clerk counts routes one cut ahead, and picks among the better cuts at random. The manager weighs your best reply too. The electrician searches to the end of the game, and counts routes to choose among cuts that end the same way.
 
 ## What's proved
@@ -62,7 +70,8 @@ These hold for every sign and deal, whenever the code returns an answer. It isn'
 - How the rivals weigh routes, which is compared with writing every route out on small games. That the dealer finds a close game, which is tried on the sample signs.
 - The wording of refusals, commentary and advice, and the figures that forecasts add up.
 - That the page passes the rules the right values, and shows their answers. Tests play it in Chromium by mouse, finger and keyboard, and against each rival. They recount both lists after each cut of a game, and the weak spots, by brute force, and read the canvas's pixels to see which letters are lit.
-- The Undo button, links, reloads, and fitting the page to a phone.
+- The Undo button, links and reloads, and that a typed sign outlasts a reload or a borrowed one.
+- That counts of up to seven digits, and each breaker's letters, fit screens from 320 pixels wide.
 
 No test listens to the sound.
 
