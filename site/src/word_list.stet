@@ -60,8 +60,8 @@ view Word(tally: Tally) {
   </button>
 }
 
-// The width, in digits, of the word's longest forecast. It's the same all game, so that a row doesn't
-// change its height, and move the breakers, when one of them is pointed at.
+// The width, in digits, of the word's longest forecast. It's the same all game, so that a row
+// doesn't change its height, and move the breakers, when one of them is pointed at.
 fn room_for_forecast(tally: Tally) -> Int { 2 * tally.at_start.with_commas().size + 4 }
 
 // This rounds up, so that a word's last route still shows.
