@@ -10,9 +10,8 @@ It's a web page written in Stet, whose pages are experimental. It has been tried
 
 ## Open questions for the owner
 
-1. **Should a sign that makes a poor game be refused, or get a warning?** Today any sign that hides ten words is dealt without comment. On "Rest camp" Pink could win with the first cut in 20 deals of 20, and on "Star motel" in 10. With "Motel" written 15 times, 12 deals of 20 were draws under perfect play, so the electrician couldn't be beaten. Such a sign also holds up the page for two or three seconds while it's dealt.
-2. **Should a game that's been left be recoverable?** Today New sign, Deal again and Replay this deal act at once, and Back doesn't undo them. On a phone, New sign is next to Undo. They could ask first, or be steps that Back undoes.
-3. **Should the forecast's sentence sit nearer the sign on a phone?** Today it's under the breakers. On a screen 664 pixels high, someone who taps a letter sees the lists change, but has to scroll to read "Tap it again to cut."
+1. **Should a game that's been left be recoverable?** Today New sign, Deal again and Replay this deal act at once, and Back doesn't undo them. On a phone, New sign is next to Undo. They could ask first, or be steps that Back undoes.
+2. **Should the forecast's sentence sit nearer the sign on a phone?** Today it's under the breakers. On a screen 664 pixels high, someone who taps a letter sees the lists change, but has to scroll to read "Tap it again to cut."
 
 ## How to play
 
@@ -27,11 +26,13 @@ Borrowing a sign sets your own aside, and offers it back until you type, dismiss
 ## The rules
 
 - A sign has up to 90 characters on up to five lines. It's read from left to right, and on from each line to the next. Digits and `. , ' ! ? - & $ * / :` are ornaments, which are on no circuit, stay lit and take no clicks. Curly apostrophes and long dashes are straightened. Any other character, such as an accented letter, a bracket or a no-break space, is refused.
+- A long line is folded to fit the board. A sign's own line breaks are dropped when they would make more than six rows.
 - Words come from a list of about 2,100 everyday ones, of three to five letters. A sign that hides fewer than ten is refused, and is told which it has.
 - The letters are scattered over 16 circuits. On a sign of fewer than 16 letters, each has its own.
 - Pink goes first, and a rival plays Blue. A turn cuts one live circuit, and nobody may pass.
 - A word is out only when no ordered choice of lit letters spells it. A player with no words left loses, even by their own cut. If both last words go together, it's a draw.
-- The dealer tries up to 30 deals for one that Pink can win, but only by starting well. On a very short sign that win may take just one cut. On a repetitive one it may have to settle for a lopsided deal, or a drawn one.
+- The dealer tries up to 30 deals for one that Pink can win, but only by starting well. On a very short sign that win may take just one cut. On a repetitive one it may have to settle for a lopsided deal, or a drawn one, and dealing a very repetitive sign holds up the page for a few seconds.
+- A poor deal says so until its first cut, in a notice beside whose turn it is. A deal is poor just when Pink has a first cut that wins on the spot, or perfect play ends in a draw or a win for Blue. The notice names no circuit, and the deal can still be played.
 - The night clerk counts routes one cut ahead, and picks among the better cuts at random. The manager weighs your best reply too. The electrician searches to the end of the game, and counts routes to choose among cuts that end the same way.
 
 ## What's proved

@@ -16,6 +16,14 @@ test "one long line is folded at its spaces, and a writer's own lines are kept" 
   expect rows_of("W".repeat(30)) == ["W".repeat(24), "W".repeat(6)]
 }
 
+test "a writer's own line breaks are dropped when they would make more than six rows" {
+  long = "Starlite Motel heated pools"
+  expect rows_of("Inn\nSpa\n{long}\n{long}")
+    == ["INN", "SPA", "STARLITEMOTELHEATED", "POOLS", "STARLITEMOTELHEATED", "POOLS"]
+  expect rows_of("Inn\nSpa\nBar\n{long}\n{long}")
+    == ["INNSPABARSTARLITE", "MOTELHEATEDPOOLS", "STARLITEMOTELHEATED", "POOLS"]
+}
+
 test "every character that a sign may have has a shape" {
   expect "ABCDEFGHIJKLMNOPQRSTUVWXYZ{ornaments}".bytes.all(
     character => not glyph(character).path.is_empty()
