@@ -2,6 +2,7 @@
 // runs first waits for it to start, so each of them sets a longer time limit.
 import test_tabs { BrowserTab, TestColor, css, open_blank_tab }
 import ./picture/layout { Point, lay_out, picture_width }
+import ./rules/samples
 import ./rules/sign { Sign }
 
 // The middle of a T or an I is on its tube, so this sign has many places where a color can be read.
@@ -15,9 +16,16 @@ pub fn open_page(address: Str = "/") -> BrowserTab {
 }
 
 pub fn start_game(rival: Str = "friend", cuts: Str = "") -> BrowserTab {
-  link: Href = "/?sign={test_sign}&deal=1&rival={rival}&cuts={cuts}"
+  open_deal(test_sign, 1, rival: rival, cuts: cuts)
+}
+
+pub fn open_deal(typed: Str, seed: Int, rival: Str = "friend", cuts: Str = "") -> BrowserTab {
+  link: Href = "/?sign={typed}&deal={seed}&rival={rival}&cuts={cuts}"
   open_page("{link}")
 }
+
+// It's Blue's turn, and the sign's first S is on circuit 16.
+pub fn starlite_game() -> BrowserTab { open_deal(samples.signs[0], 7, cuts: "5") }
 
 pub fn news(tab: BrowserTab) -> Text { tab.texts(css(".news"))[0] }
 
