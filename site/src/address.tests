@@ -1,4 +1,6 @@
-import test_tabs { css, wait }
+import random { Rng }
+import test_tabs { BrowserTab, css, wait }
+import web
 import ./helpers { news, open_deal, open_page, starlite_game, start_game, thrown, word_rows }
 import ./rules/samples
 
@@ -88,4 +90,121 @@ test "a rival waits while its game is left, and makes one cut on the return" {
   expect thrown(tab) == ["5"]
   wait(10s)
   expect thrown(tab).size == 2 and news(tab).starts_with("Your turn. The manager cut")
+}
+
+// What a person sees of a game or of the front desk, apart from forecasts and examples.
+fn seen(tab: BrowserTab) -> List<Text> {
+  if tab.is_visible("Deal the words") {
+    return [tab.value("Your sign")] + tab.texts(css(".opponent:has(:checked) b"))
+  }
+
+  [tab.name_of(css(".neon-sign")), news(tab)]
+    + tab.texts(css(".word-list :is(h2, strong)"))
+    + tab.texts(css(".breaker :is(b, small)"))
+}
+
+fn in_address(tab: BrowserTab, name: Str) -> Text {
+  web.query_pairs(tab.address()).first_where(pair => pair.0 == name)?.1 else ""
+}
+
+// Each of a rival's cuts has to be the one that it would choose in that very game.
+fn expect_rivals_own_cuts(tab: BrowserTab) {
+  rival = Rival.from_name(in_address(tab, "rival")) else return
+  seed = in_address(tab, "deal").to_int() else return
+  var round = Round(Sign.read(in_address(tab, "sign")), seed, rival)
+  for circuit in in_address(tab, "cuts").split('.').list().filter_map(part => part.to_int()) {
+    if round.awaits_rival() { expect circuit == rival.choose_cut(round.game, seed) }
+    expect round.cut(circuit)
+  }
+}
+
+// The buttons that each make one step.
+const steps: List<Text> = [
+  "New sign",
+  "Deal the words",
+  "Deal again",
+  "Replay this deal",
+  "Go back to the slip",
+]
+
+fn cut_any_circuit(tab: BrowserTab, edit rng: Rng) {
+  circuits = tab.texts(css(".breaker[aria-disabled='false'] b"))
+  if not circuits.is_empty() { tab.click("Circuit {circuits[rng.below(circuits.size)]}") }
+}
+
+// A rival is left at any point in its turn, since the pauses are shorter than that.
+fn change_what_is_shown(tab: BrowserTab, edit rng: Rng) {
+  for _ in 0..rng.below(5) {
+    match (tab.is_visible("Deal the words"), rng.below(3)) {
+      (true, 0) => tab.click(["Borrow a sign", "Manager", "Night clerk", "A friend"][rng.below(4)])
+      (true, _) =>
+        tab.type("Your sign", ["Star motel", "Bates  Motel\n", "Rest camp", ""][rng.below(4)])
+      (false, 0) if tab.is_enabled("Undo") => tab.click("Undo")
+      (false, _) => cut_any_circuit(tab, edit rng)
+    }
+
+    wait(900ms)
+  }
+}
+
+test "on any walk through the page, Back and Forward find each screen as it was left" {
+  set_time_limit(4m)
+  var rng = random.new(each(1, 2, 3))
+  tab = open_page()
+  var history: List<List<Text>> = [seen(tab)], at = 0
+  for _ in 0..40 {
+    buttons = steps.filter(button => tab.is_visible(button) and tab.is_enabled(button))
+    match rng.below(8) {
+      0 | 1 if at > 0 => {
+        tab.back()
+        at -= 1
+      }
+      2 | 3 if at + 1 < history.size => {
+        tab.forward()
+        at += 1
+      }
+      4 => tab.reload()
+      else => if not buttons.is_empty() {
+        // The rarer buttons come last, and are pressed when they can be.
+        tab.click(buttons[max(rng.below(buttons.size), rng.below(buttons.size))])
+        at += 1
+        history.truncate(at)
+        history.push(seen(tab))
+      }
+    }
+
+    expect seen(tab) == history[at]
+    wait(600ms)
+
+    // The first screen is left untouched, since its address names no sign at all.
+    if at > 0 { change_what_is_shown(tab, edit rng) }
+    expect_rivals_own_cuts(tab)
+    history[at] = seen(tab)
+  }
+
+  for earlier in reverse 0..at {
+    tab.back()
+    expect seen(tab) == history[earlier]
+  }
+}
+
+test "each button that leaves a screen is one step, with or without a reload" {
+  set_time_limit(4m)
+  button = steps[each(0..steps.size)]
+  tab = open_deal("Star motel", 1, cuts: "1.2.3")
+  if button == "Deal the words" { tab.click("New sign") }
+  left = seen(tab)
+  for is_reloaded in [false, true] {
+    tab.click(button)
+    reached = seen(tab)
+    expect reached != left
+    if is_reloaded { tab.reload() }
+    tab.back()
+    expect seen(tab) == left
+    if is_reloaded { tab.reload() }
+    tab.forward()
+    expect seen(tab) == reached
+    tab.back()
+    wait(1s)
+  }
 }
