@@ -10,8 +10,7 @@ It's a web page written in Stet, whose pages are experimental. It has been tried
 
 ## Open questions for the owner
 
-1. **Should a game that's been left be recoverable?** Today New sign, Deal again and Replay this deal act at once, and Back doesn't undo them. On a phone, New sign is next to Undo. They could ask first, or be steps that Back undoes.
-2. **Should the forecast's sentence sit nearer the sign on a phone?** Today it's under the breakers. On a screen 664 pixels high, someone who taps a letter sees the lists change, but has to scroll to read "Tap it again to cut."
+1. **Should the forecast's sentence sit nearer the sign on a phone?** Today it's under the breakers. On a screen 664 pixels high, someone who taps a letter sees the lists change, but has to scroll to read "Tap it again to cut."
 
 ## How to play
 
@@ -21,7 +20,9 @@ It's a web page written in Stet, whose pages are experimental. It has been tried
 
 Whoever loses is shown the last chance that they missed, if there was one, and can go back to it. The address holds the game, or the first 1,000 bytes of a sign that's being written, so a reload carries on. **Share deal** copies a link to the game's start.
 
-Borrowing a sign sets your own aside, and offers it back until you type, dismiss the offer or reload.
+New sign, Deal the words, Deal again, Replay this deal and Go back to the slip are each one step, which the browser's Back undoes and Forward redoes, even after a reload. A game returns as it was left, and if it was a rival's turn, the rival then plays. The front desk returns with its opponent and those 1,000 bytes. Cuts, Undo, typing, borrowing and choosing an opponent add no steps.
+
+Borrowing a sign sets your own aside, and offers it back whenever a borrowed one is showing, until you type, dismiss the offer or reload.
 
 ## The rules
 
@@ -72,6 +73,7 @@ These hold for every sign and deal, whenever the code returns an answer. It isn'
 - The wording of refusals, commentary and advice, and the figures that forecasts add up.
 - That the page passes the rules the right values, and shows their answers. Tests play it in Chromium by mouse, finger and keyboard, and against each rival. They recount both lists after each cut of a game, and the weak spots, by brute force, and read the canvas's pixels to see which letters are lit.
 - The Undo button, links and reloads, and that a typed sign outlasts a reload or a borrowed one.
+- That Back and Forward find each screen as it was left, and that a rival's cuts are its own choices for that game. Tests press each of the five buttons, and take random walks with reloads.
 - That counts of up to seven digits, and each breaker's letters, fit screens from 320 pixels wide.
 
 No test listens to the sound.

@@ -1,5 +1,5 @@
 // Keeps the round, or else the sign that's being written, in the page's address, so that it
-// outlasts a reload and can be sent to a friend.
+// outlasts a reload, comes back with Back or Forward, and can be sent to a friend.
 import browser
 import router
 import widgets/toasts
@@ -14,29 +14,51 @@ const longest_draft = 1000
 
 var has_been_read = false
 
+// The page's own changes of address only say what it's already showing.
 task read_address {
-  if router.query("sign") is some(typed) { resume(typed) }
+  restart on router.url, router.arrival
+
+  if router.arrival is :loaded | :back_forward { resume() }
   @has_been_read = true
 }
 
 // A link whose sign is refused leads to the front desk, which gives the reason.
-fn resume(typed: Str) {
+fn resume() {
+  typed = router.query("sign") else {
+    draft.start_over()
+    return play.show(none)
+  }
+
   rival = Rival.from_name(router.query("rival") else "")
-  draft.retype(typed)
-  draft.choose_rival(rival)
-  seed = router.query("deal")?.to_int() else return
-  var round = Round(Sign.read(typed), seed, rival) catch _ { return }
-  round.replay(router.query("cuts") else "")
+  round = linked_round(typed, rival)
+
+  // New sign starts from a game's own sign. If the draft is already that, it stays as it was typed.
+  is_drafted = round is not none and round?.sign == draft.drawable
+  draft.restore(if is_drafted { copy draft.typed } else { typed }, rival)
   play.show(round)
+}
+
+fn linked_round(typed: Str, rival: Rival?) -> Round? {
+  seed = try router.query("deal")?.to_int()
+  var round = Round(Sign.read(typed), seed, rival) catch _ { return none }
+  round.replay(router.query("cuts") else "")
+  round
 }
 
 task write_address {
   run while @has_been_read
   restart on play.current, draft.typed, draft.rival
 
+  router.replace(link_to_page())
+}
+
+// Gives what the page now shows its own place in the history, so that Back finds what it left.
+pub fn add_step() { router.step(link_to_page()) }
+
+fn link_to_page() -> Href {
   match play.current {
-    some(round) => router.replace(link_to(round, round.record()))
-    none => router.replace(link_to_draft())
+    some(round) => link_to(round, round.record())
+    none => link_to_draft()
   }
 }
 

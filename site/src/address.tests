@@ -208,3 +208,50 @@ test "each button that leaves a screen is one step, with or without a reload" {
     wait(1s)
   }
 }
+
+test "after Back, New sign starts from that game's sign and opponent" {
+  set_time_limit(2m)
+  tab = open_deal("Star motel", 1, rival: "manager")
+  tab.click("New sign")
+  tab.type("Your sign", "Rest camp")
+  tab.click("A friend")
+  tab.back()
+  tab.click("New sign")
+  expect tab.value("Your sign") == "STAR MOTEL" and tab.is_checked("Manager")
+}
+
+test "a sign that was set aside isn't offered in place of another that Back has brought up" {
+  set_time_limit(2m)
+  tab = open_page("/?sign=Star+motel")
+  tab.click("Deal the words")
+  tab.click("New sign")
+  tab.type("Your sign", "Rest camp")
+  tab.click("Borrow a sign")
+  tab.back()
+  tab.back()
+  expect tab.value("Your sign") == "Star motel" and not tab.is_visible("Bring it back")
+  tab.forward()
+  tab.forward()
+  tab.click("Bring it back")
+  expect tab.value("Your sign") == "Rest camp"
+}
+
+// Browsers limit how often an address may change, and each key changes it.
+test "the last keys of a burst of typing aren't lost to a step, or to Back" {
+  set_time_limit(2m)
+  (first, second) = ("Star motel".pad_start(150), "Rest camp".pad_start(150))
+  tab = open_page()
+  tab.type("Your sign", first)
+  tab.click("Deal the words")
+  dealt = seen(tab)
+  tab.click("New sign")
+  tab.type("Your sign", second)
+  tab.back()
+  wait(30s)
+  expect seen(tab) == dealt
+  tab.back()
+  expect tab.value("Your sign") == first
+  tab.forward()
+  tab.forward()
+  expect tab.value("Your sign") == second
+}

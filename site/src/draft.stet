@@ -68,6 +68,14 @@ pub fn retype(text: Str) {
   @set_aside = none
 }
 
+// Going back isn't typing, so a sign that was set aside stays on offer.
+pub fn restore(text: Str, rival: Rival?) {
+  @typed = text
+  @rival = rival
+}
+
+pub fn start_over() { restore(samples.signs[0], :clerk) }
+
 pub fn choose_rival(rival: Rival?) { @rival = rival }
 
 pub fn borrow_next_sample() {
@@ -76,9 +84,9 @@ pub fn borrow_next_sample() {
   @typed = samples.signs[next % samples.signs.size]
 }
 
-// Typing ends the offer, so taking it up never writes over anything but a sample.
+// The offer is made only while a sample is showing, so taking it up writes over nothing else.
 task offer_own_sign_back {
-  run while @set_aside is not none and play.current is none
+  run while @set_aside is not none and play.current is none and samples.signs.has(@typed)
 
   own = copy @set_aside else return
   if await toasts.show_with_button("Your own sign was set aside.", "Bring it back", duration: 0s) {

@@ -79,7 +79,7 @@ const drafts: List<Text> = [
   "B&B=50% +tax? #1 café ⭐ &deal=1",
 ]
 
-type Detour = reload | borrow | borrow_and_play | read_rules
+type Detour = reload | borrow | borrow_and_play | borrow_and_go_back | read_rules
 
 fn take_detour(tab: BrowserTab, detour: Detour) {
   match detour {
@@ -95,6 +95,14 @@ fn take_detour(tab: BrowserTab, detour: Detour) {
       tab.click("Deal the words")
       expect not tab.is_visible("Bring it back")
       tab.click("New sign")
+      tab.click("Bring it back")
+    }
+    :borrow_and_go_back => {
+      tab.click("Borrow a sign")
+      tab.click("Deal the words")
+      tab.back()
+      tab.forward()
+      tab.back()
       tab.click("Bring it back")
     }
     :read_rules => {

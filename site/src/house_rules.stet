@@ -28,6 +28,7 @@ pub view HouseRules(on.close) {
       </li>
     </ol>
     <p>"Point at a circuit, or tap it once, to see what cutting it would cost each side."</p>
+    <p>"If you leave a game, your browser's Back returns to it."</p>
     <footer><button class="primary" on.click={on.close()}>"Got it"</button></footer>
   </Dialog>
 }

@@ -1,4 +1,5 @@
 // The round that's being played, and what the players are pointing at.
+import ./address
 import ./rules/rival { Rival }
 import ./rules/round { Round }
 import ./rules/sign { Sign }
@@ -34,7 +35,7 @@ fn if_cuttable(circuit: Int?) -> Int? {
 
 // A sign that's too poor starts nothing. The front desk is already showing why.
 pub fn start(sign: Sign, rival: Rival?) {
-  show(Round(sign, Random.below(seed_count), rival) catch _ { return })
+  move_on(Round(sign, Random.below(seed_count), rival) catch _ { return })
 }
 
 pub fn deal_again() {
@@ -42,14 +43,20 @@ pub fn deal_again() {
 }
 
 pub fn rewind(turns: Int) {
-  if @current is some(round) { show(round.rewound(turns)) }
+  if @current is some(round) { move_on(round.rewound(turns)) }
 }
 
 pub fn undo() {
-  if @current?.last_choice() is some(turns) { rewind(turns) }
+  if @current is some(round) and round.last_choice() is some(turns) { show(round.rewound(turns)) }
 }
 
-pub fn leave() { show(none) }
+pub fn leave() { move_on(none) }
+
+// Leaves a game or the front desk, in a step that the browser's Back undoes.
+fn move_on(take next: Round?) {
+  show(next)
+  address.add_step()
+}
 
 pub fn show(take next: Round?) {
   @current = next
