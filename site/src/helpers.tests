@@ -41,11 +41,27 @@ pub fn spoken_letters(tab: BrowserTab) -> Text {
   label.bytes.filter(character => character is 'A'..='Z' | '_').utf8_lossy()
 }
 
-// Where the middle of one of test_sign's letters is, in pixels from the canvas's corner.
-pub fn middle_of(tab: BrowserTab, letter: Int) -> Point {
-  center = lay_out(Sign.read(test_sign)).letters[letter].frame.center()
+// Where the middle of one of the sign's letters is, in pixels from the canvas's corner.
+pub fn middle_of(tab: BrowserTab, letter: Int, typed: Str = test_sign) -> Point {
+  on_canvas(tab, lay_out(Sign.read(typed)).letters[letter].frame.center())
+}
+
+fn on_canvas(tab: BrowserTab, point: Point) -> Point {
   scale = tab.bounding_box(css("#sign")).width / picture_width
-  Point { x: center.x * scale, y: center.y * scale }
+  Point { x: point.x * scale, y: point.y * scale }
+}
+
+fn tap_sign(tab: BrowserTab, point: Point) {
+  tab.finger_down(css("#sign"), point.x, point.y)
+  tab.finger_up()
+}
+
+pub fn tap_letter(tab: BrowserTab, letter: Int, typed: Str = test_sign) {
+  tap_sign(tab, middle_of(tab, letter, typed: typed))
+}
+
+pub fn tap_number(tab: BrowserTab, letter: Int, typed: Str = test_sign) {
+  tap_sign(tab, on_canvas(tab, lay_out(Sign.read(typed)).letters[letter].tag_frame().center()))
 }
 
 pub fn color_of(tab: BrowserTab, letter: Int) -> TestColor {

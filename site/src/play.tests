@@ -1,10 +1,11 @@
 import test_tabs { BrowserTab, css, wait }
 import ./helpers {
-  color_of, middle_of, news, open_page, spoken_letters, start_game, stems, test_sign, thrown,
-  word_rows,
+  color_of, middle_of, news, open_page, spoken_letters, starlite_game, start_game, stems,
+  tap_letter, test_sign, thrown, word_rows,
 }
 import ./rules/rival { Rival }
 import ./rules/round { Round }
+import ./rules/samples
 import ./rules/sign { Sign }
 import ./rules/spelling { count_slowly, tubes_of }
 
@@ -103,6 +104,22 @@ test "a finger has to tap the same circuit twice" {
   expect tab.has_text(css(".tip"), "Tap it again to cut.")
   tab.tap("Circuit 3")
   expect thrown(tab) == ["3"]
+}
+
+test "a tap on a breaker and then on one of its letters cuts it" {
+  set_time_limit(2m)
+  tab = starlite_game()
+  tab.tap("Circuit 16")
+  tap_letter(tab, 0, typed: samples.signs[0])
+  expect thrown(tab) == ["5", "16"]
+}
+
+test "a tap on a breaker and then on another circuit's letter only looks" {
+  set_time_limit(2m)
+  tab = starlite_game()
+  tab.tap("Circuit 15")
+  tap_letter(tab, 0, typed: samples.signs[0])
+  expect thrown(tab) == ["5"] and tab.has_text(css(".tip"), "Circuit 16 costs")
 }
 
 test "the keyboard can look at a circuit and cut it" {

@@ -1,5 +1,5 @@
 import test_tabs { BrowserTab, css, wait }
-import ./helpers { color_of, middle_of, spoken_letters, start_game, stems, test_sign, thrown }
+import ./helpers { color_of, middle_of, spoken_letters, start_game, stems, tap_letter, test_sign, thrown }
 import ./rules/round { Round }
 import ./rules/routes { count_carried }
 import ./rules/sign { Sign }
@@ -73,12 +73,6 @@ test "a tapped word stays on show until it's tapped again, or a circuit is cut" 
   expect tab.count(css(".traced")) == 1
   tab.click("Circuit 1")
   expect tab.count(css(".traced")) == 0
-}
-
-fn tap_letter(tab: BrowserTab, letter: Int) {
-  middle = middle_of(tab, letter)
-  tab.finger_down(css("#sign"), middle.x, middle.y)
-  tab.finger_up()
 }
 
 test "a word that's tapped after a letter shows its weak spot" {
