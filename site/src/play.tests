@@ -1,7 +1,7 @@
 import test_tabs { BrowserTab, css, wait }
 import ./helpers {
   color_of, middle_of, news, open_page, spoken_letters, starlite_game, start_game, stems,
-  tap_letter, test_sign, thrown, word_rows,
+  tap_letter, tap_number, test_sign, thrown, word_rows,
 }
 import ./rules/rival { Rival }
 import ./rules/round { Round }
@@ -120,6 +120,48 @@ test "a tap on a breaker and then on another circuit's letter only looks" {
   tab.tap("Circuit 15")
   tap_letter(tab, 0, typed: samples.signs[0])
   expect thrown(tab) == ["5"] and tab.has_text(css(".tip"), "Circuit 16 costs")
+}
+
+type Spot = letter | number | breaker
+
+// In the Starlite game, the first two letters are on circuits 16 and 2.
+fn tap_circuit(tab: BrowserTab, circuit: Int, spot: Spot) {
+  letter = if circuit == 16 { 0 } else { 1 }
+  match spot {
+    :letter => tap_letter(tab, letter, typed: samples.signs[0])
+    :number => tap_number(tab, letter, typed: samples.signs[0])
+    :breaker => tab.tap("Circuit {circuit}")
+  }
+}
+
+test "wherever the taps land, a circuit is cut by its second in a row, and by no other" {
+  set_time_limit(2m)
+  earlier = Spot.all[each(0..Spot.all.size)]
+  tab = starlite_game()
+  for first in Spot.all {
+    for second in Spot.all {
+      for (circuit, spot) in [(2, earlier), (16, first)] {
+        tap_circuit(tab, circuit, spot)
+        tip = tab.texts(css(".tip"))[0]
+        expect tip.starts_with("Circuit {circuit} costs") and tip.ends_with("Tap it again to cut.")
+        expect thrown(tab) == ["5"]
+      }
+
+      tap_circuit(tab, 16, second)
+      expect thrown(tab) == ["5", "16"]
+      tab.tap("Undo")
+    }
+  }
+}
+
+test "a tap away from the circuits lets a tapped breaker go" {
+  set_time_limit(2m)
+  tab = starlite_game()
+  tab.tap("Circuit 16")
+  tab.tap(css("h1"))
+  expect tab.count(css(".breaker.aimed")) == 0
+  tab.tap("Circuit 16")
+  expect thrown(tab) == ["5"]
 }
 
 test "the keyboard can look at a circuit and cut it" {
