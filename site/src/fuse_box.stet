@@ -76,7 +76,7 @@ view Breaker(game: Game, circuit: Int) {
     on.pointerenter={if not event.touch { play.point_at(circuit) }}
     on.pointerleave={if not event.touch { play.point_at(none) }}
     on.focus={play.point_at(circuit)}
-    on.blur={play.point_at(none)}
+    on.blur={play.let_go_of(circuit)}
     on.click={play.press(circuit, event.click_count)}
   >
     <span class="lever"></span>

@@ -21,7 +21,7 @@ var pointed: Int? = none
 
 // A finger can't hover, so its first tap only shows what a cut would do, and its second makes it.
 pub var is_armed = false
-var is_touch = false
+pub var is_touch = false
 
 // A rival shows its choice for a moment before it cuts, so that a person can follow.
 var rivals_aim: Int? = none
@@ -67,6 +67,11 @@ pub fn show(take next: Round?) {
 pub fn point_at(circuit: Int?) {
   if circuit != @pointed { @is_armed = false }
   @pointed = circuit
+}
+
+// A breaker may lose the focus after a finger has gone on to another circuit, which stays armed.
+pub fn let_go_of(circuit: Int) {
+  if @pointed == circuit { point_at(none) }
 }
 
 // Some browsers report every click as a mouse's, so the page says what was last pressed down.

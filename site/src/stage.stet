@@ -35,6 +35,11 @@ fn circuit_under(event: PointerEvent) -> Int? {
   (try play.current).game.deal.sockets[at].circuit
 }
 
+// If a tap on the sign took the focus from a breaker, that would undo the tap on the breaker.
+fn keep_focus(event: PointerEvent) {
+  if play.is_touch { event.prevent_default() }
+}
+
 fn click_sign(event: PointerEvent) {
   if circuit_under(event) is some(circuit) {
     play.press(circuit, event.click_count)
@@ -99,6 +104,7 @@ pub view NeonSign() {
       on.mount={follow_size(element)}
       on.pointermove={if not event.touch { play.point_at(circuit_under(event)) }}
       on.pointerleave={if not event.touch { play.point_at(none) }}
+      on.mousedown={keep_focus(event)}
       on.click={click_sign(event)}
     ></canvas>
     <canvas

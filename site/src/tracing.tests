@@ -1,5 +1,7 @@
 import test_tabs { BrowserTab, css, wait }
-import ./helpers { color_of, middle_of, spoken_letters, start_game, stems, tap_letter, test_sign, thrown }
+import ./helpers {
+  color_of, middle_of, spoken_letters, start_game, stems, tap_letter, test_sign, thrown,
+}
 import ./rules/round { Round }
 import ./rules/routes { count_carried }
 import ./rules/sign { Sign }
