@@ -1,8 +1,9 @@
 import random
 import test_tabs { BrowserTab, css, wait }
-import ./helpers { news, start_game, test_sign, thrown, word_rows }
+import ./helpers { news, starlite_game, start_game, tap_letter, test_sign, thrown, word_rows }
 import ./rules/dealer
 import ./rules/game { Game, Outcome }
+import ./rules/samples
 import ./rules/sign { Sign }
 
 with test_tabs
@@ -56,4 +57,25 @@ test "a loser is shown a cut that would have won, and can go back to make it" {
   tab.click("Circuit {better}")
   wait(3s)
   expect not news(tab).starts_with("The electrician wins.")
+}
+
+fn is_in_sight(tab: BrowserTab, selector: Str, screen_height: Int) -> Bool {
+  boxes = tab.bounding_boxes(css(selector))
+  not boxes.is_empty()
+    and boxes.all(box => box.y >= 0.0 and box.y + box.height <= F64(screen_height))
+}
+
+test "on a phone, a tapped letter's forecast is in sight with the sign and the words" {
+  set_time_limit(2m)
+  (width, height) = each((390, 664), (360, 640))
+  tab = starlite_game()
+  tab.resize(width, height)
+  sign = tab.bounding_box(css("#sign"))
+  tap_letter(tab, 0, typed: samples.signs[0])
+  expect tab.texts(css(".tip")) == [
+    "Circuit 16 costs Pink 50 routes (putting out SHOW), and Blue 39 routes (putting out SALON and NINE). Tap it again to cut.",
+  ]
+  expect is_in_sight(tab, "#sign, .word, .tip", height) and tab.bounding_box(css("#sign")) == sign
+  tap_letter(tab, 0, typed: samples.signs[0])
+  expect thrown(tab) == ["5", "16"]
 }
