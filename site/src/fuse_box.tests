@@ -1,8 +1,12 @@
 import random
-import test_tabs { BrowserTab, css, wait }
-import ./helpers { news, starlite_game, start_game, tap_letter, test_sign, thrown, word_rows }
+import test_tabs { BoundingBox, BrowserTab, css, wait }
+import ./helpers {
+  news, open_deal, starlite_game, start_game, tap_letter, test_sign, thrown, word_rows,
+}
+import ./rules/commentary
 import ./rules/dealer
 import ./rules/game { Game, Outcome }
+import ./rules/round { Round }
 import ./rules/samples
 import ./rules/sign { Sign }
 
@@ -78,4 +82,56 @@ test "on a phone, a tapped letter's forecast is in sight with the sign and the w
   expect is_in_sight(tab, "#sign, .word, .tip", height) and tab.bounding_box(css("#sign")) == sign
   tap_letter(tab, 0, typed: samples.signs[0])
   expect thrown(tab) == ["5", "16"]
+}
+
+const tappable = "#sign, .word, .breaker"
+
+// The sentence is all on the screen, covers nothing, and has moved nothing.
+fn expect_sentence(tab: BrowserTab, opening: Str, at_rest: [BoundingBox], screen_height: Int) {
+  expect tab.texts(css(".tip"))[0].starts_with(opening)
+  expect is_in_sight(tab, ".tip", screen_height) and tab.bounding_boxes(css(tappable)) == at_rest
+  tip = tab.bounding_box(css(".tip"))
+  expect not at_rest.any(box => box.overlaps(tip))
+}
+
+// The smallest, and those that are widest for their height, where the sign takes the most room.
+const phones = [(360, 640), (390, 664), (430, 640), (600, 700), (412, 915)]
+
+// Each sample's start, and the longest forecast and the longest news that a search of games found.
+const sample_games: List<(Int, Int, Text)> = [
+  (0, 7, ""), (1, 7, ""), (2, 7, ""), (3, 7, ""), (4, 7, ""), (5, 7, ""), (5, 15, "5.9.16.12"),
+  (5, 13, "10.5.4.13"),
+]
+
+test "on any upright phone, whatever is tapped has its whole sentence in sight" {
+  set_time_limit(4m)
+  (sample, seed, cuts) = sample_games[each(0..sample_games.size)]
+  typed = samples.signs[sample]
+  var round = Round(Sign.read(typed), seed, :electrician)
+  round.replay(cuts)
+  circuit = round.game.live_circuits().max_by(live => commentary.forecast(round, live).size)
+    else panic("the game is over")
+  letter = round.game.deal.sockets.find_last_where(socket => socket.circuit == circuit)
+    else panic("no letter")
+  tab = open_deal(typed, seed, rival: "electrician", cuts: cuts)
+  word = tab.texts(css(".word:enabled strong"))[0]
+  for (width, height) in phones {
+    tab.resize(width, height)
+    for scroll in [-1000.0, 1000.0] {
+      tab.scroll_by(css(".word-list.pink"), 0.0, scroll)
+      at_rest = tab.bounding_boxes(css(tappable))
+      tap_letter(tab, letter, typed: typed)
+      expect_sentence(tab, "Circuit {circuit} costs", at_rest, height)
+      if scroll < 0.0 { expect is_in_sight(tab, "#sign, .word-list, .news", height) }
+      tab.tap(css(".word strong", text: word))
+      expect_sentence(tab, word, at_rest, height)
+      if scroll > 0.0 {
+        tab.tap("Circuit {circuit}")
+        expect_sentence(tab, "Circuit {circuit} costs", at_rest, height)
+      }
+
+      // A second tap on the word puts it away.
+      tab.tap(css(".word strong", text: word))
+    }
+  }
 }
