@@ -8,15 +8,13 @@ It's a web page written in Stet, whose pages are experimental. It has been tried
     stet test           # needs Node 22.15 or later, and Chromium
     stet release        # writes the site to site/dist
 
-## Open questions for the owner
-
-1. **Should the forecast's sentence sit nearer the sign on a phone?** Today it's under the breakers. On a screen 664 pixels high, someone who taps a letter sees the lists change, but has to scroll to read "Tap it again to cut."
-
 ## How to play
 
 1. Type a sign or borrow one, choose a friend or one of three computer rivals, and deal.
 2. Point at a letter or its breaker to see what cutting that circuit would cost each side, and click to cut it. With a finger, tap once to look, and again to cut, on any of that circuit's letters, its numbers or its breaker. With a keyboard, use Tab and Enter.
 3. Point at a word to watch its *routes*, which are the ways to spell it, and to learn its weak spot. Click it to keep it on show.
+
+On an upright phone of 360 by 640 or larger, with any sample sign, the sentence about what was tapped is in sight along with the sign and both lists. Reaching the breakers may need scrolling.
 
 Whoever loses is shown the last chance that they missed, if there was one, and can go back to it. The address holds the game, or the first 1,000 bytes of a sign that's being written, so a reload carries on. **Share deal** copies a link to the game's start.
 
@@ -75,6 +73,7 @@ These hold for every sign and deal, whenever the code returns an answer. It isn'
 - The Undo button, links and reloads, and that a typed sign outlasts a reload or a borrowed one.
 - That Back and Forward find each screen as it was left, and that a rival's cuts are its own choices for that game. Tests press each of the five buttons, and take random walks with reloads.
 - That counts of up to seven digits, and each breaker's letters, fit screens from 320 pixels wide.
+- That a tap's whole sentence is in sight, and covers and moves nothing, on each sample sign at five sizes of phone. That two taps cut, for each pair of places that they can land on.
 
 No test listens to the sound.
 

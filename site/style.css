@@ -106,3 +106,8 @@ h1 span { color: #e0f8ff; text-shadow: 0 0 4px var(--blue), 0 0 16px var(--blue)
   .scenery, .neon-sign { height: min(76vw, 56dvh) }
   .neon-sign, .playing .neon-sign { grid-area: 1 / 1 / 2 / 3 }
 }
+
+/* The sign leaves 24rem for the header, the lists, the news and the tip, unless it would be tiny. */
+@media (max-width: 62rem) and (orientation: portrait) {
+  .playing :is(.scenery, .neon-sign) { height: min(76vw, 56dvh, max(100svh - 24rem, 16rem)) }
+}

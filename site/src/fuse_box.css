@@ -72,13 +72,19 @@ p { margin: 0; max-width: none }
 .cut .lever::before { translate: 0 100%; background: var(--side); box-shadow: none; opacity: 0.6 }
 
 @media (max-width: 62rem) {
-  .fuse-box { align-content: start; grid-template-rows: none; gap: 0.4rem; height: auto; margin-top: 0.5rem; padding: 0.4rem 0.5rem 1rem }
-  .news { min-height: 2.9rem; font-size: 0.85rem; line-height: 1.3 }
+  .fuse-box { align-content: start; grid-template-rows: none; gap: 0.25rem; height: auto; margin-top: 0.4rem; padding: 0.25rem 0.5rem 1rem }
+  .news { min-height: 2.55rem; font-size: 0.85rem; line-height: 1.3 }
   .news strong { font-size: 1rem }
-  .tip { min-height: 3.6em; font-size: 0.8rem }
-  .breakers { display: grid; grid-template-columns: repeat(8, minmax(0, 1fr)); gap: 0.25rem }
+
+  /* The tip goes above the breakers. Its height is that of the longest, so that they never move. */
+  .tip { height: 5em; overflow-y: auto; font-size: 0.8rem; line-height: 1.25 }
+  .breakers { order: 1; display: grid; grid-template-columns: repeat(8, minmax(0, 1fr)); gap: 0.25rem }
   .breaker { gap: 0.1rem 0.2rem; height: 2.9rem }
   .breaker b { font-size: 0.95rem }
   .breaker small { font-size: 0.6rem; letter-spacing: -0.02em }
   .lever { width: 0.5rem; height: 1.1rem }
+}
+
+@media (width < 22.5rem) {
+  .tip { height: 6.25em }
 }

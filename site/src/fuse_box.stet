@@ -27,7 +27,7 @@ pub view FuseBox(round: Round) {
           <Breaker game={round.game} circuit={circuit}/>
         }
       </div>
-      <p class="tip">{tip(round)}</p>
+      <p class="tip"><span>{tip(round)}</span></p>
     } else {
       <Ending round={round}/>
     }

@@ -90,7 +90,8 @@ const tappable = "#sign, .word, .breaker"
 fn expect_sentence(tab: BrowserTab, opening: Str, at_rest: [BoundingBox], screen_height: Int) {
   expect tab.texts(css(".tip"))[0].starts_with(opening)
   expect is_in_sight(tab, ".tip", screen_height) and tab.bounding_boxes(css(tappable)) == at_rest
-  tip = tab.bounding_box(css(".tip"))
+  (tip, words) = (tab.bounding_box(css(".tip")), tab.bounding_box(css(".tip span")))
+  expect words.y + words.height <= tip.y + tip.height + 0.5
   expect not at_rest.any(box => box.overlaps(tip))
 }
 

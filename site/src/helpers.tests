@@ -51,8 +51,10 @@ fn on_canvas(tab: BrowserTab, point: Point) -> Point {
   Point { x: point.x * scale, y: point.y * scale }
 }
 
+// A step scrolls its target into view, which a finger wouldn't, so the target is the whole page.
 fn tap_sign(tab: BrowserTab, point: Point) {
-  tab.finger_down(css("#sign"), point.x, point.y)
+  (page, sign) = (tab.bounding_box(css("main")), tab.bounding_box(css("#sign")))
+  tab.finger_down(css("main"), sign.x - page.x + point.x, sign.y - page.y + point.y)
   tab.finger_up()
 }
 
