@@ -31,7 +31,7 @@ Borrowing a sign sets your own aside, and offers it back whenever a borrowed one
 - Pink goes first, and a rival plays Blue. A turn cuts one live circuit, and nobody may pass.
 - A word is out only when no ordered choice of lit letters spells it. A player with no words left loses, even by their own cut. If both last words go together, it's a draw.
 - The dealer tries up to 30 deals for one that Pink can win, but only by starting well. On a very short sign that win may take just one cut. On a repetitive one it may have to settle for a lopsided deal, or a drawn one, and dealing a very repetitive sign holds up the page for a few seconds.
-- A poor deal says so until its first cut, in a notice beside whose turn it is. A deal is poor just when Pink has a first cut that wins on the spot, or perfect play ends in a draw or a win for Blue. The notice names no circuit, and the deal can still be played.
+- A poor deal says so until its first cut, in a notice beside whose turn it is. A deal is poor just when Pink has a first cut that wins on the spot, or perfect play ends in a draw or a win for Blue. The notice names no circuit, and the deal can still be played. To deal again before a game is over, press New sign and then Deal the words.
 - The night clerk counts routes one cut ahead, and picks among the better cuts at random. The manager weighs your best reply too. The electrician searches to the end of the game, and counts routes to choose among cuts that end the same way.
 
 ## What's proved
@@ -58,6 +58,7 @@ These hold for every sign and deal, whenever the code returns an answer. It isn'
 
 - **The search finds perfect play,** on up to 16 circuits. It reads words and ends games just as the game does. A side that makes only perfect cuts gets at least the ending that the search foretold, whatever the other side does.
 - **The electrician makes only perfect cuts,** and every rival's cut is a legal one.
+- **A deal is found to be poor just when it is, and in the right way:** no cut has been made, and Pink has a cut that wins on the spot, or perfect play ends in a draw, or in a win for Blue. The notice's wording, and that the page shows it, are only tested.
 - **The missed chance is real, and is the last.** One is found just when a person, on their own turn, could have forced a better ending than they got. The better cut was there to make and forces that ending, and the one that was played gave it up. Which sides are people is only tested.
 
 **The picture**
@@ -69,6 +70,7 @@ These hold for every sign and deal, whenever the code returns an answer. It isn'
 - Where letters and numbers go, and what a click lands on. On generated signs, every corner of a letter and of its number picks that letter, and an ornament picks none. In Chromium, on a folded sign, an ornamented one and a crowded one, pointing at each letter and each number picks its circuit, and a click on the last number cuts that circuit. Those tests read from the pixels whether a number has one digit or two, but not which digits.
 - How the rivals weigh routes, which is compared with writing every route out on small games. That the dealer finds a close game, which is tried on the sample signs.
 - The wording of refusals, commentary and advice, and the figures that forecasts add up.
+- That a poor deal's notice shows after a link, a deal, Undo, Replay or Back. The page's tests have one-cut and drawn deals. No sign is known on which the dealer settles for a win for Blue, so that notice is tested on small games without the page.
 - That the page passes the rules the right values, and shows their answers. Tests play it in Chromium by mouse, finger and keyboard, and against each rival. They recount both lists after each cut of a game, and the weak spots, by brute force, and read the canvas's pixels to see which letters are lit.
 - The Undo button, links and reloads, and that a typed sign outlasts a reload or a borrowed one.
 - That Back and Forward find each screen as it was left, and that a rival's cuts are its own choices for that game. Tests press each of the five buttons, and take random walks with reloads.

@@ -15,6 +15,7 @@
 p { margin: 0; max-width: none }
 .news strong { margin-right: 0.4rem; font: 600 1.2rem/1.4 var(--font-heading); color: var(--side, var(--amber)) }
 .news.final strong { display: block; font-size: 1.9rem; line-height: 1.15; text-shadow: 0 0 18px currentcolor }
+.poor-deal { color: var(--amber) }
 .tip { font-size: 0.875rem; color: var(--faint) }
 .breakers { display: flex; justify-content: center; gap: 0.35rem; width: 100% }
 .choices { display: flex; flex-wrap: wrap; justify-content: center; gap: 0.5rem }

@@ -3,11 +3,13 @@ import ./play
 import ./rules/commentary
 import ./rules/game { Game, side_for_turn }
 import ./rules/hindsight { last_slip }
+import ./rules/poor_deal { flaw_at_start }
 import ./rules/round { Round }
 import ./tracing
 
 pub view FuseBox(round: Round) {
   live subject = commentary.headline_side(round.game)
+  live flaw = flaw_at_start(round)
 
   <section class="fuse-box" aria-label="Fuse box" tabindex="-1">
     <p
@@ -19,7 +21,11 @@ pub view FuseBox(round: Round) {
     >
       <strong>{commentary.headline(round)}</strong>
       " "
-      <span>{commentary.last_cut(round)}</span>
+      if @flaw is some(flaw) {
+        <span class="poor-deal">{flaw.describe(round)}</span>
+      } else {
+        <span>{commentary.last_cut(round)}</span>
+      }
     </p>
     if round.game.outcome() is none {
       <div class="breakers">

@@ -136,3 +136,57 @@ test "on any upright phone, whatever is tapped has its whole sentence in sight" 
     }
   }
 }
+
+const one_cut_notice = "Pink can win with one cut. Try a longer sign."
+const draw_notice = "Perfect play ends in a draw. Deal again, or try a more varied sign."
+
+fn notices(tab: BrowserTab) -> List<Text> { tab.texts(css(".poor-deal")) }
+
+test "a deal that one cut wins says so until it's played, and again when it's replayed" {
+  set_time_limit(2m)
+  tab = open_deal("Rest camp", 1)
+  expect notices(tab) == [one_cut_notice]
+  tab.click("Circuit 7")
+  expect news(tab).starts_with("Pink wins.") and notices(tab).is_empty()
+  wait(1s)
+  tab.click("Replay this deal")
+  expect notices(tab) == [one_cut_notice]
+  tab.back()
+  expect news(tab).starts_with("Pink wins.") and notices(tab).is_empty()
+  expect tab.texts(css(".word:enabled strong")) == ["REST"]
+}
+
+test "the notice is about the deal, and not just the sign" {
+  set_time_limit(2m)
+  expect notices(open_deal("Star motel", 2)) == [one_cut_notice]
+  expect notices(open_deal("Star motel", 1)).is_empty()
+  expect notices(open_deal("Motel ".repeat(15), 1)) == [draw_notice]
+  expect notices(open_deal("Motel ".repeat(15), 2)).is_empty()
+}
+
+test "the notice follows the deal on show, however its start was reached" {
+  set_time_limit(2m)
+  tab = open_deal("Motel ".repeat(15), 1, cuts: "3")
+  expect notices(tab).is_empty()
+  tab.click("Undo")
+  expect notices(tab) == [draw_notice]
+  tab.click("New sign")
+  expect notices(tab).is_empty()
+  tab.type("Your sign", "Rest camp")
+  tab.click("Deal the words")
+  expect notices(tab) == [one_cut_notice]
+  tab.back()
+  tab.back()
+  expect notices(tab) == [draw_notice]
+}
+
+test "on a small phone, the notice is in sight, and its going moves nothing" {
+  set_time_limit(2m)
+  tab = open_deal("Star motel", 2)
+  tab.resize(360, 640)
+  at_rest = tab.bounding_boxes(css(tappable))
+  expect is_in_sight(tab, ".poor-deal, .tip", 640)
+  for _ in 0..2 { tap_letter(tab, 8, typed: "Star motel") }
+  expect thrown(tab).size == 1 and notices(tab).is_empty()
+  expect tab.bounding_boxes(css(tappable)) == at_rest
+}
