@@ -18,7 +18,7 @@ On an upright phone of 360 by 640 or larger, with any sample sign, the sentence 
 
 Whoever loses is shown the last chance that they missed, if there was one, and can go back to it. The address holds the game, or the first 1,000 bytes of a sign that's being written, so a reload carries on. **Share deal** copies a link to the game's start.
 
-New sign, Deal the words, Deal again, Replay this deal and Go back to the slip are each one step, which the browser's Back undoes and Forward redoes, even after a reload. A game returns as it was left, and if it was a rival's turn, the rival then plays. The front desk returns with its opponent and those 1,000 bytes. Cuts, Undo, typing, borrowing and choosing an opponent add no steps.
+New sign, Deal the words, Deal again, Replay this deal and Go back to the slip are each one step, which the browser's Back undoes and Forward redoes, even after a reload. A game returns as it was left, and if it was a rival's turn, the rival then plays. The front desk returns with its opponent and those 1,000 bytes. Cuts, Undo, typing, borrowing and choosing an opponent add no steps. Browsers limit how often an address may change, so after some 50 quick keys it runs up to half a second behind. Back or a reload in that moment loses the last few keys, but Deal the words doesn't.
 
 Borrowing a sign sets your own aside, and offers it back whenever a borrowed one is showing, until you type, dismiss the offer or reload.
 

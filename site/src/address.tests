@@ -236,8 +236,9 @@ test "a sign that was set aside isn't offered in place of another that Back has 
   expect tab.value("Your sign") == "Rest camp"
 }
 
-// Browsers limit how often an address may change, and each key changes it.
-test "the last keys of a burst of typing aren't lost to a step, or to Back" {
+// Browsers limit how often an address may change, and each key changes it. This doesn't show what a
+// real Back does in the half second that the address takes to catch up.
+test "a burst of typing stays with its own step" {
   set_time_limit(2m)
   (first, second) = ("Star motel".pad_start(150), "Rest camp".pad_start(150))
   tab = open_page()

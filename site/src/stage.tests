@@ -1,5 +1,5 @@
 import test_tabs { BrowserTab, css, wait }
-import ./helpers { middle_of, open_page, spoken_letters, start_game, thrown }
+import ./helpers { middle_of, open_deal, spoken_letters, start_game, thrown }
 import ./picture/layout { Frame, Point, lay_out, picture_width }
 import ./rules/dealer
 import ./rules/sign { Sign }
@@ -39,11 +39,6 @@ const awkward_signs: List<Text> = [
   "Inn\nPool\nSpa\nBar\nFilling station with little tiki grill",
 ]
 
-fn open_sign(typed: Str) -> BrowserTab {
-  link: Href = "/?sign={typed}&deal=1&rival=friend"
-  open_page("{link}")
-}
-
 fn pixels_per_unit(tab: BrowserTab) -> F64 { tab.bounding_box(css("#sign")).width / picture_width }
 
 fn point_at(tab: BrowserTab, point: Point) {
@@ -70,7 +65,7 @@ test "every letter has its circuit's number under it, and pointing at either pic
   typed = awkward_signs[each(0..awkward_signs.size)]
   sign = Sign.read(typed)
   sockets = dealer.deal(sign, 1).sockets
-  tab = open_sign(typed)
+  tab = open_deal(typed, 1)
   places = lay_out(sign).letters
   expect places.map(place => digits_painted(tab, place.tag_frame()))
     == sockets.map(socket => "{socket.circuit}".size)
@@ -87,7 +82,7 @@ test "on a phone, a click on a number cuts that circuit, and one on an ornament 
   typed = awkward_signs[each(0..awkward_signs.size)]
   sign = Sign.read(typed)
   sockets = dealer.deal(sign, 1).sockets
-  tab = open_sign(typed)
+  tab = open_deal(typed, 1)
   tab.resize(390, 800, pixel_ratio: 3.0)
   layout = lay_out(sign)
   last = layout.letters.size - 1
