@@ -10,15 +10,15 @@ It's a web page written in Stet, whose pages are experimental. It has been tried
 
 ## How to play
 
-1. Type a sign or borrow one, choose a friend or one of three computer rivals, and deal.
+1. Type a sign or borrow one, choose a friend or one of three computer rivals, choose one game or a match, and deal. For one game against a rival, you may choose to be Blue.
 2. Point at a letter or its breaker to see what cutting that circuit would cost each side, and click to cut it. With a finger, tap once to look, and again to cut, on any of that circuit's letters, its numbers or its breaker. With a keyboard, use Tab and Enter.
 3. Point at a word to watch its *routes*, which are the ways to spell it, and to learn its weak spot. Click it to keep it on show.
 
 On an upright phone of 360 by 640 or larger, with any sample sign, the sentence about what was tapped is in sight along with the sign and both lists. Reaching the breakers may need scrolling.
 
-Whoever loses is shown the last chance that they missed, if there was one, and can go back to it. The address holds the game, or the first 1,000 bytes of a sign that's being written, so a reload carries on. **Share deal** copies a link to the game's start.
+Whoever loses is shown the last chance that they missed, if there was one, and can go back to it. The address holds the game, the whole match, or the first 1,000 bytes of a sign that's being written, so a reload carries on. **Share deal** copies a link to the match's start, or to the game's start with the same sides. Deal again and Replay this deal keep your side.
 
-New sign, Deal the words, Deal again, Replay this deal and Go back to the slip are each one step, which the browser's Back undoes and Forward redoes, even after a reload. A game returns as it was left, and if it was a rival's turn, the rival then plays. The front desk returns with its opponent and those 1,000 bytes. Cuts, Undo, typing, borrowing and choosing an opponent add no steps. Browsers limit how often an address may change, so after some 50 quick keys it runs up to half a second behind. Back or a reload in that moment loses the last few keys, but Deal the words doesn't.
+New sign, Deal the words, Deal again, Replay this deal, Go back to the slip, Next game, New match and opening a scorecard's row are each one step, which the browser's Back undoes and Forward redoes, even after a reload. A game returns as it was left, and if it was a rival's turn, the rival then plays. The front desk returns with its choices and those 1,000 bytes. Cuts, Undo, typing, borrowing and the front desk's choices add no steps. Browsers limit how often an address may change, so after some 50 quick keys it runs up to half a second behind. Back or a reload in that moment loses the last few keys, but Deal the words doesn't.
 
 Borrowing a sign sets your own aside, and offers it back whenever a borrowed one is showing, until you type, dismiss the offer or reload.
 
@@ -28,11 +28,40 @@ Borrowing a sign sets your own aside, and offers it back whenever a borrowed one
 - A long line is folded to fit the board. A sign's own line breaks are dropped when they would make more than six rows.
 - Words come from a list of about 2,100 everyday ones, of three to five letters. A sign that hides fewer than ten is refused, and is told which it has.
 - The letters are scattered over 16 circuits. On a sign of fewer than 16 letters, each has its own.
-- Pink goes first, and a rival plays Blue. A turn cuts one live circuit, and nobody may pass.
+- Pink goes first, and a rival plays the side that the person doesn't. A turn cuts one live circuit, and nobody may pass.
 - A word is out only when no ordered choice of lit letters spells it. A player with no words left loses, even by their own cut. If both last words go together, it's a draw.
 - The dealer tries up to 30 deals for one that Pink can win, but only by starting well. On a very short sign that win may take just one cut. On a repetitive one it may have to settle for a lopsided deal, or a drawn one, and dealing a very repetitive sign holds up the page for a few seconds.
 - A poor deal says so until its first cut, in a notice beside whose turn it is. A deal is poor just when Pink has a first cut that wins on the spot, or perfect play ends in a draw or a win for Blue. The notice names no circuit, and the deal can still be played. To deal again before a game is over, press New sign and then Deal the words.
 - The night clerk counts routes one cut ahead, and picks among the better cuts at random. The manager weighs your best reply too. The electrician searches to the end of the game, and counts routes to choose among cuts that end the same way.
+
+## A match
+
+Going first is a large advantage, so a match is four games on one sign, in which the players change sides. All four are played.
+
+| Game | Deal | Pink | Blue |
+|-|-|-|-|
+| 1 | the match's number | Player 1 | Player 2 |
+| 2 | the same | Player 2 | Player 1 |
+| 3 | the next number | Player 2 | Player 1 |
+| 4 | the same as game 3 | Player 1 | Player 2 |
+
+- Each game starts fully lit, and is the deal that a single game with that number has. A poor deal has its notice at the start of both its games.
+- Friends are called Player 1 and Player 2, and each list keeps its side's color and place. Against a rival, the person is Player 1, and the two keep their usual names. A rival cuts just as it would in a single game, and ignores the tie-break.
+- More wins takes the match, and a drawn game counts for neither. If wins are level, it goes to whoever had more words lit at the ends of the games that they won. If those are level too, the match is drawn. The game's number and each player's wins are always in sight.
+- Games 1 to 3 end with their result and Next game. No missed chance is shown, since it would give the deal away.
+- Game 4 ends with the scorecard, which says who won and why. A row opens its game, finished, as a single game with the same sides and its missed chance. Friends are Pink and Blue again there, and nothing done there changes the match, to which Back returns. New match keeps the sign and opponent, and draws a new deal.
+- Undo returns to a person's last choice in the game on show, and never reaches an earlier game. Undoing a game's end takes back its score, even from the scorecard.
+
+## Links
+
+    ?sign=REST%20CAMP&deal=1&rival=clerk&cuts=7                    one game
+    ?sign=REST%20CAMP&deal=1&rival=clerk&side=blue&cuts=7          one game, in which the person is Blue
+    ?sign=REST%20CAMP&deal=1&rival=friend&play=match&cuts=7_7_     a match, at the start of game 3
+
+- `rival` is `clerk`, `manager`, `electrician` or `friend`. Without `side=blue` the person is Pink, and without `play=match` it's one game. `side` means nothing between friends or in a match.
+- `cuts` has a game's cuts in order, with dots between them. In a match, `deal` is the first deal's number, and each `_` is a press of Next game.
+- An edited link stops at the first cut that the rules refuse, even one that comes after a game's end. Anything after an unfinished game, or after game 4, is dropped.
+- A link with no usable `deal` opens the front desk, with its sign and choices. So does a match on deal 9223372036854775807, which has no next number.
 
 ## What's proved
 
