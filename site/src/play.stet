@@ -96,10 +96,9 @@ task take_rivals_turn {
   restart on @current
 
   round = copy @current else return
-  rival = round.rival else return
   if not round.awaits_rival() { return }
   await sleep(rival_thinking_time)
-  circuit = rival.choose_cut(round.game, round.seed)
+  circuit = round.rivals_cut() else panic("it isn't the rival's turn")
   @rivals_aim = circuit
   await sleep(rival_aiming_time)
   @rivals_aim = none

@@ -10,7 +10,7 @@ pub view WordList(round: Round, side: Side) {
   live words = tallies(round.game, side, play.aim)
   live readable = @words.count(tally => tally.now > 0)
   live owner = match round.rival {
-    some(rival) => if side == :pink { "You" } else { rival.title }
+    some(rival) => if round.is_you(side) { "You" } else { rival.title }
     none => side.label
   }
 

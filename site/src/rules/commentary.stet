@@ -9,10 +9,10 @@ pub fn headline(round: Round) -> Text {
   mover = round.game.mover()
   match round.game.outcome() {
     some(:draw) => "It's a draw."
-    some(:won(:pink)) if round.rival is not none => "You win!"
+    some(:won(winner)) if round.is_you(winner) => "You win!"
     some(:won(winner)) => "{round.name(winner)} wins."
     none if round.rival is none => "{mover.label}'s turn."
-    none if mover == :pink => "Your turn."
+    none if round.is_you(mover) => "Your turn."
     none => "{round.name(mover)} is counting routes…"
   }
 }
@@ -23,10 +23,14 @@ pub fn headline_side(game: Game) -> Side? {
 }
 
 pub fn last_cut(round: Round) -> Text {
-  circuit =
-    round.game.cuts.last() else return "Cut a circuit to darken every letter that has its number."
+  circuit = round.game.cuts.last() else return opening_hint(round)
   before = round.game.rewound(round.game.cuts.size - 1)
   "{round.name(before.mover())} cut circuit {circuit}, which {harm_done(before, circuit)}."
+}
+
+fn opening_hint(round: Round) -> Text {
+  if round.awaits_rival() { return "You're Blue, so you go second." }
+  "Cut a circuit to darken every letter that has its number."
 }
 
 // Names the words that died. If none did, it names the other side's word that was hit hardest.

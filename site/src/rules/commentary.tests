@@ -15,6 +15,17 @@ test "the headline says whose turn it is, or who has won" {
   expect headline(tartan(none, [5, 7, 2, 4])) == "It's a draw."
 }
 
+test "a person who is Blue is still spoken to, and the rival is named as Pink" {
+  start = tartan(:manager, [], player_one: :blue)
+  opened = tartan(:manager, [2], player_one: :blue)
+  expect headline(start) == "The manager is counting routes…" and headline(opened) == "Your turn."
+  expect last_cut(start) == "You're Blue, so you go second."
+  expect last_cut(opened) == "The manager cut circuit 2, which took 1 of ANN's 2 routes."
+  expect forecast(start, 2) == "Circuit 2 costs the manager 3 routes, and you 1 route."
+  expect headline(tartan(:manager, [8], player_one: :blue)) == "The manager wins."
+  expect headline(tartan(:manager, [1, 3], player_one: :blue)) == "You win!"
+}
+
 test "a cut is described by the words that it killed, or the one that it hurt most" {
   expect last_cut(tartan(:clerk, [2])) == "You cut circuit 2, which took 1 of ANN's 2 routes."
   expect last_cut(tartan(none, [1]))

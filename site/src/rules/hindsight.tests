@@ -22,13 +22,13 @@ fn chances_missed(round: Round) -> List<Int> {
   List.filled_by(round.game.cuts.size, turns => turns).filter(turns => {
     before = round.game.rewound(turns)
     side = before.mover()
-    (round.rival is none or side == :pink)
+    (round.rival is none or side == round.player_one)
       and worth_to(side, slow_ending(before)) > worth_to(side, outcome)
   })
 }
 
-fn played_at_random(seed: Int, rival: Rival?) -> Round {
-  var round = round_of(small_game(seed), rival), rng = random.new(seed)
+fn played_at_random(seed: Int, rival: Rival?, player_one: Side = :pink) -> Round {
+  var round = round_of(small_game(seed), rival, player_one: player_one), rng = random.new(seed)
   while round.game.outcome() is none { _ = round.cut(rng.between(1, 6)) }
   round
 }
@@ -47,8 +47,9 @@ fn expect_last_chance(round: Round) {
 test "the last chance is found, the better cut forces its ending, and the played one doesn't" (
   seed: Int,
   rival: Rival?,
+  player_one: Side,
 ) {
-  expect_last_chance(played_at_random(seed, rival))
+  expect_last_chance(played_at_random(seed, rival, player_one: player_one))
 }
 
 test "games with no chance, several chances, and a chance of only a draw are all judged rightly" {

@@ -41,6 +41,7 @@ pub fn Flaw.describe(self, round: Round) -> Text {
   match self {
     :pink_wins_at_once => "{round.name(:pink)} can win with one cut. Try a longer sign."
     :drawn => "Perfect play ends in a draw. {advice}"
+    :blue_wins if round.is_you(:blue) => "You win with perfect play. {advice}"
     :blue_wins => "{round.name(:blue)} wins with perfect play. {advice}"
   }
 }

@@ -26,4 +26,7 @@ test "a flaw is described in the players' own names" {
   ]
   expect Flaw.pink_wins_at_once.describe(tartan(:clerk, [])).starts_with("You can win")
   expect Flaw.blue_wins.describe(tartan(:clerk, [])).starts_with("The night clerk wins with")
+  as_blue = tartan(:clerk, [], player_one: :blue)
+  expect Flaw.pink_wins_at_once.describe(as_blue).starts_with("The night clerk can win")
+  expect Flaw.blue_wins.describe(as_blue).starts_with("You win with perfect play.")
 }

@@ -2,14 +2,16 @@
 import ./deal { Side }
 import ./dealer { has_letters_of, is_full_size }
 import ./game { Game, side_for_turn }
+import ./perfect_play { is_perfect_cut }
 import ./rival { Rival }
 import ./sign { Refusal, Sign }
 
-// A rival plays Blue. With none, two people share the screen.
+// Player 1 is a person, and Player 2 is the rival. With none, two people share the screen.
 pub type Round {
   pub readonly sign: Sign,
   pub readonly seed: Int,
   pub readonly rival: Rival?,
+  pub readonly player_one: Side,
   pub readonly game: Game,
 }
   // The game is played on this sign, and the solver has room for it.
@@ -17,20 +19,28 @@ pub type Round {
 
 // Only the cuts differ, so a link to either round opens the same deal.
 spec fn is_same_setup(a: Round, b: Round) -> Bool {
-  a.sign == b.sign and a.seed == b.seed and a.rival == b.rival and a.game.deal == b.game.deal
+  a.sign == b.sign
+    and a.seed == b.seed
+    and a.rival == b.rival
+    and a.player_one == b.player_one
+    and a.game.deal == b.game.deal
 }
 
-pub fn Round.new(sign: Sign, seed: Int, rival: Rival?) -> Round fails Refusal {
+pub fn Round.new(sign: Sign, seed: Int, rival: Rival?, player_one: Side = :pink) -> Round
+    fails Refusal {
   claim fails == (sign.hidden_words().size < 10)
   claim if succeeds {
-    result.sign == sign and result.seed == seed and result.rival == rival
+    result.sign == sign
+      and result.seed == seed
+      and result.rival == rival
+      and result.player_one == player_one
   }
 
   claim if succeeds {
     result.game == Game(dealer.deal(sign, seed)) and is_full_size(result.game.deal)
   }
 
-  Round { sign, seed, rival, game: Game(dealer.deal(sign, seed)) }
+  Round { sign, seed, rival, player_one, game: Game(dealer.deal(sign, seed)) }
 }
 
 // Returns false, and changes nothing, if that circuit can't be cut.
@@ -49,7 +59,10 @@ pub fn Round.rewound(self, turns: Int) -> Round {
   Round { ..self, game: @game.rewound(turns) }
 }
 
-pub fn Round.is_person(self, side: Side) -> Bool { @rival is none or side == :pink }
+pub fn Round.is_person(self, side: Side) -> Bool { @rival is none or side == @player_one }
+
+// A person who plays a rival is spoken to, and not of.
+pub fn Round.is_you(self, side: Side) -> Bool { @rival is not none and side == @player_one }
 
 pub fn Round.awaits_person(self) -> Bool { @game.outcome() is none and @is_person(@game.mover()) }
 
@@ -57,10 +70,26 @@ pub fn Round.awaits_rival(self) -> Bool {
   @game.outcome() is none and not @is_person(@game.mover())
 }
 
+// The cut that the rival would make now. It depends on nothing but the game and its deal's number.
+pub fn Round.rivals_cut(self) -> Int? {
+  claim (result is not none)
+    == (@rival is not none and @game.outcome() is none and @game.mover() != @player_one)
+  claim if result is some(circuit) and @rival is some(rival) {
+    circuit == rival.choose_cut(@game, @seed)
+  }
+
+  // It never takes a person's turn, and the electrician makes no mistake on either side.
+  claim if @awaits_person() { result is none }
+  claim if result is some(circuit) and @rival == :electrician { is_perfect_cut(@game, circuit) }
+
+  if not @awaits_rival() { return none }
+  (try @rival).choose_cut(@game, @seed)
+}
+
 // What a side is called at the start of a sentence.
 pub fn Round.name(self, side: Side) -> Text {
   rival = @rival else return side.label
-  if side == :pink { "You" } else { "The {rival.title.lower_ascii()}" }
+  if @is_you(side) { "You" } else { "The {rival.title.lower_ascii()}" }
 }
 
 // How many turns had been played when a person last cut. Undo goes back to there.
