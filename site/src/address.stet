@@ -5,9 +5,11 @@ import router
 import widgets/toasts
 import ./draft
 import ./play
+import ./rules/deal { Side }
 import ./rules/rival { Rival }
 import ./rules/round { Round }
 import ./rules/sign { Sign }
+import ./rules/terms { Terms }
 
 // A server refuses a very long address. This is many times what the board holds.
 const longest_draft = 1000
@@ -29,25 +31,35 @@ fn resume() {
     return play.show(none)
   }
 
-  rival = Rival.from_name(router.query("rival") else "")
-  round = linked_round(typed, rival)
+  terms = linked_terms()
+  round = linked_round(typed, terms)
 
   // New sign starts from a game's own sign. If the draft is already that, it stays as it was typed.
   is_drafted = round is not none and round?.sign == draft.drawable
-  draft.restore(if is_drafted { copy draft.typed } else { typed }, rival)
+  draft.restore(if is_drafted { copy draft.typed } else { typed }, terms)
   play.show(round)
 }
 
-fn linked_round(typed: Str, rival: Rival?) -> Round? {
+fn linked_terms() -> Terms {
+  Terms {
+    rival: Rival.from_name(router.query("rival") else ""),
+    side: Side.from_name(router.query("side") else "") else :pink,
+  }
+}
+
+fn linked_round(typed: Str, terms: Terms) -> Round? {
   seed = try router.query("deal")?.to_int()
-  var round = Round(Sign.read(typed), seed, rival) catch _ { return none }
+  var round = Round(Sign.read(typed), seed, terms.rival, player_one: terms.player_one()) catch _ {
+    return none
+  }
+
   round.replay(router.query("cuts") else "")
   round
 }
 
 task write_address {
   run while @has_been_read
-  restart on play.current, draft.typed, draft.rival
+  restart on play.current, draft.typed, draft.terms
 
   router.replace(link_to_page())
 }
@@ -64,11 +76,17 @@ fn link_to_page() -> Href {
 
 fn link_to_draft() -> Href {
   if draft.is_untouched { return "?" }
-  "?sign={draft.typed.first_bytes(longest_draft)}&rival={name_in_link(draft.rival)}"
+  (typed, terms) = (draft.typed.first_bytes(longest_draft), draft.terms)
+  "?sign={typed}&rival={name_in_link(terms.rival)}&side={terms.side.name}"
 }
 
 fn link_to(round: Round, cuts: Str) -> Href {
-  "?sign={round.sign.text()}&deal={round.seed}&rival={name_in_link(round.rival)}&cuts={cuts}"
+  (text, seed, rival) = (round.sign.text(), round.seed, name_in_link(round.rival))
+  if round.player_one == :blue {
+    return "?sign={text}&deal={seed}&rival={rival}&side=blue&cuts={cuts}"
+  }
+
+  "?sign={text}&deal={seed}&rival={rival}&cuts={cuts}"
 }
 
 fn name_in_link(rival: Rival?) -> Str { rival?.name else "friend" }

@@ -1,7 +1,10 @@
 import random { Rng }
 import test_tabs { BrowserTab, css, wait }
 import web
-import ./helpers { news, open_deal, open_page, starlite_game, start_game, thrown, word_rows }
+import ./helpers {
+  news, open_as_blue, open_deal, open_shared_link, open_page, starlite_game, start_game, thrown,
+  word_rows,
+}
 import ./rules/samples
 
 with test_tabs
@@ -27,6 +30,23 @@ test "a shared link opens the same deal from its start" {
   link = tab.copied() else panic("nothing was copied")
   other = open_page("/?{link.cut('?').1 else ""}")
   expect link.starts_with("http") and word_rows(other) == dealt and thrown(other).is_empty()
+}
+
+test "a person who is Blue stays so after a reload, and in a shared link" {
+  set_time_limit(2m)
+  tab = open_as_blue(samples.signs[0], 7, "electrician", cuts: "16")
+  tab.reload()
+  expect news(tab).starts_with("Your turn. The electrician cut circuit 16,")
+  other = open_shared_link(tab)
+  expect other.address().ends_with("&deal=7&rival=electrician&side=blue&cuts=")
+  expect other.texts(css(".word-list h2")) == ["Electrician", "You"]
+}
+
+test "a link that names no side has the person as Pink, and keeps its form" {
+  set_time_limit(2m)
+  link = "/?sign=STAR%20MOTEL&deal=1&rival=clerk&cuts=1"
+  tab = open_page(link)
+  expect tab.texts(css(".word-list h2")) == ["You", "Night clerk"] and tab.address() == link
 }
 
 test "a link to a poor sign gives the reason" {
@@ -95,7 +115,7 @@ test "a rival waits while its game is left, and makes one cut on the return" {
 // What a person sees of a game or of the front desk, apart from forecasts and examples.
 fn seen(tab: BrowserTab) -> List<Text> {
   if tab.is_visible("Deal the words") {
-    return [tab.value("Your sign")] + tab.texts(css(".opponent:has(:checked) b"))
+    return [tab.value("Your sign")] + tab.texts(css(".option:has(:checked) b"))
   }
 
   [tab.name_of(css(".neon-sign")), news(tab)]
@@ -111,7 +131,8 @@ fn in_address(tab: BrowserTab, name: Str) -> Text {
 fn expect_rivals_own_cuts(tab: BrowserTab) {
   rival = Rival.from_name(in_address(tab, "rival")) else return
   seed = in_address(tab, "deal").to_int() else return
-  var round = Round(Sign.read(in_address(tab, "sign")), seed, rival)
+  side = if in_address(tab, "side") == "blue" { Side.blue } else { Side.pink }
+  var round = Round(Sign.read(in_address(tab, "sign")), seed, rival, player_one: side)
   for circuit in in_address(tab, "cuts").split('.').list().filter_map(part => part.to_int()) {
     if round.awaits_rival() { expect circuit == rival.choose_cut(round.game, seed) }
     expect round.cut(circuit)

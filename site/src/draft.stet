@@ -1,12 +1,15 @@
 // The sign that's being written, before any words are dealt.
 import widgets/toasts
 import ./play
+import ./rules/deal { Side }
 import ./rules/rival { Rival }
 import ./rules/samples
 import ./rules/sign { Refusal, Sign }
 import ./rules/spelling { Tube, nth_spelling }
+import ./rules/terms { Terms }
 
 const time_per_example = 3s
+const usual_terms = Terms { rival: :clerk }
 
 // One of the hidden words, which the sign picks out to show what the game is about.
 pub data Example { word: Text, route: List<Int> }
@@ -15,9 +18,9 @@ pub type Verdict = ready(Sign, words: List<Text>) | refused(Refusal)
 
 pub var typed: Text = samples.signs[0]
 
-pub var rival: Rival? = :clerk
+pub var terms = usual_terms
 
-pub live is_untouched = @typed == samples.signs[0] and @rival == :clerk
+pub live is_untouched = @typed == samples.signs[0] and @terms == usual_terms
 
 // A person's own sign, while a borrowed one is in its place.
 var set_aside: Text? = none
@@ -69,14 +72,16 @@ pub fn retype(text: Str) {
 }
 
 // Going back isn't typing, so a sign that was set aside stays on offer.
-pub fn restore(text: Str, rival: Rival?) {
+pub fn restore(text: Str, terms: Terms) {
   @typed = text
-  @rival = rival
+  @terms = terms
 }
 
-pub fn start_over() { restore(samples.signs[0], :clerk) }
+pub fn start_over() { restore(samples.signs[0], usual_terms) }
 
-pub fn choose_rival(rival: Rival?) { @rival = rival }
+pub fn choose_rival(rival: Rival?) { @terms.rival = rival }
+
+pub fn choose_side(side: Side) { @terms.side = side }
 
 pub fn borrow_next_sample() {
   if not samples.signs.has(@typed) and not @typed.is_blank() { @set_aside = @typed }

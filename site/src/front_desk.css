@@ -31,8 +31,10 @@ textarea {
 
 fieldset { display: grid; grid-template-columns: 1fr 1fr; gap: 0.4rem; margin: 0; padding: 0; border: 0 }
 legend { margin-bottom: 0.4rem; padding: 0 }
+.terms { display: grid; grid-template-columns: 3fr 2fr; gap: 0.75rem }
+.terms .option { padding-inline: 0; text-align: center }
 
-.opponent {
+.option {
   position: relative;
   display: grid;
   grid-template-columns: 1fr;
@@ -44,11 +46,11 @@ legend { margin-bottom: 0.4rem; padding: 0 }
   cursor: pointer;
 }
 
-.opponent input { position: absolute; inset: 0; width: 100%; height: 100%; margin: 0; opacity: 0; cursor: pointer }
-.opponent small { grid-column: 1; font-size: 0.75rem; color: var(--faint) }
-.opponent:has(:checked) { border-color: var(--blue); box-shadow: 0 0 12px -3px var(--blue) }
-.opponent:has(:checked) b { color: var(--blue) }
-.opponent:has(:focus-visible) { outline: 2px solid var(--ink); outline-offset: 2px }
+.option input { position: absolute; inset: 0; width: 100%; height: 100%; margin: 0; opacity: 0; cursor: pointer }
+.option small { grid-column: 1; font-size: 0.75rem; color: var(--faint) }
+.option:has(:checked) { border-color: var(--side, var(--blue)); box-shadow: 0 0 12px -3px var(--side, var(--blue)) }
+.option:has(:checked) b { color: var(--side, var(--blue)) }
+.option:has(:focus-visible) { outline: 2px solid var(--ink); outline-offset: 2px }
 .primary { align-items: center; width: 100%; min-height: 2.75rem; margin-top: 0.3rem; font-size: 1rem; font-weight: 600 }
 
 @media (max-width: 62rem) {

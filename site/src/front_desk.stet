@@ -1,11 +1,12 @@
-// The form in which a sign is written and an opponent is chosen.
+// The form in which a sign is written and the terms of play are chosen.
 import icons { Icon }
 import ./draft
 import ./play
+import ./rules/deal { Side }
 import ./rules/rival { Rival }
 
 fn deal() {
-  if draft.verdict is :ready(sign, _) { play.start(sign, draft.rival) }
+  if draft.verdict is :ready(sign, _) { play.start(sign, draft.terms) }
 }
 
 pub view FrontDesk() {
@@ -53,20 +54,47 @@ pub view FrontDesk() {
       }
       <Opponent rival={none} title="A friend" manner="Two on one screen"/>
     </fieldset>
+    <div class="terms">
+      if draft.terms.offers_side() {
+        <fieldset>
+          <legend>"Your side"</legend>
+          for side in Side.all {
+            <Option
+              group="side"
+              title={side.label}
+              note={if side == :pink { "First" } else { "Second" }}
+              is_chosen={draft.terms.side == side}
+              class={side.name}
+              on.choose={draft.choose_side(side)}
+            />
+          }
+        </fieldset>
+      }
+    </div>
     <button class="primary" disabled={@is_refused}>"Deal the words"</button>
   </form>
 }
 
 view Opponent(rival: Rival?, title: Str, manner: Str) {
-  <label class="opponent">
+  <Option
+    group="opponent"
+    title={title}
+    note={manner}
+    is_chosen={draft.terms.rival == rival}
+    on.choose={draft.choose_rival(rival)}
+  />
+}
+
+view Option(group: Literal, title: Str, note: Str, is_chosen: Bool, on.choose, ...label) {
+  <label class="option" ...>
     <input
       type="radio"
-      name="opponent"
+      name={group}
       aria-label={title}
-      checked={draft.rival == rival}
-      on.change={draft.choose_rival(rival)}
+      checked={is_chosen}
+      on.change={on.choose()}
     />
     <b>{title}</b>
-    <small>{manner}</small>
+    <small>{note}</small>
   </label>
 }

@@ -38,6 +38,26 @@ test "the game that's dealt has the sign and the opponent that were chosen" {
   expect tab.value("Your sign") == "Rest camp" and tab.is_checked("Electrician")
 }
 
+test "Blue can be chosen against a rival, and the choice is kept as the opponent is" {
+  set_time_limit(2m)
+  tab = open_page()
+  expect tab.is_checked("Pink")
+  tab.click("Blue")
+  tab.reload()
+  tab.click("Deal the words")
+  expect tab.texts(css(".word-list h2")) == ["Night clerk", "You"]
+  tab.reload()
+  tab.click("New sign")
+  expect tab.is_checked("Blue")
+  tab.click("A friend")
+  expect not tab.is_visible("Blue")
+  tab.click("Deal the words")
+  expect tab.address().ends_with("&rival=friend&cuts=")
+  tab.back()
+  tab.click("Manager")
+  expect tab.is_checked("Blue")
+}
+
 test "the sign shows off its hidden words, and goes dark while it's too poor" {
   set_time_limit(2m)
   link: Href = "/?sign={test_sign}"

@@ -1,7 +1,8 @@
 import random
 import test_tabs { BoundingBox, BrowserTab, css, wait }
 import ./helpers {
-  news, open_deal, starlite_game, start_game, tap_letter, test_sign, thrown, word_rows,
+  news, open_as_blue, open_deal, starlite_game, start_game, tap_letter, test_sign, thrown,
+  word_rows,
 }
 import ./rules/commentary
 import ./rules/dealer
@@ -154,6 +155,20 @@ test "a deal that one cut wins says so until it's played, and again when it's re
   tab.back()
   expect news(tab).starts_with("Pink wins.") and notices(tab).is_empty()
   expect tab.texts(css(".word:enabled strong")) == ["REST"]
+}
+
+test "a rival who is Pink may win with one cut, and the person stays Blue for another try" {
+  set_time_limit(2m)
+  tab = open_as_blue("Rest camp", 1, "clerk")
+  expect notices(tab) == ["The night clerk can win with one cut. Try a longer sign."]
+  for button in ["Replay this deal", "Deal again"] {
+    wait(3s)
+    expect news(tab).starts_with("The night clerk wins. The night clerk cut circuit 7,")
+    expect tab.texts(css(".tip")) == ["After 1 cut, the sign still says REST."]
+    expect not tab.is_visible("Go back to the slip") and tab.is_disabled("Undo")
+    tab.click(button)
+    expect tab.texts(css(".word-list.blue h2")) == ["You"] and thrown(tab).is_empty()
+  }
 }
 
 test "the notice is about the deal, and not just the sign" {

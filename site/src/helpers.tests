@@ -24,6 +24,17 @@ pub fn open_deal(typed: Str, seed: Int, rival: Str = "friend", cuts: Str = "") -
   open_page("{link}")
 }
 
+pub fn open_as_blue(typed: Str, seed: Int, rival: Str, cuts: Str = "") -> BrowserTab {
+  link: Href = "/?sign={typed}&deal={seed}&rival={rival}&side=blue&cuts={cuts}"
+  open_page("{link}")
+}
+
+pub fn open_shared_link(tab: BrowserTab) -> BrowserTab {
+  tab.click("Share deal")
+  link = tab.copied() else panic("nothing was copied")
+  open_page("/?{link.cut('?').1 else ""}")
+}
+
 // It's Blue's turn, and the sign's first S is on circuit 16.
 pub fn starlite_game() -> BrowserTab { open_deal(samples.signs[0], 7, cuts: "5") }
 

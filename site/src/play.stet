@@ -1,8 +1,8 @@
 // The round that's being played, and what the players are pointing at.
 import ./address
-import ./rules/rival { Rival }
 import ./rules/round { Round }
 import ./rules/sign { Sign }
+import ./rules/terms { Terms }
 
 const seed_count = 1_000_000
 const rival_thinking_time = 1100ms
@@ -34,12 +34,14 @@ fn if_cuttable(circuit: Int?) -> Int? {
 }
 
 // A sign that's too poor starts nothing. The front desk is already showing why.
-pub fn start(sign: Sign, rival: Rival?) {
-  move_on(Round(sign, Random.below(seed_count), rival) catch _ { return })
+pub fn start(sign: Sign, terms: Terms) {
+  seed = Random.below(seed_count)
+  move_on(Round(sign, seed, terms.rival, player_one: terms.player_one()) catch _ { return })
 }
 
 pub fn deal_again() {
-  if @current is some(round) { start(copy round.sign, copy round.rival) }
+  round = copy @current else return
+  start(round.sign, Terms { rival: round.rival, side: round.player_one })
 }
 
 pub fn rewind(turns: Int) {

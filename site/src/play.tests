@@ -1,7 +1,7 @@
 import test_tabs { BrowserTab, css, wait }
 import ./helpers {
-  color_of, middle_of, news, open_page, spoken_letters, starlite_game, start_game, stems,
-  tap_letter, tap_number, test_sign, thrown, word_rows,
+  color_of, middle_of, news, open_as_blue, open_page, spoken_letters, starlite_game, start_game,
+  stems, tap_letter, tap_number, test_sign, thrown, word_rows,
 }
 import ./rules/rival { Rival }
 import ./rules/round { Round }
@@ -256,6 +256,23 @@ test "Undo goes back to the player's own turn, even while the rival is aiming" {
     wait(3s)
     expect thrown(tab).is_empty() and word_rows(tab) == dealt
   }
+}
+
+test "against a person who is Blue, the rival opens, and Undo leaves that cut" {
+  set_time_limit(2m)
+  tab = open_as_blue(samples.signs[0], 7, "electrician")
+  for _ in 0..2 { tap_letter(tab, 1, typed: samples.signs[0]) }
+  expect thrown(tab).is_empty() and tab.is_disabled("Circuit 2")
+  wait(10s)
+  expect thrown(tab) == ["16"] and tab.is_disabled("Undo")
+  expect tab.texts(css(".word-list.blue :is(h2, strong)"))
+    == ["You", "LANE", "SALON", "NINE", "DIRT", "CURE"]
+  tab.click("Circuit 5")
+  wait(3s)
+  expect tab.has_text(css(".news"), "The electrician cut circuit")
+  tab.click("Undo")
+  wait(10s)
+  expect thrown(tab) == ["16"] and news(tab).starts_with("Your turn.") and tab.is_disabled("Undo")
 }
 
 test "a gauge shows the share of a word's routes that's left" {
