@@ -53,7 +53,7 @@ fn linked_round(typed: Str, terms: Terms) -> Round? {
     return none
   }
 
-  round.replay(router.query("cuts") else "")
+  _ = round.replay(router.query("cuts") else "")
   round
 }
 

@@ -110,7 +110,7 @@ test "on any upright phone, whatever is tapped has its whole sentence in sight" 
   (sample, seed, cuts) = sample_games[each(0..sample_games.size)]
   typed = samples.signs[sample]
   var round = Round(Sign.read(typed), seed, :electrician)
-  round.replay(cuts)
+  expect round.replay(cuts)
   circuit = round.game.live_circuits().max_by(live => commentary.forecast(round, live).size)
     else panic("the game is over")
   letter = round.game.deal.sockets.find_last_where(socket => socket.circuit == circuit)

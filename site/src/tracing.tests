@@ -26,7 +26,7 @@ test "the weak spot that's shown is the circuit that most of the word's routes u
   set_time_limit(2m)
   tab = start_game(cuts: "4")
   var round = Round(Sign.read(test_sign), 1, none), words_checked = 0
-  round.replay("4")
+  expect round.replay("4")
   for word in round.game.deal.pink_words + round.game.deal.blue_words {
     total = count_slowly(tubes_of(spoken_letters(tab)), word)
     if total < 2 { continue }

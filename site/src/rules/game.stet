@@ -119,7 +119,7 @@ pub fn Game.rewound(self, turns: Int) -> Game {
   require 0 <= turns <= @cuts.size
   claim result.deal == @deal and result.cuts == @cuts[..turns]
 
-  Game { deal: @deal, cuts: @cuts[..turns] }
+  Game { deal: copy @deal, cuts: @cuts[..turns] }
 }
 
 // No player is robbed of a word: it survives a cut that misses any one of its spellings.

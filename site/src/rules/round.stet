@@ -6,23 +6,27 @@ import ./perfect_play { is_perfect_cut }
 import ./rival { Rival }
 import ./sign { Refusal, Sign }
 
+pub type Player = one | two
+
 // Player 1 is a person, and Player 2 is the rival. With none, two people share the screen.
 pub type Round {
   pub readonly sign: Sign,
   pub readonly seed: Int,
   pub readonly rival: Rival?,
   pub readonly player_one: Side,
+  pub readonly is_in_match: Bool = false,
   pub readonly game: Game,
 }
   // The game is played on this sign, and the solver has room for it.
   claim has_letters_of(@game.deal, @sign) and @game.deal.circuit_count <= 16
 
 // Only the cuts differ, so a link to either round opens the same deal.
-spec fn is_same_setup(a: Round, b: Round) -> Bool {
+pub spec fn is_same_setup(a: Round, b: Round) -> Bool {
   a.sign == b.sign
     and a.seed == b.seed
     and a.rival == b.rival
     and a.player_one == b.player_one
+    and a.is_in_match == b.is_in_match
     and a.game.deal == b.game.deal
 }
 
@@ -59,6 +63,17 @@ pub fn Round.rewound(self, turns: Int) -> Round {
   Round { ..self, game: @game.rewound(turns) }
 }
 
+// A fresh game of this deal, to be played as part of a match.
+pub fn Round.match_game(self, player_one: Side) -> Round {
+  Round { ..self, player_one, is_in_match: true, game: @game.rewound(0) }
+}
+
+pub fn Round.side_of(self, player: Player) -> Side {
+  claim (result == @player_one) == (player == :one)
+
+  if player == :one { @player_one } else { @player_one.other() }
+}
+
 pub fn Round.is_person(self, side: Side) -> Bool { @rival is none or side == @player_one }
 
 // A person who plays a rival is spoken to, and not of.
@@ -88,8 +103,11 @@ pub fn Round.rivals_cut(self) -> Int? {
 
 // What a side is called at the start of a sentence.
 pub fn Round.name(self, side: Side) -> Text {
-  rival = @rival else return side.label
-  if @is_you(side) { "You" } else { "The {rival.title.lower_ascii()}" }
+  match @rival {
+    some(rival) => if @is_you(side) { "You" } else { "The {rival.title.lower_ascii()}" }
+    none if @is_in_match => if side == @player_one { "Player 1" } else { "Player 2" }
+    none => side.label
+  }
 }
 
 // How many turns had been played when a person last cut. Undo goes back to there.
@@ -109,15 +127,27 @@ pub fn Round.last_choice(self) -> Int? {
   none
 }
 
+pub fn Round.undo(edit self) {
+  spec was = old self
+  claim is_same_setup(self, was)
+  claim @game.cuts == was.game.cuts[..(was.last_choice() else was.game.cuts.size)]
+
+  if @last_choice() is some(turns) { @game = @game.rewound(turns) }
+}
+
 // The cuts so far, such as "7.12.3".
 pub fn Round.record(self) -> Text { @game.cuts.map(circuit => "{circuit}").join(".") }
 
-// Makes a record's cuts. Anyone can edit a link, so it stops at the first that the rules refuse.
-pub fn Round.replay(edit self, record: Str) {
+// Makes a record's cuts. Anyone can edit a link, so it stops at the first that the rules refuse,
+// and then returns false.
+pub fn Round.replay(edit self, record: Str) -> Bool {
   claim is_same_setup(self, old self) and (old @game.cuts).is_prefix_of(@game.cuts)
 
+  if record.is_empty() { return true }
   for part in record.split('.') {
-    circuit = part.to_int() else return
-    if not @cut(circuit) { return }
+    circuit = part.to_int() else return false
+    if not @cut(circuit) { return false }
   }
+
+  true
 }

@@ -30,7 +30,7 @@ test "a rival opens against a person who is Blue, and then waits" {
 
 fn replayed(record: Str) -> Text {
   var round = tartan(none, [])
-  round.replay(record)
+  _ = round.replay(record)
   round.record()
 }
 
@@ -57,6 +57,6 @@ test "a sign, a seed and a record bring back the same round" (cuts: [u8; 6], see
   start = copy round
   for cut in cuts { _ = round.cut(Int(cut) % 13) }
   var reopened = Round(Sign.read(round.sign.text()), round.seed, round.rival)
-  reopened.replay(round.record())
+  expect reopened.replay(round.record())
   expect reopened == round and round.rewound(0) == start
 }

@@ -1,0 +1,69 @@
+import random
+import ./samples
+
+pub fn starlite(record: Str) -> Series {
+  var series = Series(Sign.read(samples.signs[0]), 7, none)
+  series.replay(record)
+  series
+}
+
+test "the players change sides on one deal, and change back on the next" {
+  series = starlite("6.11.15.16_4.6.10.16_2.3.13_2.8.13.16")
+  (first, second) = ("TELL LOVE SHOW MALT RAVE", "SOOT POLAR DOLL POET SOAK")
+  expect series.is_over() and series.rounds.map(round => round.seed) == [7, 7, 8, 8]
+  expect series.rounds.map(round => "{round.name(:pink)}: {round.game.deal.pink_words.join(" ")}")
+    == ["Player 1: {first}", "Player 2: {first}", "Player 2: {second}", "Player 1: {second}"]
+}
+
+test "a record stops at the first refused cut, an unfinished game or the fourth game's end" {
+  whole = "6.11.15.16_4.6.10.16_2.3.13_2.8.13.16"
+  for record in ["", "6.11", "6.11.15.16", "6.11.15.16_", "6.11.15.16_4", whole] {
+    expect starlite(record).record() == record
+  }
+
+  expect starlite("_4").record() == "" and starlite("6.11_4.6").record() == "6.11"
+  expect starlite("6.6.11.15.16_4").record() == "6"
+  expect starlite("6.11.15.16.3_4").record() == "6.11.15.16"
+  expect starlite("6.11.15.16_4.x.6").record() == "6.11.15.16_4"
+  expect starlite("6.11.15.16__2").record() == "6.11.15.16_"
+  expect starlite("{whole}_1").record() == whole
+}
+
+test "undo takes back a game's end, but never reaches an earlier game" {
+  var ended = starlite("6.11.15.16"), begun = starlite("6.11.15.16_")
+  ended.undo()
+  begun.undo()
+  expect ended.record() == "6.11.15" and begun.record() == "6.11.15.16_"
+}
+
+// Every state of a match that's played at random, with some cuts taken back.
+pub fn random_match(seed: FirstSeed, rival: Rival?) -> List<Series> {
+  var series = Series(Sign.read("Star motel"), seed, rival), rng = random.new(seed)
+  var states: List<Series> = [series]
+  while not series.is_over() {
+    match rng.below(8) {
+      0 => series.undo()
+      1 | 2 | 3 => _ = series.start_next_game()
+      else => _ = series.cut(rng.between(1, 9))
+    }
+
+    if series != states[states.size - 1] { states.push(series) }
+  }
+
+  states
+}
+
+test "at any point, a record brings back the same match" (seed: FirstSeed, rival: Rival?, at: u8) {
+  states = random_match(seed, rival)
+  series = states[Int(at) % states.size]
+  var reopened = copy states[0]
+  reopened.replay(series.record())
+  expect reopened == series
+}
+
+test "a rival cuts as it would in a single game" (seed: FirstSeed, rival: Rival, at: u8) {
+  states = random_match(seed, rival)
+  round = states[Int(at) % states.size].current()
+  var single = Round(round.sign, round.seed, rival, player_one: round.player_one)
+  expect single.replay(round.record()) and single.rivals_cut() == round.rivals_cut()
+}
