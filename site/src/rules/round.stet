@@ -8,6 +8,11 @@ import ./sign { Refusal, Sign }
 
 pub type Player = one | two
 
+pub table Player.other(self) -> Player {
+  :one => :two
+  :two => :one
+}
+
 // Player 1 is a person, and Player 2 is the rival. With none, two people share the screen.
 pub type Round {
   pub readonly sign: Sign,

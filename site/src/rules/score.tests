@@ -1,0 +1,44 @@
+import ./routes { list_routes }
+import ./series { FirstSeed, random_match, starlite }
+
+// Player 1's wins and words, and then Player 2's.
+fn figures(series: Series) -> List<Int> {
+  Player.all.map(player => score_of(series, player)).flat_map(score => [score.wins, score.words])
+}
+
+test "level wins are decided by the words left lit, and level words make a draw" {
+  decided = starlite("6.11.15.16_4.6.10.16_2.3.13_2.8.13.16")
+  expect figures(decided) == [2, 6, 2, 4] and decide(decided) == :on_words(:one)
+  level = starlite("6.11.15.16_4.6.10.16_2.3.13_1.2.3.13")
+  expect figures(level) == [2, 4, 2, 4] and decide(level) == :drawn
+}
+
+test "more wins beat more words, and a drawn game counts for neither" {
+  series = starlite("6.10.15.16_4.6.10.16_1.2.3.5.13_5.8.10.16.11")
+  expect figures(series) == [1, 3, 2, 2] and decide(series) == :on_wins(:two)
+}
+
+// Scores a match by the README's table, from routes that are written out one by one.
+fn slow_figures(series: Series) -> List<Int> {
+  var totals: List<Int> = [0, 0, 0, 0]
+  for at, round in series.rounds {
+    pink = round.game.deal.pink_words.count(word => not list_routes(round.game, word).is_empty())
+    blue = round.game.deal.blue_words.count(word => not list_routes(round.game, word).is_empty())
+    (one, two) = if at is 0 | 3 { (pink, blue) } else { (blue, pink) }
+    for (place, own, theirs) in [(0, one, two), (2, two, one)] {
+      if own == 0 or theirs > 0 { continue }
+      totals[place] += 1
+      totals[place + 1] += own
+    }
+  }
+
+  totals
+}
+
+test "through any match, the score is what the finished games give" (seed: FirstSeed) {
+  states = random_match(seed, none)
+  for at, series in states {
+    expect figures(series) == slow_figures(series)
+    expect (decide(series) is none) == (at < states.size - 1)
+  }
+}
