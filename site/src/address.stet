@@ -1,13 +1,13 @@
-// Keeps the round, or else the sign that's being written, in the page's address, so that it
+// Keeps the contest, or else the sign that's being written, in the page's address, so that it
 // outlasts a reload, comes back with Back or Forward, and can be sent to a friend.
 import browser
 import router
 import widgets/toasts
 import ./draft
 import ./play
+import ./rules/contest { Contest }
 import ./rules/deal { Side }
 import ./rules/rival { Rival }
-import ./rules/round { Round }
 import ./rules/sign { Sign }
 import ./rules/terms { Terms }
 
@@ -32,34 +32,33 @@ fn resume() {
   }
 
   terms = linked_terms()
-  round = linked_round(typed, terms)
+  contest = linked_contest(typed, terms)
 
   // New sign starts from a game's own sign. If the draft is already that, it stays as it was typed.
-  is_drafted = round is not none and round?.sign == draft.drawable
+  is_drafted = contest is not none and contest?.round().sign == draft.drawable
   draft.restore(if is_drafted { copy draft.typed } else { typed }, terms)
-  play.show(round)
+  play.show(contest)
 }
 
 fn linked_terms() -> Terms {
   Terms {
     rival: Rival.from_name(router.query("rival") else ""),
+    is_match: router.query("play") == "match",
     side: Side.from_name(router.query("side") else "") else :pink,
   }
 }
 
-fn linked_round(typed: Str, terms: Terms) -> Round? {
+fn linked_contest(typed: Str, terms: Terms) -> Contest? {
   seed = try router.query("deal")?.to_int()
-  var round = Round(Sign.read(typed), seed, terms.rival, player_one: terms.player_one()) catch _ {
-    return none
-  }
-
-  _ = round.replay(router.query("cuts") else "")
-  round
+  sign = Sign.read(typed) catch _ { return none }
+  var contest = try Contest.of(sign, seed, terms)
+  contest.replay(router.query("cuts") else "")
+  contest
 }
 
 task write_address {
   run while @has_been_read
-  restart on play.current, draft.typed, draft.terms
+  restart on play.contest, draft.typed, draft.terms
 
   router.replace(link_to_page())
 }
@@ -68,8 +67,8 @@ task write_address {
 pub fn add_step() { router.step(link_to_page()) }
 
 fn link_to_page() -> Href {
-  match play.current {
-    some(round) => link_to(round, round.record())
+  match play.contest {
+    some(contest) => link_to(contest, contest.record())
     none => link_to_draft()
   }
 }
@@ -77,25 +76,27 @@ fn link_to_page() -> Href {
 fn link_to_draft() -> Href {
   if draft.is_untouched { return "?" }
   (typed, terms) = (draft.typed.first_bytes(longest_draft), draft.terms)
-  "?sign={typed}&rival={name_in_link(terms.rival)}&side={terms.side.name}"
+  length = if terms.is_match { "match" } else { "game" }
+  "?sign={typed}&rival={name_in_link(terms.rival)}&play={length}&side={terms.side.name}"
 }
 
-fn link_to(round: Round, cuts: Str) -> Href {
-  (text, seed, rival) = (round.sign.text(), round.seed, name_in_link(round.rival))
-  if round.player_one == :blue {
-    return "?sign={text}&deal={seed}&rival={rival}&side=blue&cuts={cuts}"
+fn link_to(contest: Contest, cuts: Str) -> Href {
+  terms = contest.terms()
+  (text, seed, rival) = (contest.round().sign.text(), contest.seed(), name_in_link(terms.rival))
+  match (terms.is_match, terms.side) {
+    (true, _) => "?sign={text}&deal={seed}&rival={rival}&play=match&cuts={cuts}"
+    (false, :blue) => "?sign={text}&deal={seed}&rival={rival}&side=blue&cuts={cuts}"
+    (false, :pink) => "?sign={text}&deal={seed}&rival={rival}&cuts={cuts}"
   }
-
-  "?sign={text}&deal={seed}&rival={rival}&cuts={cuts}"
 }
 
 fn name_in_link(rival: Rival?) -> Str { rival?.name else "friend" }
 
-// The link is to the start of the game, so that whoever gets it can try the same deal.
-pub action copy_link(round: Round) {
+// The link is to the start of the game or match, so that whoever gets it can try the same deal.
+pub action copy_link(contest: Contest) {
   skip if running
 
-  link = "{window.origin}{window.location.pathname}{link_to(round, "")}"
+  link = "{window.origin}{window.location.pathname}{link_to(contest, "")}"
   if await Clipboard.write(link) {
     toasts.show("Copied a link to this deal.")
   } else {

@@ -5,6 +5,7 @@ import ./helpers {
   news, open_as_blue, open_deal, open_shared_link, open_page, starlite_game, start_game, thrown,
   word_rows,
 }
+import ./rules/round { Round }
 import ./rules/samples
 
 with test_tabs

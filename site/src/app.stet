@@ -41,15 +41,15 @@ view Toolbar() {
   var is_reading_rules = false
 
   <div class="toolbar">
-    if play.current is some(round) {
+    if play.contest is some(contest) {
       <Tool
         label="Undo"
         icon={icons.undo_2}
-        disabled={round.last_choice() is none}
+        disabled={contest.round().last_choice() is none}
         on.click={play.undo()}
       />
       <Tool label="New sign" icon={icons.pencil} on.click={play.leave()}/>
-      <Tool label="Share deal" icon={icons.link} on.click={address.copy_link(round)}/>
+      <Tool label="Share deal" icon={icons.link} on.click={address.copy_link(contest)}/>
     }
     <Tool label="Rules" icon={icons.book_open} on.click={@is_reading_rules = true}/>
     <Tool

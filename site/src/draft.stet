@@ -81,6 +81,8 @@ pub fn start_over() { restore(samples.signs[0], usual_terms) }
 
 pub fn choose_rival(rival: Rival?) { @terms.rival = rival }
 
+pub fn choose_match(is_match: Bool) { @terms.is_match = is_match }
+
 pub fn choose_side(side: Side) { @terms.side = side }
 
 pub fn borrow_next_sample() {

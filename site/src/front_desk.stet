@@ -55,6 +55,18 @@ pub view FrontDesk() {
       <Opponent rival={none} title="A friend" manner="Two on one screen"/>
     </fieldset>
     <div class="terms">
+      <fieldset>
+        <legend>"Play"</legend>
+        for is_match in [false, true] {
+          <Option
+            group="length"
+            title={if is_match { "A match" } else { "One game" }}
+            note={if is_match { "Four games" } else { "One deal" }}
+            is_chosen={draft.terms.is_match == is_match}
+            on.choose={draft.choose_match(is_match)}
+          />
+        }
+      </fieldset>
       if draft.terms.offers_side() {
         <fieldset>
           <legend>"Your side"</legend>

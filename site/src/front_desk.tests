@@ -58,6 +58,22 @@ test "Blue can be chosen against a rival, and the choice is kept as the opponent
   expect tab.is_checked("Blue")
 }
 
+test "a match can be chosen, has no choice of side, and is kept as the opponent is" {
+  set_time_limit(2m)
+  tab = open_page()
+  expect tab.is_checked("One game")
+  tab.click("Blue")
+  tab.click("A match")
+  tab.reload()
+  expect tab.is_checked("A match") and not tab.is_visible("Blue")
+  tab.click("Deal the words")
+  expect tab.address().ends_with("&rival=clerk&play=match&cuts=")
+  expect tab.texts(css(".word-list h2")) == ["You", "Night clerk"]
+  tab.reload()
+  tab.click("New sign")
+  expect tab.is_checked("A match")
+}
+
 test "the sign shows off its hidden words, and goes dark while it's too poor" {
   set_time_limit(2m)
   link: Href = "/?sign={test_sign}"

@@ -34,10 +34,20 @@ pub view FuseBox(round: Round) {
         }
       </div>
       <p class="tip"><span>{tip(round)}</span></p>
+    } else if round.is_in_match {
+      <Interval game={round.game}/>
     } else {
       <Ending round={round}/>
     }
   </section>
+}
+
+// A missed chance would give away a deal that's still to be played from the other side.
+view Interval(game: Game) {
+  <div class="choices">
+    <button class="primary" on.click={play.start_next_game()}>"Next game"</button>
+  </div>
+  <p class="tip">{commentary.epitaph(game)}</p>
 }
 
 view Ending(round: Round) {

@@ -1,6 +1,6 @@
 // Steps and readings that the page tests share. The canvas sends them to Chromium, and whichever
 // runs first waits for it to start, so each of them sets a longer time limit.
-import test_tabs { BrowserTab, TestColor, css, open_blank_tab }
+import test_tabs { BrowserTab, TestColor, css, open_blank_tab, wait }
 import ./picture/layout { Point, lay_out, picture_width }
 import ./rules/samples
 import ./rules/sign { Sign }
@@ -27,6 +27,25 @@ pub fn open_deal(typed: Str, seed: Int, rival: Str = "friend", cuts: Str = "") -
 pub fn open_as_blue(typed: Str, seed: Int, rival: Str, cuts: Str = "") -> BrowserTab {
   link: Href = "/?sign={typed}&deal={seed}&rival={rival}&side=blue&cuts={cuts}"
   open_page("{link}")
+}
+
+pub fn open_match(typed: Str, seed: Int, rival: Str = "friend", cuts: Str = "") -> BrowserTab {
+  link: Href = "/?sign={typed}&deal={seed}&rival={rival}&play=match&cuts={cuts}"
+  open_page("{link}")
+}
+
+pub fn starlite_match(cuts: Str) -> BrowserTab { open_match(samples.signs[0], 7, cuts: cuts) }
+
+// The pauses keep a button and the breaker that takes its place from counting as a double press.
+pub fn cut_in_turn(tab: BrowserTab, circuits: [Int]) {
+  wait(1s)
+  for circuit in circuits { tab.click("Circuit {circuit}") }
+  wait(1s)
+}
+
+// A list's heading, and then its words.
+pub fn list_of(tab: BrowserTab, side: Str) -> Text {
+  tab.texts(css(".word-list.{side} :is(h2, strong)")).join(" ")
 }
 
 pub fn open_shared_link(tab: BrowserTab) -> BrowserTab {

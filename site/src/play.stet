@@ -1,6 +1,8 @@
-// The round that's being played, and what the players are pointing at.
+// The game or match that's being played, and what the players are pointing at.
 import ./address
+import ./rules/contest { Contest }
 import ./rules/round { Round }
+import ./rules/series { Series }
 import ./rules/sign { Sign }
 import ./rules/terms { Terms }
 
@@ -9,7 +11,11 @@ const rival_thinking_time = 1100ms
 const rival_aiming_time = 1300ms
 
 // This is none while a sign is being written.
-pub var current: Round? = none
+pub var contest: Contest? = none
+
+// The game on show, and the match that it's part of.
+pub live current: Round? = @contest?.round()
+pub live series: Series? = if @contest is some(:series(series)) { series } else { none }
 
 // This counts cuts as they happen, for the sparks. Undo and a reload don't add to it.
 pub var cuts_made = 0
@@ -35,33 +41,38 @@ fn if_cuttable(circuit: Int?) -> Int? {
 
 // A sign that's too poor starts nothing. The front desk is already showing why.
 pub fn start(sign: Sign, terms: Terms) {
-  seed = Random.below(seed_count)
-  move_on(Round(sign, seed, terms.rival, player_one: terms.player_one()) catch _ { return })
+  move_on(Contest.of(sign, Random.below(seed_count), terms) else return)
 }
 
 pub fn deal_again() {
-  round = copy @current else return
-  start(round.sign, Terms { rival: round.rival, side: round.player_one })
+  if @contest is some(contest) { start(copy contest.round().sign, contest.terms()) }
 }
 
 pub fn rewind(turns: Int) {
-  if @current is some(round) { move_on(round.rewound(turns)) }
+  if @contest is some(:single(round)) { move_on(Contest.single(round.rewound(turns))) }
+}
+
+pub fn start_next_game() {
+  var next = copy @series else return
+  if next.start_next_game() { move_on(Contest.series(next)) }
 }
 
 pub fn undo() {
-  if @current is some(round) and round.last_choice() is some(turns) { show(round.rewound(turns)) }
+  var earlier = copy @contest else return
+  earlier.undo()
+  show(earlier)
 }
 
 pub fn leave() { move_on(none) }
 
 // Leaves a game or the front desk, in a step that the browser's Back undoes.
-fn move_on(take next: Round?) {
+fn move_on(take next: Contest?) {
   show(next)
   address.add_step()
 }
 
-pub fn show(take next: Round?) {
-  @current = next
+pub fn show(take next: Contest?) {
+  @contest = next
   @rivals_aim = none
   point_at(none)
 }
@@ -87,15 +98,15 @@ pub fn press(circuit: Int, click_count: Int) {
 }
 
 fn cut(circuit: Int) {
-  if edit @current is some(round) and round.cut(circuit) {
+  if edit @contest is some(contest) and contest.cut(circuit) {
     @is_armed = false
     @cuts_made += 1
   }
 }
 
-// Any change to the round abandons the turn, so a cut never lands in a game that it wasn't for.
+// Any change to the contest abandons the turn, so a cut never lands in a game that it wasn't for.
 task take_rivals_turn {
-  restart on @current
+  restart on @contest
 
   round = copy @current else return
   if not round.awaits_rival() { return }

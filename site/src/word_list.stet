@@ -9,18 +9,15 @@ import ./tracing
 pub view WordList(round: Round, side: Side) {
   live words = tallies(round.game, side, play.aim)
   live readable = @words.count(tally => tally.now > 0)
-  live owner = match round.rival {
-    some(rival) => if round.is_you(side) { "You" } else { rival.title }
-    none => side.label
-  }
+  live owner = if round.rival is none { round.name(side) } else { side.label }
 
   <section
     class="word-list {side.name}"
     class.active={commentary.headline_side(round.game) == side}
-    aria-label="{side.label}'s words"
+    aria-label="{@owner}'s words"
   >
     <header>
-      <h2>{@owner}</h2>
+      <h2>{round.title(side)}</h2>
       <p>"{@readable} of {@words.size} lit"</p>
     </header>
     <ul>

@@ -11,7 +11,7 @@ pub fn headline(round: Round) -> Text {
     some(:draw) => "It's a draw."
     some(:won(winner)) if round.is_you(winner) => "You win!"
     some(:won(winner)) => "{round.name(winner)} wins."
-    none if round.rival is none => "{mover.label}'s turn."
+    none if round.rival is none => "{round.name(mover)}'s turn."
     none if round.is_you(mover) => "Your turn."
     none => "{round.name(mover)} is counting routes…"
   }

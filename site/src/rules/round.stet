@@ -106,13 +106,18 @@ pub fn Round.rivals_cut(self) -> Int? {
   (try @rival).choose_cut(@game, @seed)
 }
 
-// What a side is called at the start of a sentence.
-pub fn Round.name(self, side: Side) -> Text {
+// What a side is called in a heading.
+pub fn Round.title(self, side: Side) -> Text {
   match @rival {
-    some(rival) => if @is_you(side) { "You" } else { "The {rival.title.lower_ascii()}" }
+    some(rival) => if @is_you(side) { "You" } else { rival.title }
     none if @is_in_match => if side == @player_one { "Player 1" } else { "Player 2" }
     none => side.label
   }
+}
+
+// What a side is called at the start of a sentence.
+pub fn Round.name(self, side: Side) -> Text {
+  if @is_person(side) { @title(side) } else { "The {@title(side).lower_ascii()}" }
 }
 
 // How many turns had been played when a person last cut. Undo goes back to there.

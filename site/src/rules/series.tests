@@ -67,3 +67,7 @@ test "a rival cuts as it would in a single game" (seed: FirstSeed, rival: Rival,
   var single = Round(round.sign, round.seed, rival, player_one: round.player_one)
   expect single.replay(round.record()) and single.rivals_cut() == round.rivals_cut()
 }
+
+test "a match may end on the last deal number" {
+  expect random_match(Int.max_value() - 1, none).last()?.current().seed == Int.max_value()
+}

@@ -1,0 +1,70 @@
+// All that's being played, and so all that a link holds: one game, or a match.
+import ./round { Round }
+import ./series { FirstSeed, Series }
+import ./sign { Sign }
+import ./terms { Terms }
+
+pub type Contest = single(Round) | series(Series)
+
+// Returns none if the sign is too poor, or if a match has no number for its second deal.
+pub fn Contest.of(sign: Sign, seed: Int, terms: Terms) -> Contest? {
+  {
+    if terms.is_match {
+      some(Contest.series(Series(sign, try FirstSeed.of(seed), terms.rival)))
+    } else {
+      some(Contest.single(Round(sign, seed, terms.rival, player_one: terms.player_one())))
+    }
+  } catch _ {
+    none
+  }
+}
+
+// The game on show.
+pub fn Contest.round(self) -> read Round {
+  match self {
+    :single(round) => round
+    :series(series) => series.current()
+  }
+}
+
+pub fn Contest.seed(self) -> Int {
+  match self {
+    :single(round) => round.seed
+    :series(series) => series.seed
+  }
+}
+
+pub fn Contest.terms(self) -> Terms {
+  match self {
+    :single(round) => Terms { rival: round.rival, side: round.player_one }
+    :series(series) => Terms { rival: series.rival, is_match: true }
+  }
+}
+
+pub fn Contest.cut(edit self, circuit: Int) -> Bool {
+  match edit self {
+    :single(round) => round.cut(circuit)
+    :series(series) => series.cut(circuit)
+  }
+}
+
+pub fn Contest.undo(edit self) {
+  match edit self {
+    :single(round) => round.undo()
+    :series(series) => series.undo()
+  }
+}
+
+pub fn Contest.record(self) -> Text {
+  match self {
+    :single(round) => round.record()
+    :series(series) => series.record()
+  }
+}
+
+pub fn Contest.replay(edit self, record: Str) {
+  match edit self {
+    :single(round) => _ = round.replay(record)
+    :series(series) => series.replay(record)
+  }
+}
