@@ -107,6 +107,12 @@ h1 span { color: #e0f8ff; text-shadow: 0 0 4px var(--blue), 0 0 16px var(--blue)
   .neon-sign, .playing .neon-sign { grid-area: 1 / 1 / 2 / 3 }
 }
 
+/* A match's score fits within the header's usual height, so that nothing below it has to shrink. */
+@media (max-width: 62rem), (height < 40rem) {
+  .motel > header:has(.scoreboard) { padding-block: 1.125rem 0 }
+  header:has(.scoreboard) h1 { font-size: 0.8rem }
+}
+
 /* The sign leaves 24rem for the header, the lists, the news and the tip, unless it would be tiny. */
 @media (max-width: 62rem) and (orientation: portrait) {
   .playing :is(.scenery, .neon-sign) { height: min(76vw, 56dvh, max(100svh - 24rem, 16rem)) }

@@ -5,6 +5,7 @@ import ./front_desk { FrontDesk }
 import ./fuse_box { FuseBox }
 import ./house_rules { HouseRules }
 import ./play
+import ./scoreboard { Scoreboard }
 import ./sound
 import ./stage { NeonSign, Scenery }
 import ./word_list { WordList }
@@ -20,6 +21,7 @@ view Page() {
   >
     <header>
       <h1>"No Vacancy, " <span>"Fewer Letters"</span></h1>
+      if play.series is some(series) { <Scoreboard series={series}/> }
       <Toolbar/>
     </header>
     <div class="lot" class.playing={play.current is not none}>

@@ -1,8 +1,8 @@
 import random
 import test_tabs { BoundingBox, BrowserTab, css, wait }
 import ./helpers {
-  news, open_as_blue, open_deal, starlite_game, start_game, tap_letter, test_sign, thrown,
-  word_rows,
+  news, open_as_blue, open_deal, open_match, score, starlite_game, starlite_match, start_game,
+  tap_letter, test_sign, thrown, word_rows,
 }
 import ./rules/commentary
 import ./rules/dealer
@@ -85,6 +85,34 @@ test "on a phone, a tapped letter's forecast is in sight with the sign and the w
   expect thrown(tab) == ["5", "16"]
 }
 
+test "on a small phone, a match has its score in sight too, and its sign is no smaller" {
+  set_time_limit(2m)
+  (single, tab) = (starlite_game(), starlite_match("6.11.15.16_"))
+  single.resize(360, 640)
+  tab.resize(360, 640)
+  tap_letter(tab, 0, typed: samples.signs[0])
+  expect score(tab) == "Game 2 of 4, Player 1: 1 win, Player 2: 0 wins"
+  expect tab.has_text(css(".tip"), "routes from Player 2 (putting out SHOW), and")
+  expect is_in_sight(tab, ".scoreboard, h1, .toolbar, #sign, .word, .news", 640)
+  expect_sentence(tab, "Circuit 16 takes", single.bounding_boxes(css(tappable)), 640)
+}
+
+test "on any screen, the score is in sight however far it's scrolled, and clear of the header" {
+  set_time_limit(2m)
+  tab = open_match(samples.signs[0], 7, rival: "clerk")
+  for (width, height) in [(320, 568), (360, 640), (740, 360), (1000, 700), (1280, 500)] {
+    tab.resize(width, height)
+    for scroll in [1000.0, -1000.0] {
+      tab.scroll_by(css(".news"), 0.0, scroll)
+      expect is_in_sight(tab, ".scoreboard li", height)
+    }
+
+    board = tab.bounding_box(css(".scoreboard"))
+    expect not tab.bounding_boxes(css("h1, .toolbar")).any(box => box.overlaps(board))
+    expect not ["html", ".scoreboard"].any(part => tab.overflows_horizontally(css(part)))
+  }
+}
+
 const tappable = "#sign, .word, .breaker"
 
 // The sentence is all on the screen, covers nothing, and has moved nothing.
@@ -105,17 +133,12 @@ const sample_games: List<(Int, Int, Text)> = [
   (5, 13, "10.5.4.13"),
 ]
 
-test "on any upright phone, whatever is tapped has its whole sentence in sight" {
-  set_time_limit(4m)
-  (sample, seed, cuts) = sample_games[each(0..sample_games.size)]
-  typed = samples.signs[sample]
-  var round = Round(Sign.read(typed), seed, :electrician)
-  expect round.replay(cuts)
+fn expect_sentences_in_sight(tab: BrowserTab, round: Round, verb: Str) {
+  typed = round.sign.text()
   circuit = round.game.live_circuits().max_by(live => commentary.forecast(round, live).size)
     else panic("the game is over")
   letter = round.game.deal.sockets.find_last_where(socket => socket.circuit == circuit)
     else panic("no letter")
-  tab = open_deal(typed, seed, rival: "electrician", cuts: cuts)
   word = tab.texts(css(".word:enabled strong"))[0]
   for (width, height) in phones {
     tab.resize(width, height)
@@ -123,19 +146,41 @@ test "on any upright phone, whatever is tapped has its whole sentence in sight" 
       tab.scroll_by(css(".word-list.pink"), 0.0, scroll)
       at_rest = tab.bounding_boxes(css(tappable))
       tap_letter(tab, letter, typed: typed)
-      expect_sentence(tab, "Circuit {circuit} costs", at_rest, height)
+      expect_sentence(tab, "Circuit {circuit} {verb}", at_rest, height)
       if scroll < 0.0 { expect is_in_sight(tab, "#sign, .word-list, .news", height) }
       tab.tap(css(".word strong", text: word))
       expect_sentence(tab, word, at_rest, height)
       if scroll > 0.0 {
         tab.tap("Circuit {circuit}")
-        expect_sentence(tab, "Circuit {circuit} costs", at_rest, height)
+        expect_sentence(tab, "Circuit {circuit} {verb}", at_rest, height)
       }
 
       // A second tap on the word puts it away.
       tab.tap(css(".word strong", text: word))
     }
   }
+}
+
+test "on any upright phone, whatever is tapped has its whole sentence in sight" {
+  set_time_limit(4m)
+  (sample, seed, cuts) = sample_games[each(0..sample_games.size)]
+  typed = samples.signs[sample]
+  var round = Round(Sign.read(typed), seed, :electrician)
+  expect round.replay(cuts)
+  expect_sentences_in_sight(
+    open_deal(typed, seed, rival: "electrician", cuts: cuts),
+    round,
+    "costs",
+  )
+}
+
+test "the longer sentences of a match between friends are in sight on those phones too" {
+  set_time_limit(4m)
+  (sample, seed, cuts) = sample_games[each(0..sample_games.size)]
+  typed = samples.signs[sample]
+  var round = Round(Sign.read(typed), seed, none).match_game(:pink)
+  expect round.replay(cuts)
+  expect_sentences_in_sight(open_match(typed, seed, cuts: cuts), round, "takes")
 }
 
 const one_cut_notice = "Pink can win with one cut. Try a longer sign."

@@ -59,6 +59,8 @@ pub fn starlite_game() -> BrowserTab { open_deal(samples.signs[0], 7, cuts: "5")
 
 pub fn news(tab: BrowserTab) -> Text { tab.texts(css(".news"))[0] }
 
+pub fn score(tab: BrowserTab) -> Text { tab.texts(css(".scoreboard li")).join(", ") }
+
 pub fn word_rows(tab: BrowserTab) -> List<Text> { tab.texts(css(".word")) }
 
 // The circuits whose breakers have been thrown.

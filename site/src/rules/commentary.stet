@@ -71,16 +71,22 @@ pub fn epitaph(game: Game) -> Text {
 
 // What a cut would do to each side.
 pub fn forecast(round: Round, circuit: Int) -> Text {
-  "Circuit {circuit} costs {cost(round, :pink, circuit)}, and {cost(round, :blue, circuit)}."
+  verb = if has_numbered_names(round) { "takes" } else { "costs" }
+  "Circuit {circuit} {verb} {cost(round, :pink, circuit)}, and {cost(round, :blue, circuit)}."
 }
+
+// A count can't follow such a name, as it would read "Player 2 50 routes".
+fn has_numbered_names(round: Round) -> Bool { round.is_in_match and round.rival is none }
 
 fn cost(round: Round, side: Side, circuit: Int) -> Text {
   who = if round.rival is none { round.name(side) } else { round.name(side).lower_ascii() }
   words = tallies(round.game, side, circuit)
-  if words.all(tally => tally.after == 0) { return "{who} every word that's left" }
+  is_last = words.all(tally => tally.after == 0)
   routes = words.sum(tally => tally.lost()).with_noun("route", "routes")
+  lost = if is_last { "every word that's left" } else { routes }
+  loss = if has_numbered_names(round) { "{lost} from {who}" } else { "{who} {lost}" }
   dead = words.filter(tally => tally.is_doomed())
-  if dead.is_empty() { "{who} {routes}" } else { "{who} {routes} (putting out {list_words(dead)})" }
+  if is_last or dead.is_empty() { loss } else { "{loss} (putting out {list_words(dead)})" }
 }
 
 pub fn describe_trace(game: Game, trace: Trace) -> Text {

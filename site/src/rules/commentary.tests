@@ -45,6 +45,18 @@ test "a forecast adds up the routes that each side would lose" {
   expect forecast(round, 8) == "Circuit 8 costs Pink 5 routes, and Blue every word that's left."
 }
 
+test "friends in a match are named by number, whichever side they hold" {
+  var round = tartan(none, []).match_game(:blue)
+  expect headline(round) == "Player 2's turn."
+  expect forecast(round, 7)
+    == "Circuit 7 takes 2 routes from Player 2, and 1 route from Player 1 (putting out RAN)."
+  expect forecast(round, 8)
+    == "Circuit 8 takes 5 routes from Player 2, and every word that's left from Player 1."
+  expect round.cut(1) and headline(round) == "Player 1's turn."
+  expect last_cut(round).starts_with("Player 2 cut circuit 1,")
+  expect round.cut(3) and headline(round) == "Player 1 wins."
+}
+
 test "dark letters are blanked out of the sign's text" {
   expect lit_text(tartan(none, [2, 6])) == "T_TAR _AN"
 }
