@@ -55,6 +55,11 @@ h1 span { color: #e0f8ff; text-shadow: 0 0 4px var(--blue), 0 0 16px var(--blue)
 .toolbar button[aria-pressed]:not(:hover) { background: none }
 .toasts { --toasts-inset: 3.5rem 1rem auto auto }
 
+/* The scorecard's cells are drawn by extra/data_table, so its own sheet can't reach them. */
+.games :is(thead, tr, th, td) { background: none }
+.games :is(th, td) { min-width: 0; padding-inline: 0.3rem; font-size: inherit; white-space: normal }
+.games tbody tr:hover { background: #2b2750 }
+
 /* The parking lot holds the scenery, the sign, and the panels that stand beside it. */
 .lot {
   position: relative;
@@ -102,6 +107,7 @@ h1 span { color: #e0f8ff; text-shadow: 0 0 4px var(--blue), 0 0 16px var(--blue)
   .toolbar { gap: 0 }
   .toolbar button { padding-inline: 0.45rem }
   .tool-label { display: none }
+  .games table { font-size: 0.8rem }
   .lot, .lot.playing { grid-template: auto auto / 1fr 1fr; gap: 0.5rem; padding: 0 0.5rem }
   .scenery, .neon-sign { height: min(76vw, 56dvh) }
   .neon-sign, .playing .neon-sign { grid-area: 1 / 1 / 2 / 3 }

@@ -79,6 +79,8 @@ pub fn restore(text: Str, terms: Terms) {
 
 pub fn start_over() { restore(samples.signs[0], usual_terms) }
 
+pub fn choose_terms(terms: Terms) { @terms = terms }
+
 pub fn choose_rival(rival: Rival?) { @terms.rival = rival }
 
 pub fn choose_match(is_match: Bool) { @terms.is_match = is_match }

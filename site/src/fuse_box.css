@@ -12,6 +12,7 @@
   outline: none;
 }
 
+.fuse-box.tall { height: auto }
 p { margin: 0; max-width: none }
 .news strong { margin-right: 0.4rem; font: 600 1.2rem/1.4 var(--font-heading); color: var(--side, var(--amber)) }
 .news.final strong { display: block; font-size: 1.9rem; line-height: 1.15; text-shadow: 0 0 18px currentcolor }

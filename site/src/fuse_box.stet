@@ -5,21 +5,27 @@ import ./rules/game { Game, side_for_turn }
 import ./rules/hindsight { last_slip }
 import ./rules/poor_deal { flaw_at_start }
 import ./rules/round { Round }
+import ./rules/score { decide }
+import ./scorecard { Scorecard }
 import ./tracing
 
 pub view FuseBox(round: Round) {
   live subject = commentary.headline_side(round.game)
   live flaw = flaw_at_start(round)
+  live decision = if play.series is some(series) { decide(series) } else { none }
 
-  <section class="fuse-box" aria-label="Fuse box" tabindex="-1">
+  <section class="fuse-box" class.tall={@decision is not none} aria-label="Fuse box" tabindex="-1">
     <p
       class="news"
-      class.final={round.game.outcome() is not none}
+      class.final={round.game.outcome() is not none and @decision is none}
       class.pink={@subject == :pink}
       class.blue={@subject == :blue}
       role="status"
     >
-      <strong>{commentary.headline(round)}</strong>
+      <strong>
+        if @decision is not none { "Game 4: " }
+        {commentary.headline(round)}
+      </strong>
       " "
       if @flaw is some(flaw) {
         <span class="poor-deal">{flaw.describe(round)}</span>
@@ -34,6 +40,8 @@ pub view FuseBox(round: Round) {
         }
       </div>
       <p class="tip"><span>{tip(round)}</span></p>
+    } else if play.series is some(series) and @decision is some(decision) {
+      <Scorecard series={series} decision={decision}/>
     } else if round.is_in_match {
       <Interval game={round.game}/>
     } else {

@@ -1,5 +1,6 @@
 // The game or match that's being played, and what the players are pointing at.
 import ./address
+import ./draft
 import ./rules/contest { Contest }
 import ./rules/round { Round }
 import ./rules/series { Series }
@@ -55,6 +56,13 @@ pub fn rewind(turns: Int) {
 pub fn start_next_game() {
   var next = copy @series else return
   if next.start_next_game() { move_on(Contest.series(next)) }
+}
+
+// New sign then starts from this game's terms, as it would after a reload.
+pub fn open_game(at: Int) {
+  single = Contest.single((@series else return).rounds[at].on_its_own())
+  draft.choose_terms(single.terms())
+  move_on(single)
 }
 
 pub fn undo() {

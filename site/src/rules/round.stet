@@ -73,6 +73,14 @@ pub fn Round.match_game(self, player_one: Side) -> Round {
   Round { ..self, player_one, is_in_match: true, game: @game.rewound(0) }
 }
 
+// A match's game, as a single one. Friends are just Pink and Blue there, so neither is Player 2.
+pub fn Round.on_its_own(self) -> Round {
+  claim result.sign == @sign and result.seed == @seed and result.rival == @rival
+  claim result.game == @game and every side: Side { result.is_person(side) == @is_person(side) }
+
+  Round { ..self, player_one: if @rival is none { :pink } else { @player_one }, is_in_match: false }
+}
+
 pub fn Round.side_of(self, player: Player) -> Side {
   claim (result == @player_one) == (player == :one)
 

@@ -75,3 +75,26 @@ pub proof fn wins_add_up(series: Series) {
   claim score_of(series, :one).wins + score_of(series, :two).wins
     == series.rounds.count(round => round.game.outcome() is some(:won(_)))
 }
+
+pub fn Decision.headline(self, series: Series) -> Text {
+  round = series.current()
+  match self {
+    :on_wins(winner) | :on_words(winner) => {
+      side = round.side_of(winner)
+      if round.is_you(side) { "You take the match" } else { "{round.name(side)} takes the match" }
+    }
+    :drawn => "The match is drawn"
+  }
+}
+
+// The rest of the headline's sentence.
+pub fn Decision.reason(self, series: Series) -> Text {
+  first = if self is :on_wins(:two) | :on_words(:two) { Player.two } else { Player.one }
+  (own, theirs) = (score_of(series, first), score_of(series, first.other()))
+  (wins, words) = (own.wins.with_noun("win", "wins"), own.words.with_noun("word", "words"))
+  match self {
+    :on_wins(_) => "by {wins} to {theirs.wins}."
+    :on_words(_) => "by {words} to {theirs.words}, after {wins} each."
+    :drawn => "at {wins} and {words} each."
+  }
+}

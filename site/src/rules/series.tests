@@ -1,8 +1,8 @@
 import random
 import ./samples
 
-pub fn starlite(record: Str) -> Series {
-  var series = Series(Sign.read(samples.signs[0]), 7, none)
+pub fn starlite(record: Str, rival: Rival? = none) -> Series {
+  var series = Series(Sign.read(samples.signs[0]), 7, rival)
   series.replay(record)
   series
 }
