@@ -9,6 +9,7 @@ test "the house rules open and close" {
   tab.click("Rules")
   expect tab.has_text(role(:dialog), "If both last words go together, it's a draw.")
   expect tab.has_text(role(:dialog), "If you leave a game, your browser's Back returns to it.")
+  expect tab.has_text(role(:dialog), "A match is four games,")
   tab.press("escape")
   expect tab.count(role(:dialog)) == 0
 }

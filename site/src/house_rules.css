@@ -3,6 +3,7 @@ h2 { color: var(--amber) }
 ol { display: grid; gap: 0.7rem; padding-inline-start: 1.3rem }
 li { margin: 0 }
 p { color: var(--faint) }
+b { color: var(--ink) }
 
 .example {
   display: block;

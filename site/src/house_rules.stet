@@ -27,6 +27,13 @@ pub view HouseRules(on.close) {
         "A word is out when it has no routes left. If both last words go together, it's a draw."
       </li>
     </ol>
+    <p>
+      <b>"A match is four games, "</b>
+      "since Pink goes first and has the edge. You play two deals, each from both sides. Player 1, "
+      "which is you against a rival, is Pink in games 1 and 4. More wins takes the match, and a "
+      "drawn game counts for neither. If wins are level, add up the words that each of you still "
+      "had lit in the games that you won, and more takes it. If those are level too, it's drawn."
+    </p>
     <p>"Point at a circuit, or tap it once, to see what cutting it would cost each side."</p>
     <p>"If you leave a game, your browser's Back returns to it."</p>
     <footer><button class="primary" on.click={on.close()}>"Got it"</button></footer>
