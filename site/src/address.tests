@@ -1,9 +1,9 @@
 import random { Rng }
-import test_tabs { BrowserTab, css, wait }
+import test_tabs { BrowserTab, css, role, wait }
 import web
 import ./helpers {
-  news, open_as_blue, open_deal, open_shared_link, open_page, starlite_game, start_game, thrown,
-  word_rows,
+  news, open_as_blue, open_deal, open_match, open_shared_link, open_page, starlite_game, start_game,
+  thrown, word_rows,
 }
 import ./rules/round { Round }
 import ./rules/samples
@@ -122,6 +122,7 @@ fn seen(tab: BrowserTab) -> List<Text> {
   [tab.name_of(css(".neon-sign")), news(tab)]
     + tab.texts(css(".word-list :is(h2, strong)"))
     + tab.texts(css(".breaker :is(b, small)"))
+    + tab.texts(css(".scoreboard li, .decision, .games td"))
 }
 
 fn in_address(tab: BrowserTab, name: Str) -> Text {
@@ -132,11 +133,14 @@ fn in_address(tab: BrowserTab, name: Str) -> Text {
 fn expect_rivals_own_cuts(tab: BrowserTab) {
   rival = Rival.from_name(in_address(tab, "rival")) else return
   seed = in_address(tab, "deal").to_int() else return
-  side = if in_address(tab, "side") == "blue" { Side.blue } else { Side.pink }
-  var round = Round(Sign.read(in_address(tab, "sign")), seed, rival, player_one: side)
-  for circuit in in_address(tab, "cuts").split('.').list().filter_map(part => part.to_int()) {
-    if round.awaits_rival() { expect circuit == rival.choose_cut(round.game, seed) }
-    expect round.cut(circuit)
+  (sign, is_match) = (Sign.read(in_address(tab, "sign")), in_address(tab, "play") == "match")
+  for at, cuts in in_address(tab, "cuts").split('_').list() {
+    is_blue = if is_match { at is 1 | 2 } else { in_address(tab, "side") == "blue" }
+    var round = Round(sign, seed + at / 2, rival, player_one: if is_blue { :blue } else { :pink })
+    for circuit in cuts.split('.').list().filter_map(part => part.to_int()) {
+      if round.awaits_rival() { expect circuit == rival.choose_cut(round.game, round.seed) }
+      expect round.cut(circuit)
+    }
   }
 }
 
@@ -148,6 +152,8 @@ const steps: List<Text> = [
   "Replay this deal",
   "Go back to the slip",
 ]
+
+const match_steps: List<Text> = ["Next game", "New match", "Game 2", "Game 4"]
 
 fn cut_any_circuit(tab: BrowserTab, edit rng: Rng) {
   circuits = tab.texts(css(".breaker[aria-disabled='false'] b"))
@@ -169,13 +175,13 @@ fn change_what_is_shown(tab: BrowserTab, edit rng: Rng) {
   }
 }
 
-test "on any walk through the page, Back and Forward find each screen as it was left" {
-  set_time_limit(4m)
-  var rng = random.new(each(1, 2, 3))
-  tab = open_page()
+// Presses these buttons, Back, Forward and reload at random, and plays or types in between.
+fn expect_walk_keeps_screens(tab: BrowserTab, pressed: [Text], seed: Int) {
+  var rng = random.new(seed)
   var history: List<List<Text>> = [seen(tab)], at = 0
   for _ in 0..40 {
-    buttons = steps.filter(button => tab.is_visible(button) and tab.is_enabled(button))
+    buttons =
+      pressed.filter(button => tab.is_visible(role(:button, button)) and tab.is_enabled(button))
     match rng.below(8) {
       0 | 1 if at > 0 => {
         tab.back()
@@ -210,11 +216,19 @@ test "on any walk through the page, Back and Forward find each screen as it was 
   }
 }
 
-test "each button that leaves a screen is one step, with or without a reload" {
+test "on any walk through the page, Back and Forward find each screen as it was left" {
   set_time_limit(4m)
-  button = steps[each(0..steps.size)]
-  tab = open_deal("Star motel", 1, cuts: "1.2.3")
-  if button == "Deal the words" { tab.click("New sign") }
+  expect_walk_keeps_screens(open_page(), steps, each(1, 2, 3))
+}
+
+test "on a walk through a match, Back and Forward find each screen as it was left" {
+  set_time_limit(4m)
+  (rival, cuts) = each(("friend", "7_7_3"), ("clerk", "7"))
+  tab = open_match("Rest camp", 1, rival: rival, cuts: cuts)
+  expect_walk_keeps_screens(tab, match_steps + ["Replay this deal"], 1)
+}
+
+fn expect_one_step(tab: BrowserTab, button: Str) {
   left = seen(tab)
   for is_reloaded in [false, true] {
     tab.click(button)
@@ -229,6 +243,21 @@ test "each button that leaves a screen is one step, with or without a reload" {
     tab.back()
     wait(1s)
   }
+}
+
+test "each button that leaves a screen is one step, with or without a reload" {
+  set_time_limit(4m)
+  button = steps[each(0..steps.size)]
+  tab = open_deal("Star motel", 1, cuts: "1.2.3")
+  if button == "Deal the words" { tab.click("New sign") }
+  expect_one_step(tab, button)
+}
+
+test "each button of a match is one step too" {
+  set_time_limit(4m)
+  button = match_steps[each(0..match_steps.size)]
+  cuts = if button == "Next game" { "7_7" } else { "7_7_3_3" }
+  expect_one_step(open_match("Rest camp", 1, cuts: cuts), button)
 }
 
 test "after Back, New sign starts from that game's sign and opponent" {
