@@ -92,7 +92,11 @@ pub fn Round.is_person(self, side: Side) -> Bool { @rival is none or side == @pl
 // A person who plays a rival is spoken to, and not of.
 pub fn Round.is_you(self, side: Side) -> Bool { @rival is not none and side == @player_one }
 
-pub fn Round.awaits_person(self) -> Bool { @game.outcome() is none and @is_person(@game.mover()) }
+pub fn Round.awaits_person(self) -> Bool {
+  claim result == (@game.outcome() is none and (@rival is none or @game.mover() == @player_one))
+
+  @game.outcome() is none and @is_person(@game.mover())
+}
 
 pub fn Round.awaits_rival(self) -> Bool {
   @game.outcome() is none and not @is_person(@game.mover())

@@ -72,8 +72,20 @@ pub fn decide(series: Series) -> Decision? {
 
 // No game counts twice, and one that's drawn, unfinished or undone doesn't count at all.
 pub proof fn wins_add_up(series: Series) {
-  claim score_of(series, :one).wins + score_of(series, :two).wins
-    == series.rounds.count(round => round.game.outcome() is some(:won(_)))
+  claim score_of(series, :one).wins + score_of(series, :two).wins == series.rounds.count(has_winner)
+
+  each_win_is_one_players(series.rounds)
+}
+
+spec fn has_winner(round: Round) -> Bool {
+  standing(round.game.deal, round.game.cuts) is some(:won(_))
+}
+
+proof fn each_win_is_one_players(rounds: [Round]) {
+  claim rounds.count(round => has_won(round, :one)) + rounds.count(round => has_won(round, :two))
+    == rounds.count(has_winner)
+
+  if not rounds.is_empty() { each_win_is_one_players(rounds[..rounds.size - 1]) }
 }
 
 pub fn Decision.headline(self, series: Series) -> Text {

@@ -5,6 +5,7 @@ import ./dealer
 import ./rival { Rival }
 import ./round { Player, Round, is_same_setup }
 import ./sign { Refusal, Sign }
+import ./game { Game }
 
 pub const games_per_match = 4
 
@@ -29,8 +30,9 @@ pub type Series {
     round.seed == (if at < 2 { @seed } else { @seed + 1 })
       and (round.player_one == :pink) == (at == 0 or at == 3)
   }
-  // Each is the deal that a single game with its number has.
-  claim every round in @rounds { round.game.deal == dealer.deal(@sign, round.seed) }
+  // Games with the same number have the same wiring and words.
+  claim if @rounds.size >= 2 { @rounds[1].game.deal == @rounds[0].game.deal }
+  claim if @rounds.size == 4 { @rounds[3].game.deal == @rounds[2].game.deal }
 
 pub fn Series.new(sign: Sign, seed: FirstSeed, rival: Rival?) -> Series fails Refusal {
   claim fails == (sign.hidden_words().size < 10)
@@ -39,7 +41,7 @@ pub fn Series.new(sign: Sign, seed: FirstSeed, rival: Rival?) -> Series fails Re
   }
 
   claim if succeeds {
-    result.rounds.size == 1 and result.current().game.cuts.is_empty()
+    result.rounds.size == 1 and result.current().game == Game(dealer.deal(sign, seed))
   }
 
   Series { sign, seed, rival, rounds: [Round(sign, seed, rival).match_game(:pink)] }
@@ -97,6 +99,9 @@ pub fn Series.start_next_game(edit self) -> Bool {
       and @rounds == was.rounds + [@current()]
       and @current().game.cuts.is_empty()
   }
+
+  // The second deal, like the first, is the one that a single game with its number has.
+  claim if result and @rounds.size == 3 { @current().game.deal == dealer.deal(@sign, @seed + 1) }
 
   if not @is_between_games() { return false }
   side = @current().player_one
