@@ -14,6 +14,14 @@ test "the house rules open and close" {
   expect tab.count(role(:dialog)) == 0
 }
 
+test "on a phone, the house rules open at their start" {
+  set_time_limit(2m)
+  tab = open_page()
+  tab.resize(360, 640)
+  tab.click("Rules")
+  expect tab.bounding_box(css("dialog h2")).y > tab.bounding_box(role(:dialog)).y
+}
+
 test "the front desk fits a phone" {
   set_time_limit(2m)
   tab = open_page()

@@ -1,5 +1,5 @@
 .house-rules { border: 1px solid var(--edge); background: #120f29; color: var(--ink) }
-h2 { color: var(--amber) }
+h2 { color: var(--amber); outline: none }
 ol { display: grid; gap: 0.7rem; padding-inline-start: 1.3rem }
 li { margin: 0 }
 p { color: var(--faint) }

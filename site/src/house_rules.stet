@@ -2,7 +2,8 @@ import widgets/dialog { Dialog }
 
 pub view HouseRules(on.close) {
   <Dialog aria-label="House rules" class="house-rules" on.close={on.close()}>
-    <h2>"House rules"</h2>
+    // Otherwise the button takes the focus, and a phone opens the rules at their end.
+    <h2 tabindex="-1" autofocus>"House rules"</h2>
     <ol>
       <li>
         <b>"Your words hide in the sign. "</b>
