@@ -30,8 +30,8 @@ Borrowing a sign sets your own aside, and offers it back whenever a borrowed one
 - The letters are scattered over 16 circuits. On a sign of fewer than 16 letters, each has its own.
 - Pink goes first, and a rival plays the side that the person doesn't. A turn cuts one live circuit, and nobody may pass.
 - A word is out only when no ordered choice of lit letters spells it. A player with no words left loses, even by their own cut. If both last words go together, it's a draw.
-- The dealer tries up to 30 deals for one that Pink can win, but only by starting well. On a very short sign that win may take just one cut. On a repetitive one it may have to settle for a lopsided deal, or a drawn one, and dealing a very repetitive sign holds up the page for a few seconds.
-- A poor deal says so until its first cut, in a notice beside whose turn it is. A deal is poor just when Pink has a first cut that wins on the spot, or perfect play ends in a draw or a win for Blue. The notice names no circuit, and the deal can still be played. To deal again before a game is over, press New sign and then Deal the words.
+- The dealer tries up to 30 deals for one that Pink can win, but only by starting well. On a very short sign that win may take just one cut. On a repetitive one it may have to settle for a lopsided deal, or a drawn one, and dealing a very repetitive sign holds up the page for a few seconds. A match has that pause before games 1 and 3, and from game 3 on, a reload or Back has it twice.
+- A poor deal says so until its first cut, in a notice beside whose turn it is. A deal is poor just when Pink has a first cut that wins on the spot, or perfect play ends in a draw or a win for Blue. If a rival opens, that cut comes after about two seconds. The notice names no circuit, and the deal can still be played. To deal again before a game is over, press New sign and then Deal the words.
 - The night clerk counts routes one cut ahead, and picks among the better cuts at random. The manager weighs your best reply too. The electrician searches to the end of the game, and counts routes to choose among cuts that end the same way.
 
 ## A match
@@ -90,6 +90,15 @@ These hold for every sign and deal, whenever the code returns an answer. It isn'
 - **A deal is found to be poor just when it is, and in the right way:** no cut has been made, and Pink has a cut that wins on the spot, or perfect play ends in a draw, or in a win for Blue. The notice's wording, and that the page shows it, are only tested.
 - **The missed chance is real, and is the last.** One is found just when a person, on their own turn, could have forced a better ending than they got. The better cut was there to make and forces that ending, and the one that was played gave it up. Which sides are people is only tested.
 
+**Sides and the match**
+
+- **In a finished match, each player has had each side of each deal exactly once,** in the order of the table above. Each game starts with no cuts, only once the one before has ended, and with the deal that a single game of its number has.
+- **A cut or Undo changes only the cuts of the game on show.** Undo leaves those that came before a person's last, and does nothing if they've made none.
+- **The score is exactly what the finished games give.** A player's wins are the games in which their side won, and their words are those that side could still read at those games' ends. The two players' wins add up to the number of games that have a winner.
+- **A match is decided just when all four games are over:** by wins, then by words, and otherwise as a draw.
+- **A rival has a cut to make just on its own turn, and the game waits for a person just on theirs.** The rival's cut is its choice for that position and deal number, in a match or out of one, and the electrician's is perfect on either side. That the page takes a cut only from whoever is awaited is only tested.
+- **A match's game, taken as a single one, keeps its sign, deal, cuts and rival, and the person's side.** That each row opens its own game is only tested.
+
 **The picture**
 
 - **The layout has the sign's letters in reading order,** however its lines are folded. A letter is marked dark just when its circuit has been cut, and until then is tagged with that circuit. An ornament has no tag, and isn't marked dark during a game. Painting a tag writes that number, once, in its letter's tag frame. These proofs stop short of where the frames are, and of the canvas's pixels.
@@ -101,10 +110,12 @@ These hold for every sign and deal, whenever the code returns an answer. It isn'
 - The wording of refusals, commentary and advice, and the figures that forecasts add up.
 - That a poor deal's notice shows after a link, a deal, Undo, Replay or Back. The page's tests have one-cut and drawn deals. No sign is known on which the dealer settles for a win for Blue, so that notice is tested on small games without the page.
 - That the page passes the rules the right values, and shows their answers. Tests play it in Chromium by mouse, finger and keyboard, and against each rival. They recount both lists after each cut of a game, and the weak spots, by brute force, and read the canvas's pixels to see which letters are lit.
+- A match's names, its scoreboard and scorecard, that no missed chance shows during it, and that the front desk's choices start the right kind of game.
+- That a match's link brings it back at any point, where an edited one stops, and that a link with no `side` or `play` is still one game with the person as Pink.
 - The Undo button, links and reloads, and that a typed sign outlasts a reload or a borrowed one.
-- That Back and Forward find each screen as it was left, and that a rival's cuts are its own choices for that game. Tests press each of the five buttons, and take random walks with reloads.
+- That Back and Forward find each screen as it was left, and that a rival's cuts are its own choices for that game. Tests press each kind of button that makes a step, and take random walks with reloads.
 - That counts of up to seven digits, and each breaker's letters, fit screens from 320 pixels wide.
-- That a tap's whole sentence is in sight, and covers and moves nothing, on each sample sign at five sizes of phone. That two taps cut, for each pair of places that they can land on.
+- That a tap's whole sentence is in sight, and covers and moves nothing, on each sample sign at five sizes of phone, in one game and in a match. That the score stays in sight as the page scrolls. That two taps cut, for each pair of places that they can land on.
 
 No test listens to the sound.
 
@@ -112,11 +123,11 @@ No test listens to the sound.
 
 | In site/src | What it has |
 |-|-|
-| rules/ | The game, with no vars or views. Start with spelling.stet and game.stet. perfect_play.stet defines what the solver has to find, and the files that end in _proof hold lemmas |
+| rules/ | The game, with no vars or views. Start with spelling.stet and game.stet. series.stet and score.stet have the match. perfect_play.stet defines what the solver has to find, and the files that end in _proof hold lemmas |
 | picture/ | The tubes' shapes, the layout, and the painting of the three canvases |
 | draft, play, tracing, address, sound | The page's state |
-| app, stage, front_desk, word_list, fuse_box, house_rules | Its views |
+| app, stage, front_desk, word_list, fuse_box, scoreboard, scorecard, house_rules | Its views |
 
-A link holds only a sign and a seed, so changing words.txt or the dealer changes the deal that an old link opens.
+A link gives a deal only by its sign and seed, so changing words.txt or the dealer changes the deal that an old link opens.
 
-The page uses Stet's look, dialog, toasts and icons. It leaves out extra/data_table, since a list is five buttons in a fixed order with nothing to sort or filter. It leaves out extra/undo, since a game is already its list of cuts, and Undo has to work after a reload. It leaves out tooltips, since a forecast has to show for a finger too, without covering the sign, and shortcuts, since it has no keys of its own.
+The page uses Stet's look, dialog, toasts and icons, and extra/data_table for the scorecard. The word lists don't use that, since each is five buttons in a fixed order with nothing to sort or filter. It leaves out extra/undo, since a game is already its list of cuts, and Undo has to work after a reload. It leaves out tooltips, since a forecast has to show for a finger too, without covering the sign, and shortcuts, since it has no keys of its own.
