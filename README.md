@@ -8,6 +8,10 @@ It's a web page written in Stet, whose pages are experimental. It has been tried
     stet test           # needs Node 22.15 or later, and Chromium
     stet release        # writes the site to site/dist
 
+## An open question
+
+Should games 2 and 4 of a match offer Deal again at their start? For now they don't. Each repeats a deal that has just been played, so a fresh one would leave each player with only one side of it. Playing the game before it again would throw away cuts and a score.
+
 ## How to play
 
 1. Type a sign or borrow one, choose a friend or one of three computer rivals, choose one game or a match, and deal. For one game against a rival, you may choose to be Blue.
@@ -31,7 +35,8 @@ Borrowing a sign sets your own aside, and offers it back whenever a borrowed one
 - Pink goes first, and a rival plays the side that the person doesn't. A turn cuts one live circuit, and nobody may pass.
 - A word is out only when no ordered choice of lit letters spells it. A player with no words left loses, even by their own cut. If both last words go together, it's a draw.
 - The dealer tries up to 30 deals for one that Pink can win, but only by starting well. On a very short sign that win may take just one cut. On a repetitive one it may have to settle for a lopsided deal, or a drawn one, and dealing a very repetitive sign holds up the page for a few seconds. A match has that pause before games 1 and 3, and from game 3 on, a reload or Back has it twice.
-- A poor deal says so until its first cut, in a notice beside whose turn it is. A deal is poor just when Pink has a first cut that wins on the spot, or perfect play ends in a draw or a win for Blue. If a rival opens, that cut comes after about two seconds. The notice names no circuit, and the deal can still be played. To deal again before a game is over, press New sign and then Deal the words.
+- A poor deal says so until its first cut, in a notice beside whose turn it is. A deal is poor just when Pink has a first cut that wins on the spot, or perfect play ends in a draw or a win for Blue. If a rival opens, that cut comes after about two seconds. The notice names no circuit, and the deal can still be played.
+- **Deal again** is offered at a game's start: while it's unfinished and no person has cut in it. A rival's opening cut doesn't count, and Undo or Replay this deal brings the offer back. It gives the game a fully lit deal with another number, and keeps the sign, the opponent, the sides and any score. A rival who is Pink opens the new deal. Its coming and going moves nothing, and on a phone it's under the breakers. A single game offers it at its end too.
 - The night clerk counts routes one cut ahead, and picks among the better cuts at random. The manager weighs your best reply too. The electrician searches to the end of the game, and counts routes to choose among cuts that end the same way.
 
 ## A match
@@ -42,10 +47,11 @@ Going first is a large advantage, so a match is four games on one sign, in which
 |-|-|-|-|
 | 1 | the match's number | Player 1 | Player 2 |
 | 2 | the same | Player 2 | Player 1 |
-| 3 | the next number | Player 2 | Player 1 |
+| 3 | the next number, unless it's dealt again | Player 2 | Player 1 |
 | 4 | the same as game 3 | Player 1 | Player 2 |
 
 - Each game starts fully lit, and is the deal that a single game with that number has. A poor deal has its notice at the start of both its games.
+- Games 1 and 3 can be dealt again at their start, and the game after each then has that new deal too. In game 1 that gives the match a new number, and games 3 and 4 the next one. In game 3 the earlier games stay as they were, and the new number is never game 1's. Games 2 and 4 can't be dealt again, so that each player always gets each side of each deal.
 - Friends are called Player 1 and Player 2, and each list keeps its side's color and place. Against a rival, the person is Player 1, and the two keep their usual names. A rival cuts just as it would in a single game, and ignores the tie-break.
 - More wins takes the match, and a drawn game counts for neither. If wins are level, it goes to whoever had more words lit at the ends of the games that they won. If those are level too, the match is drawn. The game's number and each player's wins are always in sight.
 - Games 1 to 3 end with their result and Next game. No missed chance is shown, since it would give the deal away.
@@ -60,6 +66,7 @@ Going first is a large advantage, so a match is four games on one sign, in which
 
 - `rival` is `clerk`, `manager`, `electrician` or `friend`. Without `side=blue` the person is Pink, and without `play=match` it's one game. `side` means nothing between friends or in a match.
 - `cuts` has a game's cuts in order, with dots between them. In a match, `deal` is the first deal's number, and each `_` is a press of Next game.
+- `deal2`, as in `&play=match&deal2=40`, is the number of games 3 and 4 when that isn't the next one. Share deal keeps it, so a shared match has both deals. It's ignored in a single game, or if it isn't a number or is the same as `deal`.
 - An edited link stops at the first cut that the rules refuse, even one that comes after a game's end. Anything after an unfinished game, or after game 4, is dropped.
 - A link with no usable `deal` opens the front desk, with its sign and choices. So does a match on deal 9223372036854775807, which has no next number.
 
