@@ -1,9 +1,8 @@
 import random { Rng }
 import test_tabs { BrowserTab, css, role, wait }
-import web
 import ./helpers {
-  news, open_as_blue, open_deal, open_match, open_shared_link, open_page, starlite_game, start_game,
-  thrown, word_rows,
+  in_address, news, open_as_blue, open_deal, open_match, open_shared_link, open_page, starlite_game,
+  start_game, thrown, word_rows,
 }
 import ./rules/round { Round }
 import ./rules/samples
@@ -123,10 +122,6 @@ fn seen(tab: BrowserTab) -> List<Text> {
     + tab.texts(css(".word-list :is(h2, strong)"))
     + tab.texts(css(".breaker :is(b, small)"))
     + tab.texts(css(".scoreboard li, .decision, .games td"))
-}
-
-fn in_address(tab: BrowserTab, name: Str) -> Text {
-  web.query_pairs(tab.address()).first_where(pair => pair.0 == name)?.1 else ""
 }
 
 // Each of a rival's cuts has to be the one that it would choose in that very game.

@@ -22,6 +22,7 @@ p { margin: 0; max-width: none }
 .choices { display: flex; flex-wrap: wrap; justify-content: center; gap: 0.5rem }
 .choices button:not(.primary) { background: #2b2750 }
 .choices button:not(.primary):hover { background: #3a3569 }
+.redeal { color: var(--faint); white-space: nowrap }
 
 .breaker {
   display: grid;
@@ -73,6 +74,14 @@ p { margin: 0; max-width: none }
 
 .cut .lever::before { translate: 0 100%; background: var(--side); box-shadow: none; opacity: 0.6 }
 
+/* Deal again sits beside the news, and adds nothing to that row's height. */
+@media (width > 62rem) {
+  .fuse-box:has(.redeal) { grid-template-columns: 1fr auto 1fr }
+  .fuse-box:has(.redeal) .news { grid-column: 2 }
+  .breakers, .breakers + .tip { grid-column: 1 / -1 }
+  .redeal { grid-area: 1 / 3; justify-self: end; margin-block: -0.5rem }
+}
+
 @media (max-width: 62rem) {
   .fuse-box { align-content: start; grid-template-rows: none; gap: 0.25rem; height: auto; margin-top: 0.4rem; padding: 0.25rem 0.5rem 1rem }
   .news { min-height: 2.55rem; font-size: 0.85rem; line-height: 1.3 }
@@ -85,6 +94,10 @@ p { margin: 0; max-width: none }
   .breaker b { font-size: 0.95rem }
   .breaker small { font-size: 0.6rem; letter-spacing: -0.02em }
   .lever { width: 0.5rem; height: 1.1rem }
+
+  /* Deal again's row is kept when it goes, since a page that got shorter would scroll. */
+  .fuse-box:has(.breakers) { grid-template-rows: auto auto auto 2.25rem; padding-bottom: 0.25rem }
+  .redeal { order: 2 }
 }
 
 @media (width < 22.5rem) {

@@ -40,6 +40,9 @@ pub view FuseBox(round: Round) {
         }
       </div>
       <p class="tip"><span>{tip(round)}</span></p>
+      if play.can_redeal {
+        <button class="redeal ghost small" on.click={play.redeal()}>"Deal again"</button>
+      }
     } else if play.series is some(series) and @decision is some(decision) {
       <Scorecard series={series} decision={decision}/>
     } else if round.is_in_match {

@@ -1,8 +1,8 @@
 import random
 import test_tabs { BoundingBox, BrowserTab, css, wait }
 import ./helpers {
-  news, open_as_blue, open_deal, open_match, score, starlite_game, starlite_match, start_game,
-  tap_letter, test_sign, thrown, word_rows,
+  cut_in_turn, in_address, news, open_as_blue, open_deal, open_match, score, starlite_game,
+  starlite_match, start_game, tap_letter, test_sign, thrown, word_rows,
 }
 import ./rules/commentary
 import ./rules/dealer
@@ -249,4 +249,53 @@ test "on a small phone, the notice is in sight, and its going moves nothing" {
   for _ in 0..2 { tap_letter(tab, 8, typed: "Star motel") }
   expect thrown(tab).size == 1 and notices(tab).is_empty()
   expect tab.bounding_boxes(css(tappable)) == at_rest
+}
+
+test "on any screen, Deal again covers nothing, and its coming and going moves nothing" {
+  set_time_limit(2m)
+  tab = open_deal(samples.signs[0], 7)
+  for (width, height) in [(320, 568), (360, 640), (740, 360), (992, 700), (993, 500), (1280, 720)] {
+    tab.resize(width, height)
+
+    // The foot of the page is where a change in its height would show.
+    tab.scroll_by(css(".news"), 0.0, 1000.0)
+    (offer, at_rest) = (tab.bounding_box(css(".redeal")), tab.bounding_boxes(css(tappable)))
+    expect is_in_sight(tab, ".redeal", height) and not tab.overflows_horizontally(css("html"))
+    expect not tab.bounding_boxes(css("{tappable}, .news, .tip")).any(box => box.overlaps(offer))
+    cut_in_turn(tab, [5])
+    expect not tab.is_visible("Deal again") and tab.bounding_boxes(css(tappable)) == at_rest
+    tab.click("Undo")
+    tab.scroll_by(css(".news"), 0.0, 1000.0)
+    expect tab.is_visible("Deal again") and tab.bounding_boxes(css(tappable)) == at_rest
+  }
+}
+
+test "the longest news of a game's start has room beside Deal again" {
+  set_time_limit(2m)
+  tab = open_as_blue("Motel ".repeat(15), 1, "clerk")
+  tab.resize(993, 700)
+  expect news(tab) == "The night clerk is counting routes… {draw_notice}"
+  expect not tab.bounding_box(css(".news")).overlaps(tab.bounding_box(css(".redeal")))
+  at_rest = tab.bounding_boxes(css(tappable))
+  wait(3s)
+  cut_in_turn(tab, [1])
+  expect thrown(tab).size == 2 and tab.bounding_boxes(css(tappable)) == at_rest
+}
+
+test "on a small phone, a forecast stays in sight, and a tap before Deal again doesn't count after" {
+  set_time_limit(2m)
+  tab = open_deal(samples.signs[0], 7)
+  tab.resize(360, 640)
+  at_rest = tab.bounding_boxes(css(tappable))
+  tap_letter(tab, 0, typed: samples.signs[0])
+  expect is_in_sight(tab, "#sign, .word", 640)
+  expect_sentence(tab, "Circuit 16 costs", at_rest, 640)
+  tab.tap("Deal again")
+  expect not tab.has_text(css(".tip"), "Tap it again to cut.")
+  tap_letter(tab, 0, typed: samples.signs[0])
+  seed = in_address(tab, "deal").to_int() else panic("no deal")
+  round = Round(Sign.read(samples.signs[0]), seed, none)
+  forecast = commentary.forecast(round, round.game.deal.sockets[0].circuit)
+  expect seed != 7 and tab.texts(css(".tip")) == ["{forecast} Tap it again to cut."]
+  expect thrown(tab).is_empty()
 }

@@ -1,6 +1,7 @@
 // Steps and readings that the page tests share. The canvas sends them to Chromium, and whichever
 // runs first waits for it to start, so each of them sets a longer time limit.
 import test_tabs { BrowserTab, TestColor, css, open_blank_tab, wait }
+import web
 import ./picture/layout { Point, lay_out, picture_width }
 import ./rules/samples
 import ./rules/sign { Sign }
@@ -46,6 +47,10 @@ pub fn cut_in_turn(tab: BrowserTab, circuits: [Int]) {
 // A list's heading, and then its words.
 pub fn list_of(tab: BrowserTab, side: Str) -> Text {
   tab.texts(css(".word-list.{side} :is(h2, strong)")).join(" ")
+}
+
+pub fn in_address(tab: BrowserTab, name: Str) -> Text {
+  web.query_pairs(tab.address()).first_where(pair => pair.0 == name)?.1 else ""
 }
 
 pub fn open_shared_link(tab: BrowserTab) -> BrowserTab {

@@ -23,6 +23,8 @@ pub var cuts_made = 0
 
 pub live is_persons_turn = @current is some(round) and round.awaits_person()
 
+pub live can_redeal = @contest is some(contest) and contest.can_redeal()
+
 // The circuit that the pointer, the focus or a first tap is on.
 var pointed: Int? = none
 
@@ -45,8 +47,19 @@ pub fn start(sign: Sign, terms: Terms) {
   move_on(Contest.of(sign, Random.below(seed_count), terms) else return)
 }
 
+// After a game or a match, this starts another on the same terms.
 pub fn deal_again() {
   if @contest is some(contest) { start(copy contest.round().sign, contest.terms()) }
+}
+
+// At a game's start, this changes only its deal.
+pub fn redeal() {
+  var next = copy @contest else return
+  if not next.can_redeal() { return }
+  var seed = Random.below(seed_count)
+  while next.has_dealt(seed) { seed = Random.below(seed_count) }
+  next.redeal(seed)
+  move_on(next)
 }
 
 pub fn rewind(turns: Int) {

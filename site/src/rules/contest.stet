@@ -55,6 +55,23 @@ pub fn Contest.undo(edit self) {
   }
 }
 
+pub fn Contest.can_redeal(self) -> Bool {
+  match self {
+    :single(round) => round.is_unplayed()
+    :series(_) => false
+  }
+}
+
+// Games that have begun have these numbers, so a fresh deal needs another.
+pub fn Contest.has_dealt(self, seed: Int) -> Bool { @round().seed == seed }
+
+// Gives the game on show the deal with this number.
+pub fn Contest.redeal(edit self, seed: FirstSeed) {
+  require @can_redeal(), not @has_dealt(seed)
+
+  if edit self is :single(round) { round.redeal(seed) }
+}
+
 pub fn Contest.record(self) -> Text {
   match self {
     :single(round) => round.record()

@@ -157,6 +157,18 @@ pub fn Round.undo(edit self) {
   if @last_choice() is some(turns) { @game = @game.rewound(turns) }
 }
 
+// A rival's opening cut doesn't count, unless it has ended the game.
+pub fn Round.is_unplayed(self) -> Bool { @game.outcome() is none and @last_choice() is none }
+
+// Starts over on the deal with this number, with the same players on the same sides.
+pub fn Round.redeal(edit self, seed: Int) {
+  require @is_unplayed()
+
+  dealt = dealer.deal(@sign, seed) catch _ { panic("this sign has been dealt once") }
+  @seed = seed
+  @game = Game(dealt)
+}
+
 // The cuts so far, such as "7.12.3".
 pub fn Round.record(self) -> Text { @game.cuts.map(circuit => "{circuit}").join(".") }
 

@@ -60,3 +60,11 @@ test "a sign, a seed and a record bring back the same round" (cuts: [u8; 6], see
   expect reopened.replay(round.record())
   expect reopened == round and round.rewound(0) == start
 }
+
+test "a game is unplayed until a person cuts or it ends" {
+  expect tartan(none, []).is_unplayed() and not tartan(none, [2]).is_unplayed()
+  expect tartan(:clerk, []).is_unplayed() and not tartan(:clerk, [2, 6]).is_unplayed()
+  expect tartan(:clerk, [2], player_one: :blue).is_unplayed()
+  expect not tartan(:clerk, [2, 7], player_one: :blue).is_unplayed()
+  expect not tartan(:clerk, [8], player_one: :blue).is_unplayed()
+}
