@@ -51,7 +51,7 @@ fn linked_terms() -> Terms {
 fn linked_contest(typed: Str, terms: Terms) -> Contest? {
   seed = try router.query("deal")?.to_int()
   sign = Sign.read(typed) catch _ { return none }
-  var contest = try Contest.of(sign, seed, terms)
+  var contest = try Contest.of(sign, seed, terms, second_seed: router.query("deal2")?.to_int())
   contest.replay(router.query("cuts") else "")
   contest
 }
@@ -84,6 +84,8 @@ fn link_to(contest: Contest, cuts: Str) -> Href {
   terms = contest.terms()
   (text, seed, rival) = (contest.round().sign.text(), contest.seed(), name_in_link(terms.rival))
   match (terms.is_match, terms.side) {
+    (true, _) if contest.second_seed() is some(second) =>
+      "?sign={text}&deal={seed}&rival={rival}&play=match&deal2={second}&cuts={cuts}"
     (true, _) => "?sign={text}&deal={seed}&rival={rival}&play=match&cuts={cuts}"
     (false, :blue) => "?sign={text}&deal={seed}&rival={rival}&side=blue&cuts={cuts}"
     (false, :pink) => "?sign={text}&deal={seed}&rival={rival}&cuts={cuts}"

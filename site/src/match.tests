@@ -1,6 +1,7 @@
 import test_tabs { BrowserTab, css, wait }
 import ./helpers {
-  cut_in_turn, list_of, news, open_match, open_shared_link, score, starlite_match, thrown,
+  cut_in_turn, list_of, news, open_deal, open_match, open_page, open_shared_link, score,
+  starlite_match, thrown, word_rows,
 }
 import ./rules/samples
 
@@ -67,6 +68,27 @@ test "an edited link is cut short, and can't choose a side in a match" {
   expect tab.address().ends_with("&cuts=6.11.15.16_4") and thrown(tab) == ["4"]
   tab.visit("/?sign=Star+motel&deal=1&rival=clerk&play=match&side=blue")
   expect list_of(tab, "pink").starts_with("You ")
+}
+
+fn with_second_deal(second: Str, cuts: Str) -> BrowserTab {
+  link: Href = "/?sign={samples.signs[0]}&deal=7&rival=friend&play=match&deal2={second}&cuts={cuts}"
+  open_page("{link}")
+}
+
+test "a link can name the second deal, which is kept from the match's start" {
+  set_time_limit(2m)
+  tab = with_second_deal("40", "6.11.15.16_4.6.10.16")
+  expect list_of(tab, "pink") == "Player 2 TELL LOVE SHOW MALT RAVE"
+  tab.click("Next game")
+  expect word_rows(tab) == word_rows(open_deal(samples.signs[0], 40))
+  expect open_shared_link(tab).address().ends_with("&deal=7&rival=friend&play=match&deal2=40&cuts=")
+}
+
+test "a link whose second deal is its first, or isn't a number, has the next one" {
+  set_time_limit(2m)
+  tab = with_second_deal(each("7", "x"), "6.11.15.16_4.6.10.16_")
+  expect list_of(tab, "pink") == "Player 2 SOOT POLAR DOLL POET SOAK"
+  expect tab.address().ends_with("&deal=7&rival=friend&play=match&cuts=6.11.15.16_4.6.10.16_")
 }
 
 test "a match can't begin on the last deal number, since it needs the next" {

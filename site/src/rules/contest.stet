@@ -7,10 +7,10 @@ import ./terms { Terms }
 pub type Contest = single(Round) | series(Series)
 
 // Returns none if the sign is too poor, or if a match has no number for its second deal.
-pub fn Contest.of(sign: Sign, seed: Int, terms: Terms) -> Contest? {
+pub fn Contest.of(sign: Sign, seed: Int, terms: Terms, second_seed: Int? = none) -> Contest? {
   {
     if terms.is_match {
-      some(Contest.series(Series(sign, try FirstSeed.of(seed), terms.rival)))
+      some(Contest.series(Series(sign, try FirstSeed.of(seed), terms.rival, second: second_seed)))
     } else {
       some(Contest.single(Round(sign, seed, terms.rival, player_one: terms.player_one())))
     }
@@ -32,6 +32,12 @@ pub fn Contest.seed(self) -> Int {
     :single(round) => round.seed
     :series(series) => series.seed
   }
+}
+
+// The number of a match's second deal, if that isn't just the next one.
+pub fn Contest.second_seed(self) -> Int? {
+  :series(series) = self else return none
+  if series.second_seed == series.seed + 1 { none } else { series.second_seed }
 }
 
 pub fn Contest.terms(self) -> Terms {

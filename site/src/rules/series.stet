@@ -9,13 +9,14 @@ import ./game { Game }
 
 pub const games_per_match = 4
 
-// The second deal has the next number, so there has to be one.
+// The second deal usually has the next number, so there has to be one.
 pub type FirstSeed = Int where it < Int.max_value()
 
 // `rounds` has the games that have begun. The last of them is the one on show.
 pub type Series {
   pub readonly sign: Sign,
   pub readonly seed: FirstSeed,
+  pub readonly second_seed: Int,
   pub readonly rival: Rival?,
   pub readonly rounds: List<Round>,
 }
@@ -25,26 +26,35 @@ pub type Series {
   claim every round in @rounds {
     round.sign == @sign and round.rival == @rival and round.is_in_match
   }
-  // Games 3 and 4 have the next number, and Player 1 is Pink in games 1 and 4.
+  // Games 3 and 4 have a number of their own, and Player 1 is Pink in games 1 and 4.
+  claim @second_seed != @seed
   claim every at, round in @rounds {
-    round.seed == (if at < 2 { @seed } else { @seed + 1 })
+    round.seed == (if at < 2 { @seed } else { @second_seed })
       and (round.player_one == :pink) == (at == 0 or at == 3)
   }
   // Games with the same number have the same wiring and words.
   claim if @rounds.size >= 2 { @rounds[1].game.deal == @rounds[0].game.deal }
   claim if @rounds.size == 4 { @rounds[3].game.deal == @rounds[2].game.deal }
 
-pub fn Series.new(sign: Sign, seed: FirstSeed, rival: Rival?) -> Series fails Refusal {
+// The second deal has the next number, unless it's given another that isn't the first deal's.
+pub fn Series.new(sign: Sign, seed: FirstSeed, rival: Rival?, second: Int? = none) -> Series
+    fails Refusal {
   claim fails == (sign.hidden_words().size < 10)
   claim if succeeds {
     result.sign == sign and result.seed == seed and result.rival == rival
   }
 
   claim if succeeds {
+    result.second_seed == seed + 1 or second == result.second_seed
+  }
+
+  claim if succeeds and second is some(given) and given != seed { result.second_seed == given }
+  claim if succeeds {
     result.rounds.size == 1 and result.current().game == Game(dealer.deal(sign, seed))
   }
 
-  Series { sign, seed, rival, rounds: [Round(sign, seed, rival).match_game(:pink)] }
+  second_seed = if second is some(given) and given != seed { given } else { seed + 1 }
+  Series { sign, seed, second_seed, rival, rounds: [Round(sign, seed, rival).match_game(:pink)] }
 }
 
 pub fn Series.current(self) -> read Round { @rounds[@rounds.size - 1] }
@@ -61,7 +71,7 @@ pub fn Series.is_over(self) -> Bool {
 }
 
 spec fn has_same_terms(a: Series, b: Series) -> Bool {
-  a.sign == b.sign and a.seed == b.seed and a.rival == b.rival
+  a.sign == b.sign and a.seed == b.seed and a.second_seed == b.second_seed and a.rival == b.rival
 }
 
 // Nothing differs but the cuts of the game on show.
@@ -101,12 +111,15 @@ pub fn Series.start_next_game(edit self) -> Bool {
   }
 
   // The second deal, like the first, is the one that a single game with its number has.
-  claim if result and @rounds.size == 3 { @current().game.deal == dealer.deal(@sign, @seed + 1) }
+  claim if result and @rounds.size == 3 { @current().game.deal == dealer.deal(@sign, @second_seed) }
 
   if not @is_between_games() { return false }
   side = @current().player_one
   next = if @rounds.size == 2 {
-    second_deal = Round(@sign, @seed + 1, @rival) catch _ { panic("this sign has been dealt once") }
+    second_deal = Round(@sign, @second_seed, @rival) catch _ {
+      panic("this sign has been dealt once")
+    }
+
     second_deal.match_game(side)
   } else {
     @current().match_game(side.other())
@@ -118,7 +131,7 @@ pub fn Series.start_next_game(edit self) -> Bool {
 
 // Neither player can blame the deal or the side: each has had each side of each deal exactly once.
 pub proof fn finished_match_was_fair(series: Series, player: Player, side: Side, seed: Int) {
-  require series.is_over(), seed == series.seed or seed == series.seed + 1
+  require series.is_over(), seed == series.seed or seed == series.second_seed
   claim series.rounds.count(round => round.seed == seed and round.side_of(player) == side) == 1
 }
 
