@@ -128,10 +128,11 @@ fn seen(tab: BrowserTab) -> List<Text> {
 fn expect_rivals_own_cuts(tab: BrowserTab) {
   rival = Rival.from_name(in_address(tab, "rival")) else return
   seed = in_address(tab, "deal").to_int() else return
+  seeds = [seed, in_address(tab, "deal2").to_int() else seed + 1]
   (sign, is_match) = (Sign.read(in_address(tab, "sign")), in_address(tab, "play") == "match")
   for at, cuts in in_address(tab, "cuts").split('_').list() {
     is_blue = if is_match { at is 1 | 2 } else { in_address(tab, "side") == "blue" }
-    var round = Round(sign, seed + at / 2, rival, player_one: if is_blue { :blue } else { :pink })
+    var round = Round(sign, seeds[at / 2], rival, player_one: if is_blue { :blue } else { :pink })
     for circuit in cuts.split('.').list().filter_map(part => part.to_int()) {
       if round.awaits_rival() { expect circuit == rival.choose_cut(round.game, round.seed) }
       expect round.cut(circuit)
@@ -221,6 +222,12 @@ test "on a walk through a match, Back and Forward find each screen as it was lef
   (rival, cuts) = each(("friend", "7_7_3"), ("clerk", "7"))
   tab = open_match("Rest camp", 1, rival: rival, cuts: cuts)
   expect_walk_keeps_screens(tab, match_steps + ["Replay this deal"], 1)
+}
+
+test "on a walk that deals a match's games again, each screen is found as it was left" {
+  set_time_limit(4m)
+  tab = open_match("Star motel", 1, rival: "clerk", cuts: "1.4_9.1.6_")
+  expect_walk_keeps_screens(tab, match_steps + ["Deal again"], 1)
 }
 
 fn expect_one_step(tab: BrowserTab, button: Str) {

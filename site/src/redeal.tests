@@ -1,8 +1,8 @@
 // Deal again, at a game's start.
 import test_tabs { BrowserTab, css, role, wait }
 import ./helpers {
-  cut_in_turn, in_address, list_of, news, open_as_blue, open_deal, spoken_letters, thrown,
-  word_rows,
+  cut_in_turn, in_address, list_of, news, open_as_blue, open_deal, open_match, open_shared_link,
+  score, spoken_letters, starlite_match, thrown, word_rows,
 }
 import ./rules/round { Round }
 import ./rules/samples
@@ -98,4 +98,69 @@ test "a game that a rival's opening has ended has only its usual buttons, until 
     and tab.texts(css(".choices button")) == ["Deal again", "Replay this deal"]
   tab.click("Replay this deal")
   expect offers(tab) == 1 and tab.count(css(".choices")) == 0
+}
+
+test "dealing game 1 again leaves a match at its start, and its shared link has the new lists" {
+  set_time_limit(2m)
+  tab = starlite_match("")
+  first = word_rows(tab)
+  tab.click("Deal again")
+  expect score(tab) == "Game 1 of 4, Player 1: 0 wins, Player 2: 0 wins"
+  expect list_of(tab, "pink").starts_with("Player 1 ") and word_rows(tab) != first
+  other = open_shared_link(tab)
+  expect other.address().ends_with("&rival=friend&play=match&cuts=")
+  expect word_rows(other) == word_rows(tab)
+}
+
+test "games 2 and 4 aren't dealt again, since each player has had only one side of their deal" {
+  set_time_limit(2m)
+  (rival, cuts) = (each("friend", "clerk"), each("6.11.15.16_", "6.11.15.16_4.6.10.16_2.3.13_"))
+  tab = open_match(starlite, 7, rival: rival, cuts: cuts)
+  expect tab.is_visible("Circuit 1") and thrown(tab).is_empty() and offers(tab) == 0
+}
+
+fn play_to_the_end(tab: BrowserTab) {
+  while tab.texts(css(".breaker:not(.cut) b")).first() is some(circuit) {
+    cut_in_turn(tab, [circuit.to_int() else panic("that isn't a circuit")])
+  }
+}
+
+test "dealing game 3 again keeps the score, and its deal lasts through game 4 to the scorecard" {
+  set_time_limit(2m)
+  earlier = "6.11.15.16_4.6.10.16_"
+  tab = starlite_match(earlier)
+  tab.click("Deal again")
+  (seed, dealt) = (number_in_address(tab, "deal2"), word_rows(tab))
+  expect seed is not 7 | 8 and dealt == word_rows(open_deal(starlite, seed))
+  tab.back()
+  expect list_of(tab, "pink") == "Player 2 SOOT POLAR DOLL POET SOAK"
+  tab.forward()
+  tab.reload()
+  expect score(tab) == "Game 3 of 4, Player 1: 1 win, Player 2: 1 win"
+  expect word_rows(tab) == dealt and list_of(tab, "pink").starts_with("Player 2 ")
+  expect tab.address().ends_with("&deal=7&rival=friend&play=match&deal2={seed}&cuts={earlier}")
+  play_to_the_end(tab)
+  tab.click("Next game")
+  expect word_rows(tab) == dealt and list_of(tab, "pink").starts_with("Player 1 ")
+  play_to_the_end(tab)
+  tab.click("Game 3")
+  expect number_in_address(tab, "deal") == seed
+  tab.back()
+  tab.click("New match")
+  expect tab.address().ends_with("&rival=friend&play=match&cuts=")
+}
+
+test "a rival opens game 3's new deal, whether it was aiming at the old one or had cut it" {
+  set_time_limit(2m)
+  earlier = "6.11.15.16_4.6.10.16_"
+  tab = open_match(starlite, 7, rival: "electrician", cuts: earlier)
+  wait(each(1500ms, 3s))
+  expect tab.texts(css(".breaker:is(.aimed, .cut) b")) == ["13"]
+  tab.click("Deal again")
+  wait(10s)
+  round =
+    Round(Sign.read(starlite), number_in_address(tab, "deal2"), :electrician, player_one: :blue)
+  opening = round.rivals_cut() else panic("it isn't the rival's turn")
+  expect opening != 13 and in_address(tab, "cuts") == "{earlier}{opening}"
+  expect score(tab) == "Game 3 of 4, You: 1 win, Electrician: 1 win"
 }

@@ -64,18 +64,21 @@ pub fn Contest.undo(edit self) {
 pub fn Contest.can_redeal(self) -> Bool {
   match self {
     :single(round) => round.is_unplayed()
-    :series(_) => false
+    :series(series) => series.can_redeal()
   }
 }
 
 // Games that have begun have these numbers, so a fresh deal needs another.
-pub fn Contest.has_dealt(self, seed: Int) -> Bool { @round().seed == seed }
+pub fn Contest.has_dealt(self, seed: Int) -> Bool { seed == @seed() or seed == @round().seed }
 
 // Gives the game on show the deal with this number.
 pub fn Contest.redeal(edit self, seed: FirstSeed) {
   require @can_redeal(), not @has_dealt(seed)
 
-  if edit self is :single(round) { round.redeal(seed) }
+  match edit self {
+    :single(round) => round.redeal(seed)
+    :series(series) => series.redeal(seed)
+  }
 }
 
 pub fn Contest.record(self) -> Text {

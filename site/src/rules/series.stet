@@ -99,6 +99,22 @@ pub fn Series.undo(edit self) {
   @rounds[@rounds.size - 1].undo()
 }
 
+// Games 2 and 4 have to repeat the deal before them, which each player has had only one side of.
+pub fn Series.can_redeal(self) -> Bool { @rounds.size is 1 | 3 and @current().is_unplayed() }
+
+// Gives the game on show, and so the one after it, the deal with this number.
+pub fn Series.redeal(edit self, seed: FirstSeed) {
+  require @can_redeal(), seed != @seed
+
+  @rounds[@rounds.size - 1].redeal(seed)
+  if @rounds.size == 1 {
+    @seed = seed
+    @second_seed = seed + 1
+  } else {
+    @second_seed = seed
+  }
+}
+
 // Returns false, and changes nothing, unless a game has just ended and there's another to play.
 pub fn Series.start_next_game(edit self) -> Bool {
   spec was = old self

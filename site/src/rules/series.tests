@@ -36,6 +36,33 @@ test "undo takes back a game's end, but never reaches an earlier game" {
   expect ended.record() == "6.11.15" and begun.record() == "6.11.15.16_"
 }
 
+test "only games 1 and 3 can be dealt again, and only at their start" {
+  (first, second) = ("6.11.15.16", "6.11.15.16_4.6.10.16")
+  expect starlite("").can_redeal() and starlite("{second}_").can_redeal()
+  for record in ["6", first, "{first}_", second, "{second}_2", "{second}_2.3.13_"] {
+    expect not starlite(record).can_redeal()
+  }
+
+  expect starlite("{second}_2", rival: :clerk).can_redeal()
+  expect not starlite("{second}_2.3", rival: :clerk).can_redeal()
+}
+
+test "dealing game 1 again gives the match that the new number starts" {
+  var series = Series(Sign.read("Star motel"), 7, :clerk, second: 40)
+  series.redeal(40)
+  expect series == Series(Sign.read("Star motel"), 40, :clerk)
+}
+
+test "dealing game 3 again keeps the games before it, and game 4 has the new deal too" {
+  var series = starlite("6.11.15.16_4.6.10.16_2", rival: :clerk)
+  series.redeal(40)
+  expect series.record() == "6.11.15.16_4.6.10.16_"
+  for circuit in 1..=16 { _ = series.cut(circuit) }
+  expect series.start_next_game() and series.rounds.map(round => round.seed) == [7, 7, 40, 40]
+  expect series.rounds.map(round => round.player_one) == [:pink, :blue, :blue, :pink]
+  expect series.rounds[2..].all(round => round.game.deal == dealer.deal(series.sign, 40))
+}
+
 // Every state of a match that's played at random, with some cuts taken back.
 pub fn random_match(seed: FirstSeed, rival: Rival?) -> List<Series> {
   var series = Series(Sign.read("Star motel"), seed, rival), rng = random.new(seed)
