@@ -10,6 +10,7 @@ test "the house rules open and close" {
   expect tab.has_text(role(:dialog), "If both last words go together, it's a draw.")
   expect tab.has_text(role(:dialog), "If you leave a game, your browser's Back returns to it.")
   expect tab.has_text(role(:dialog), "A match is four games,")
+  expect tab.has_text(role(:dialog), "You may deal again at a game's start,")
   tab.press("escape")
   expect tab.count(role(:dialog)) == 0
 }

@@ -35,6 +35,11 @@ pub view HouseRules(on.close) {
       "drawn game counts for neither. If wins are level, add up the words that each of you still "
       "had lit in the games that you won, and more takes it. If those are level too, it's drawn."
     </p>
+    <p>
+      <b>"You may deal again "</b>
+      "at a game's start, until you or a friend makes a cut. A rival's opening cut doesn't count. "
+      "In a match that's in games 1 and 3, since 2 and 4 repeat their deals, and the score stays."
+    </p>
     <p>"Point at a circuit, or tap it once, to see what cutting it would cost each side."</p>
     <p>"If you leave a game, your browser's Back returns to it."</p>
     <footer><button class="primary" on.click={on.close()}>"Got it"</button></footer>
