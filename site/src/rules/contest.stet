@@ -1,5 +1,7 @@
 // All that's being played, and so all that a link holds: one game, or a match.
-import ./round { Round }
+import ./dealer
+import ./game { Game }
+import ./round { Round, has_same_players }
 import ./series { FirstSeed, Series }
 import ./sign { Sign }
 import ./terms { Terms }
@@ -62,6 +64,9 @@ pub fn Contest.undo(edit self) {
 }
 
 pub fn Contest.can_redeal(self) -> Bool {
+  spec repeats_a_deal = self is :series(series) and series.rounds.size is 2 | 4
+  claim result == (@round().is_unplayed() and not repeats_a_deal)
+
   match self {
     :single(round) => round.is_unplayed()
     :series(series) => series.can_redeal()
@@ -73,7 +78,10 @@ pub fn Contest.has_dealt(self, seed: Int) -> Bool { seed == @seed() or seed == @
 
 // Gives the game on show the deal with this number.
 pub fn Contest.redeal(edit self, seed: FirstSeed) {
-  require @can_redeal(), not @has_dealt(seed)
+  proved require @can_redeal(), not @has_dealt(seed)
+  spec was = (old self).round()
+  claim @round().seed == seed and seed != was.seed and has_same_players(@round(), was)
+  claim @round().game == Game(dealer.deal(was.sign, seed))
 
   match edit self {
     :single(round) => round.redeal(seed)

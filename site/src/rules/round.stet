@@ -35,6 +35,14 @@ pub spec fn is_same_setup(a: Round, b: Round) -> Bool {
     and a.game.deal == b.game.deal
 }
 
+// Only the deal and the cuts differ.
+pub spec fn has_same_players(a: Round, b: Round) -> Bool {
+  a.sign == b.sign
+    and a.rival == b.rival
+    and a.player_one == b.player_one
+    and a.is_in_match == b.is_in_match
+}
+
 pub fn Round.new(sign: Sign, seed: Int, rival: Rival?, player_one: Side = :pink) -> Round
     fails Refusal {
   claim fails == (sign.hidden_words().size < 10)
@@ -158,11 +166,23 @@ pub fn Round.undo(edit self) {
 }
 
 // A rival's opening cut doesn't count, unless it has ended the game.
-pub fn Round.is_unplayed(self) -> Bool { @game.outcome() is none and @last_choice() is none }
+pub fn Round.is_unplayed(self) -> Bool {
+  spec rivals_openings = if @rival is not none and @player_one == :blue { 1 } else { 0 }
+  claim result == (@game.outcome() is none and @game.cuts.size <= rivals_openings)
+
+  // Dealing again needs this, so it never throws away a cut that a person has made.
+  claim if result {
+    every turn in 0..@game.cuts.size { not @is_person(side_for_turn(turn)) }
+  }
+
+  @game.outcome() is none and @last_choice() is none
+}
 
 // Starts over on the deal with this number, with the same players on the same sides.
 pub fn Round.redeal(edit self, seed: Int) {
-  require @is_unplayed()
+  proved require @is_unplayed()
+  spec was = old self
+  claim @seed == seed and @game == Game(dealer.deal(was.sign, seed)) and has_same_players(self, was)
 
   dealt = dealer.deal(@sign, seed) catch _ { panic("this sign has been dealt once") }
   @seed = seed

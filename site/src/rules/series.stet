@@ -3,7 +3,7 @@
 import ./deal { Side }
 import ./dealer
 import ./rival { Rival }
-import ./round { Player, Round, is_same_setup }
+import ./round { Player, Round, has_same_players, is_same_setup }
 import ./sign { Refusal, Sign }
 import ./game { Game }
 
@@ -104,7 +104,15 @@ pub fn Series.can_redeal(self) -> Bool { @rounds.size is 1 | 3 and @current().is
 
 // Gives the game on show, and so the one after it, the deal with this number.
 pub fn Series.redeal(edit self, seed: FirstSeed) {
-  require @can_redeal(), seed != @seed
+  proved require @can_redeal(), seed != @seed
+  spec was = old self
+  claim @current().seed == seed and @current().game == Game(dealer.deal(was.sign, seed))
+  claim has_same_players(@current(), was.current()) and @rounds.size == was.rounds.size
+  claim every at in 0..@rounds.size - 1 { @rounds[at] == was.rounds[at] }
+  claim if @rounds.size == 1 { @second_seed == seed + 1 }
+
+  // Only finished games score, so nobody gains or loses by it.
+  claim was.current().game.outcome() is none and @current().game.outcome() is none
 
   @rounds[@rounds.size - 1].redeal(seed)
   if @rounds.size == 1 {
