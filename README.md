@@ -10,7 +10,7 @@ It's a web page written in Stet, whose pages are experimental. It has been tried
 
 ## An open question
 
-Should games 2 and 4 of a match offer Deal again at their start? For now they don't. Each repeats a deal that has just been played, so a fresh one would leave each player with only one side of it. Playing the game before it again would throw away cuts and a score.
+Should games 2 and 4 of a match offer Deal again at their start? For now they don't. Each repeats a deal that has just been played, so a fresh one would leave each player with only one side of it. Playing the game before it again would throw away cuts and a score. A poor deal's notice is worded the same in those games, so it may advise dealing again where that isn't offered.
 
 ## How to play
 
@@ -106,6 +106,11 @@ These hold for every sign and deal, whenever the code returns an answer. It isn'
 - **A rival has a cut to make just on its own turn, and the game waits for a person just on theirs.** The rival's cut is its choice for that position and deal number, in a match or out of one, and the electrician's is perfect on either side. That the page takes a cut only from whoever is awaited is only tested.
 - **A match's game, taken as a single one, keeps its sign, deal, cuts and rival, and the person's side.** That each row opens its own game is only tested.
 
+**Dealing again at the start**
+
+- **It's allowed just while the game is unfinished and no person has cut in it,** and isn't game 2 or 4 of a match. No code can do it at any other time, so it never throws away a person's cut. That the button shows just then is only tested.
+- **It gives the game on show the deal that a single game of another number has,** with no cuts. The sign, the opponent, the sides and a match's finished games, which are all that score, stay as they were. A match's two deals never have the same number. That a rival drops the cut it was aiming at the old deal is only tested.
+
 **The picture**
 
 - **The layout has the sign's letters in reading order,** however its lines are folded. A letter is marked dark just when its circuit has been cut, and until then is tagged with that circuit. An ornament has no tag, and isn't marked dark during a game. Painting a tag writes that number, once, in its letter's tag frame. These proofs stop short of where the frames are, and of the canvas's pixels.
@@ -119,6 +124,7 @@ These hold for every sign and deal, whenever the code returns an answer. It isn'
 - That the page passes the rules the right values, and shows their answers. Tests play it in Chromium by mouse, finger and keyboard, and against each rival. They recount both lists after each cut of a game, and the weak spots, by brute force, and read the canvas's pixels to see which letters are lit.
 - A match's names, its scoreboard and scorecard, that no missed chance shows during it, and that the front desk's choices start the right kind of game.
 - That a match's link brings it back at any point, where an edited one stops, and that a link with no `side` or `play` is still one game with the person as Pink.
+- That Deal again covers nothing and moves nothing, on six sizes of screen, and that a match's link keeps a second deal that was dealt again.
 - The Undo button, links and reloads, and that a typed sign outlasts a reload or a borrowed one.
 - That Back and Forward find each screen as it was left, and that a rival's cuts are its own choices for that game. Tests press each kind of button that makes a step, and take random walks with reloads.
 - That counts of up to seven digits, and each breaker's letters, fit screens from 320 pixels wide.
