@@ -108,7 +108,7 @@ These hold for every sign and deal, whenever the code returns an answer. It isn'
 
 **Dealing again at the start**
 
-- **It's allowed just while the game is unfinished and no person has cut in it,** and isn't game 2 or 4 of a match. No code can do it at any other time, so it never throws away a person's cut. That the button shows just then is only tested.
+- **It's allowed just while the game is unfinished and no person has cut in it,** and isn't game 2 or 4 of a match. The press is ignored at any other time, so it never throws away a person's cut. That the button shows just then is only tested.
 - **It gives the game on show the deal that a single game of another number has,** with no cuts. The sign, the opponent, the sides and a match's finished games, which are all that score, stay as they were. A match's two deals never have the same number. That a rival drops the cut it was aiming at the old deal is only tested.
 
 **The picture**

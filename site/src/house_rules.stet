@@ -38,7 +38,7 @@ pub view HouseRules(on.close) {
     <p>
       <b>"You may deal again "</b>
       "at a game's start, until you or a friend makes a cut. A rival's opening cut doesn't count. "
-      "In a match that's in games 1 and 3, since 2 and 4 repeat their deals, and the score stays."
+      "A match keeps its score, but allows it only in games 1 and 3, whose deals are then repeated."
     </p>
     <p>"Point at a circuit, or tap it once, to see what cutting it would cost each side."</p>
     <p>"If you leave a game, your browser's Back returns to it."</p>
