@@ -74,37 +74,40 @@ Going first is a large advantage, so a match is four games on one sign, in which
 
 These hold for every sign and deal, whenever the code returns an answer. It isn't proved that the code never panics, or how long it takes.
 
+The proofs are about the rules, and not the page around them. It's only tested that a click, a choice at the front desk or a link reaches the right rule with the right values, and that the page words and shows the answer correctly.
+
 **The sign and the deal**
 
-- **A sign's letters are the ones that were typed,** in order and in capitals. It has one to five lines, none of them blank, with single spaces and at most 90 characters, each of which has a tube. Typing is refused as unfit just when its tidied lines break those limits, and for a reason that's true. That tidying keeps ornaments, word breaks and line breaks in place is only tested, as is the list of ornaments.
+- **A sign has the letters A to Z that were typed,** in order and in capitals. What becomes of anything else is only tested: that ornaments and the breaks between words and lines stay in place, and that a character such as é is refused, and not dropped.
+- **A sign fits the board.** Once spare spaces and blank lines are tidied away, it has one to five lines and at most 90 characters, all of them letters, ornaments or single spaces. Tidied text that doesn't fit is refused, for a reason that's true, and text that fits is accepted as a sign.
 - **A sign is refused as too poor just when fewer than ten listed words can be read in its letters,** and the refusal names just those words.
-- **A deal has the sign's letters in reading order,** on 16 circuits, or one each if there are fewer letters. Each side gets five words from the list, no word is dealt twice, and each can be read on the lit sign. Every deal is checked as it's made, and the dealer is proved to pass so long as the list has no repeated or empty word. A test checks that of the whole list.
-- **A round's game is always on its own sign.** It starts with the deal for that sign and seed, and a cut, a rewind or a link's list of cuts changes nothing but the cuts.
+- **A deal has the sign's letters in reading order,** on 16 circuits, or one each if there are fewer letters. Each side gets five words from the list, no word is dealt twice, and each can be read on the lit sign. Every deal is checked as it's made. That check is proved never to fail, so long as the word list has no repeated or empty word, which a test confirms.
+- **A game starts with the deal for its sign and number.** Making cuts, taking them back or replaying them from a link never changes its sign, wiring or words.
 
 **The game**
 
-- **Counts are exact.** A word's count is the number of different ordered choices of lit letters that spell it. So are its count at the start, the count that's foretold for after a cut, and a trace's total.
+- **Counts are exact.** A word's count is the number of different ordered choices of lit letters that spell it. That goes for its count now, at the start, in a forecast, and while its routes are on show. A forecast's total for a whole side is only tested.
 - **A word is readable if, and only if, such a choice exists.** It survives any cut that misses one of its routes, and no later cut brings it back.
 - **A cut darkens its own circuit's letters and no others,** and passes the turn. It's refused, and nothing changes, just when that circuit is dark or doesn't exist, or the game is over.
 - **The ending is right.** The game goes on while both sides can read a word. A side wins just when it alone can, and it's a draw just when neither can. An unfinished game always has a cut to make.
 - **A weak spot is a live circuit that carries as many of the word's routes as any other.** Its figure is exactly how many routes have a letter on it, which is how many cutting it would take away.
-- **A traced route is a real one,** and the letters that are marked as in use are just those on some route. That a trace visits each route once is only tested.
+- **A route that's shown for a word is a real one,** and the letters that are picked out with it are just those on any of the word's routes. That each route gets its turn is only tested.
 
 **Perfect play**
 
 - **The search finds perfect play,** on up to 16 circuits. It reads words and ends games just as the game does. A side that makes only perfect cuts gets at least the ending that the search foretold, whatever the other side does.
 - **The electrician makes only perfect cuts,** and every rival's cut is a legal one.
-- **A deal is found to be poor just when it is, and in the right way:** no cut has been made, and Pink has a cut that wins on the spot, or perfect play ends in a draw, or in a win for Blue. The notice's wording, and that the page shows it, are only tested.
-- **The missed chance is real, and is the last.** One is found just when a person, on their own turn, could have forced a better ending than they got. The better cut was there to make and forces that ending, and the one that was played gave it up. Which sides are people is only tested.
+- **Before the first cut, a deal is called poor just when it is, and for the right reason:** Pink can win with one cut, or perfect play ends in a draw or a win for Blue. After a cut, none is called poor.
+- **The missed chance is real, and is the last.** One is found just when a person, on their own turn, could have forced a better ending than they got. The better cut was there to make and forces that ending, and the one that was played gave it up.
 
 **Sides and the match**
 
 - **In a finished match, each player has had each side of each deal exactly once,** in the order of the table above. Each game starts with no cuts, only once the one before has ended, and with the deal that a single game of its number has.
-- **A cut or Undo changes only the cuts of the game on show.** Undo leaves those that came before a person's last, and does nothing if they've made none.
+- **A cut or Undo changes only the cuts of the game on show.** Undo takes back the last cut that a person made, and any reply to it. If no person has cut, it does nothing.
 - **The score is exactly what the finished games give.** A player's wins are the games in which their side won, and their words are those that side could still read at those games' ends. The two players' wins add up to the number of games that have a winner.
 - **A match is decided just when all four games are over:** by wins, then by words, and otherwise as a draw.
-- **A rival has a cut to make just on its own turn, and the game waits for a person just on theirs.** The rival's cut is its choice for that position and deal number, in a match or out of one, and the electrician's is perfect on either side. That the page takes a cut only from whoever is awaited is only tested.
-- **A match's game, taken as a single one, keeps its sign, deal, cuts and rival, and the person's side.** That each row opens its own game is only tested.
+- **A rival has a cut to make just on its own turn, and the game waits for a person just on theirs.** Its choice depends only on the game so far and the deal's number, in a match or out of one, and the electrician's is perfect on either side. That the page ignores a person's clicks on a rival's turn is only tested.
+- **A game that's opened from the scorecard keeps its sign, deal, cuts and rival, and the person's side.** That each row opens its own game is only tested.
 
 **Dealing again at the start**
 
@@ -113,7 +116,10 @@ These hold for every sign and deal, whenever the code returns an answer. It isn'
 
 **The picture**
 
-- **The layout has the sign's letters in reading order,** however its lines are folded. A letter is marked dark just when its circuit has been cut, and until then is tagged with that circuit. An ornament has no tag, and isn't marked dark during a game. Painting a tag writes that number, once, in its letter's tag frame. These proofs stop short of where the frames are, and of the canvas's pixels.
+What's proved is the list of things to draw. Where they go on the board, and that the canvas shows them, are only tested.
+
+- **Folding a sign's lines never loses, adds or reorders a letter.**
+- **A letter is to be drawn dark just when its circuit has been cut,** and until then has that circuit's number. An ornament has no number, and never goes dark during a game.
 
 ## What's only tested
 
