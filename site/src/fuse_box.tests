@@ -1,7 +1,7 @@
 import random
 import test_tabs { BoundingBox, BrowserTab, css, wait }
 import ./helpers {
-  cut_in_turn, in_address, news, open_as_blue, open_deal, open_match, score, starlite_game,
+  cut_in_turn, in_address, is_in_sight, news, open_as_blue, open_deal, open_match, score, starlite_game,
   starlite_match, start_game, tap_letter, test_sign, thrown, word_rows,
 }
 import ./rules/commentary
@@ -62,12 +62,6 @@ test "a loser is shown a cut that would have won, and can go back to make it" {
   tab.click("Circuit {better}")
   wait(3s)
   expect not news(tab).starts_with("The electrician wins.")
-}
-
-fn is_in_sight(tab: BrowserTab, selector: Str, screen_height: Int) -> Bool {
-  boxes = tab.bounding_boxes(css(selector))
-  not boxes.is_empty()
-    and boxes.all(box => box.y >= 0.0 and box.y + box.height <= F64(screen_height))
 }
 
 test "on a phone, a tapped letter's forecast is in sight with the sign and the words" {

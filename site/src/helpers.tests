@@ -71,6 +71,12 @@ pub fn word_rows(tab: BrowserTab) -> List<Text> { tab.texts(css(".word")) }
 // The circuits whose breakers have been thrown.
 pub fn thrown(tab: BrowserTab) -> List<Text> { tab.texts(css(".breaker.cut b")) }
 
+pub fn is_in_sight(tab: BrowserTab, selector: Str, screen_height: Int) -> Bool {
+  boxes = tab.bounding_boxes(css(selector))
+  not boxes.is_empty()
+    and boxes.all(box => box.y >= 0.0 and box.y + box.height <= F64(screen_height))
+}
+
 // The sign's letters as a screen reader gets them, with an underscore for each dark one.
 pub fn spoken_letters(tab: BrowserTab) -> Text {
   label =
