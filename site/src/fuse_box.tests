@@ -1,8 +1,8 @@
 import random
 import test_tabs { BoundingBox, BrowserTab, css, wait }
 import ./helpers {
-  cut_in_turn, in_address, is_in_sight, news, open_as_blue, open_deal, open_match, score, starlite_game,
-  starlite_match, start_game, tap_letter, test_sign, thrown, word_rows,
+  cut_in_turn, in_address, is_in_sight, news, open_as_blue, open_deal, open_match, score,
+  starlite_game, starlite_match, start_game, tap_letter, test_sign, thrown, word_rows,
 }
 import ./rules/commentary
 import ./rules/dealer

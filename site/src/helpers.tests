@@ -37,6 +37,9 @@ pub fn open_match(typed: Str, seed: Int, rival: Str = "friend", cuts: Str = "") 
 
 pub fn starlite_match(cuts: Str) -> BrowserTab { open_match(samples.signs[0], 7, cuts: cuts) }
 
+// The cuts of a whole Starlite match.
+pub const four_games = "6.11.15.16_4.6.10.16_2.3.13_2.8.13.16"
+
 // The pauses keep a button and the breaker that takes its place from counting as a double press.
 pub fn cut_in_turn(tab: BrowserTab, circuits: [Int]) {
   wait(1s)

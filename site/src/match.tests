@@ -1,6 +1,6 @@
 import test_tabs { BrowserTab, css, wait }
 import ./helpers {
-  cut_in_turn, list_of, news, open_deal, open_match, open_page, open_shared_link, score,
+  cut_in_turn, four_games, list_of, news, open_deal, open_match, open_page, open_shared_link, score,
   starlite_match, thrown, word_rows,
 }
 import ./rules/samples
@@ -97,8 +97,6 @@ test "a match can't begin on the last deal number, since it needs the next" {
   tab = open_match("Rest camp", Int.max_value())
   expect tab.value("Your sign") == "Rest camp" and tab.is_checked("A match")
 }
-
-const four_games = "6.11.15.16_4.6.10.16_2.3.13_2.8.13.16"
 
 fn decision(tab: BrowserTab) -> Text { tab.texts(css(".decision")).join("") }
 
