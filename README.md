@@ -18,7 +18,7 @@ Should games 2 and 4 of a match offer Deal again at their start? For now they do
 2. Point at a letter or its breaker to see what cutting that circuit would cost each side, and click to cut it. With a finger, tap once to look, and again to cut, on any of that circuit's letters, its numbers or its breaker. With a keyboard, use Tab and Enter.
 3. Point at a word to watch its *routes*, which are the ways to spell it, and to learn its weak spot. Click it to keep it on show.
 
-On an upright phone of 360 by 640 or larger, with any sample sign, the sentence about what was tapped is in sight along with the sign and both lists. Reaching the breakers may need scrolling.
+On an upright phone of 360 by 640 or larger, with any sample sign, the sentence about what was tapped is in sight along with the sign and both lists. Reaching the breakers may need scrolling. Any button that opens a game shows the page from its top, as a link does, and a double press on it cuts nothing. That includes Go back to the slip and a scorecard's rows. Forecasts, cuts and Undo don't scroll.
 
 Whoever loses is shown the last chance that they missed, if there was one, and can go back to it. The address holds the game, the whole match, or the first 1,000 bytes of a sign that's being written, so a reload carries on. **Share deal** copies a link to the match's start, or to the game's start with the same sides. Deal again and Replay this deal keep your side.
 
@@ -134,6 +134,7 @@ What's proved is the list of things to draw. Where they go on the board, and tha
 - The Undo button, links and reloads, and that a typed sign outlasts a reload or a borrowed one.
 - That Back and Forward find each screen as it was left, and that a rival's cuts are its own choices for that game. Tests press each kind of button that makes a step, and take random walks with reloads.
 - That counts of up to seven digits, and each breaker's letters, fit screens from 320 pixels wide.
+- That a game opens with its whole sign in sight: on each sample sign at three sizes of phone, and from each button by finger, mouse and keyboard.
 - That a tap's whole sentence is in sight, and covers and moves nothing, on each sample sign at five sizes of phone, in one game and in a match. That the score stays in sight as the page scrolls. That two taps cut, for each pair of places that they can land on.
 
 No test listens to the sound.

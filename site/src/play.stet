@@ -90,6 +90,9 @@ pub fn leave() { move_on(none) }
 fn move_on(take next: Contest?) {
   show(next)
   address.add_step()
+
+  // On a phone the button was below the sign, which has to be in sight when a game opens.
+  if @contest is not none { Window.scroll("html", 0, 0) }
 }
 
 pub fn show(take next: Contest?) {
