@@ -7,6 +7,7 @@ import ./rules/samples
 import ./rules/sign { Refusal, Sign }
 import ./rules/spelling { Tube, nth_spelling }
 import ./rules/terms { Terms }
+import ./rules/wording { Wording }
 
 const time_per_example = 3s
 const usual_terms = Terms { rival: :clerk }
@@ -16,14 +17,13 @@ pub data Example { word: Text, route: List<Int> }
 
 pub type Verdict = ready(Sign, words: List<Text>) | refused(Refusal)
 
-pub var typed: Text = samples.signs[0]
+var wording = Wording()
+
+pub live typed = @wording.text
 
 pub var terms = usual_terms
 
 pub live is_untouched = @typed == samples.signs[0] and @terms == usual_terms
-
-// A person's own sign, while a borrowed one is in its place.
-var set_aside: Text? = none
 
 pub live verdict = judge(@typed)
 
@@ -66,14 +66,10 @@ task change_example {
   }
 }
 
-pub fn retype(text: Str) {
-  @typed = text
-  @set_aside = none
-}
+pub fn retype(text: Str) { @wording.retype(text) }
 
-// Going back isn't typing, so a sign that was set aside stays on offer.
 pub fn restore(text: Str, terms: Terms) {
-  @typed = text
+  @wording.restore(text)
   @terms = terms
 }
 
@@ -87,20 +83,14 @@ pub fn choose_match(is_match: Bool) { @terms.is_match = is_match }
 
 pub fn choose_side(side: Side) { @terms.side = side }
 
-pub fn borrow_next_sample() {
-  if not samples.signs.has(@typed) and not @typed.is_blank() { @set_aside = @typed }
-  next = samples.signs.find(@typed).map(at => at + 1) else 0
-  @typed = samples.signs[next % samples.signs.size]
-}
+pub fn borrow_next_sample() { @wording.borrow_next_sample() }
 
-// The offer is made only while a sample is showing, so taking it up writes over nothing else.
 task offer_own_sign_back {
-  run while @set_aside is not none and play.current is none and samples.signs.has(@typed)
+  run while @wording.has_offer() and play.current is none
 
-  own = copy @set_aside else return
   if await toasts.show_with_button("Your own sign was set aside.", "Bring it back", duration: 0s) {
-    @typed = own
+    @wording.bring_back()
+  } else {
+    @wording.dismiss_offer()
   }
-
-  @set_aside = none
 }

@@ -1,5 +1,6 @@
 // A person's own sign, while a borrowed one is in its place.
-import test_tabs
+import random
+import test_tabs { BrowserTab, wait }
 import ./helpers { open_page }
 import ./rules/samples
 
@@ -43,4 +44,66 @@ test "the sample that a link was played on isn't set aside as the person's own" 
   tab = open_page("{link}")
   for button in ["New sign", "Borrow a sign"] { tab.click(button) }
   expect not tab.is_visible("Bring it back")
+}
+
+fn shows_sample(tab: BrowserTab) -> Bool {
+  shown = tab.value("Your sign")
+  samples.signs.any(sample => sample.equals_no_case_ascii(shown))
+}
+
+type Move = type_own | borrow | change_screen | back | forward | bring_back | dismiss | reload
+
+// The moves that end an offer are the rarer ones, so that a sign stays aside through many others.
+const moves: List<Move> = Move.all[..]
+  + [:type_own, :borrow, :borrow, :borrow, :change_screen, :change_screen, :back, :back]
+
+const own_signs: List<Text> = [mabel, "Bates  motel\n", "rest camp"]
+
+test "on any walk, a set-aside sign is offered just over a sample, and comes back as it was typed" {
+  set_time_limit(4m)
+  var rng = random.new(each(1, 2, 3))
+  tab = open_page()
+  var aside: Text? = none, at = 0, last = 0
+  for _ in 0..120 {
+    (is_at_desk, is_offered) = (tab.is_visible("Borrow a sign"), tab.is_visible("Bring it back"))
+    expect is_offered == (aside is not none and is_at_desk and shows_sample(tab))
+    match moves[rng.below(moves.size)] {
+      :type_own if is_at_desk => {
+        tab.type("Your sign", own_signs[rng.below(own_signs.size)])
+        aside = none
+      }
+      :borrow if is_at_desk => {
+        if aside is none and not shows_sample(tab) { aside = tab.value("Your sign") }
+        tab.click("Borrow a sign")
+      }
+      :change_screen => {
+        tab.click(if is_at_desk { "Deal the words" } else { "New sign" })
+        at += 1
+        last = at
+      }
+      :back if at > 0 => {
+        tab.back()
+        at -= 1
+      }
+      :forward if at < last => {
+        tab.forward()
+        at += 1
+      }
+      :bring_back if is_offered => {
+        tab.click("Bring it back")
+        expect aside.take() == tab.value("Your sign")
+      }
+      :dismiss if is_offered => {
+        tab.click("Dismiss")
+        aside = none
+      }
+      :reload => {
+        tab.reload()
+        aside = none
+      }
+      else => continue
+    }
+
+    wait(600ms)
+  }
 }

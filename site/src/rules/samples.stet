@@ -1,4 +1,6 @@
 // Signs for anyone who'd rather not write their own.
+import ./sign { Sign }
+
 pub const signs: List<Text> = [
   "Starlite Motel\nHeated pool * Color TV\nAir conditioned rooms\nTruckers welcome",
   "Desert Rose Inn\nClean sheets, cold beer\nElvis almost slept here",
@@ -7,3 +9,11 @@ pub const signs: List<Text> = [
   "Saucer Landing\nMotel and trailer park\nEarthlings welcome\nFree ice since 1947",
   "Blue Heron Court\nMagic fingers beds\nHoneymoon suite\nLast stop for 90 miles",
 ]
+
+// Which sample a text puts up in lights, whatever its capitals and spare spaces.
+pub fn find(text: Str) -> Int? {
+  sign = Sign.read(text) catch _ { return none }
+  signs.find_where(sample => sample.upper_ascii() == sign.text())
+}
+
+pub fn is_sample(text: Str) -> Bool { find(text) is not none }

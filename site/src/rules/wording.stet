@@ -1,0 +1,56 @@
+// What's in the front desk's box, and a person's own sign while that's set aside.
+import ./samples { is_sample }
+
+pub type Wording { pub readonly text: Text, pub readonly set_aside: Text? = none }
+  // A sample is never called a person's own sign.
+  claim if @set_aside is some(own) { not is_sample(own) }
+
+pub fn Wording.new() -> Wording { Wording { text: samples.signs[0] } }
+
+pub fn Wording.retype(edit self, text: Str) {
+  claim @text == text and @set_aside is none
+
+  @text = text
+  @set_aside = none
+}
+
+// Going back isn't typing, so a sign that was set aside stays so.
+pub fn Wording.restore(edit self, text: Str) {
+  claim @text == text and @set_aside == old @set_aside
+
+  @text = text
+}
+
+pub fn Wording.borrow_next_sample(edit self) {
+  spec was = old self
+  claim samples.signs.has(@text)
+  claim if was.set_aside is none {
+    @set_aside == if is_sample(was.text) or was.text.is_blank() { none } else { some(was.text) }
+  }
+
+  // However often a person borrows, and whatever is showing, they don't lose what was set aside.
+  claim if was.set_aside is not none { @set_aside == was.set_aside }
+
+  if not samples.signs.has(@text) and not @text.is_blank() { @set_aside = @text }
+  next = samples.signs.find(@text).map(at => at + 1) else 0
+  @text = samples.signs[next % samples.signs.size]
+}
+
+// The offer is made only while a sample is showing, so taking it up writes over nothing else.
+pub fn Wording.has_offer(self) -> Bool {
+  claim result == (@set_aside is not none and is_sample(@text))
+
+  @set_aside is not none and samples.signs.has(@text)
+}
+
+pub fn Wording.bring_back(edit self) {
+  claim @text == (old @set_aside else old @text) and @set_aside is none
+
+  if @set_aside.take() is some(own) { @text = own }
+}
+
+pub fn Wording.dismiss_offer(edit self) {
+  claim @text == old @text and @set_aside is none
+
+  @set_aside = none
+}
