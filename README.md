@@ -24,7 +24,7 @@ Whoever loses is shown the last chance that they missed, if there was one, and c
 
 New sign, Deal the words, Deal again, Replay this deal, Go back to the slip, Next game, New match and opening a scorecard's row are each one step, which the browser's Back undoes and Forward redoes, even after a reload. A game returns as it was left, and if it was a rival's turn, the rival then plays. The front desk returns with its choices and those 1,000 bytes. Cuts, Undo, typing, borrowing and the front desk's choices add no steps. Browsers limit how often an address may change, so after some 50 quick keys it runs up to half a second behind. Back or a reload in that moment loses the last few keys, but Deal the words doesn't.
 
-Borrowing a sign sets your own aside, and offers it back whenever a borrowed one is showing, until you type, dismiss the offer or reload.
+Borrowing a sign sets your own aside until you type, bring it back, dismiss the offer or reload. It's offered back whenever a sample is showing, in capitals or not. Meanwhile borrowing sets nothing else aside, even if Back has brought up another sign of yours. A sample is never taken for your own sign.
 
 ## The rules
 
@@ -114,6 +114,11 @@ The proofs are about the rules, and not the page around them. It's only tested t
 - **It's allowed just while the game is unfinished and no person has cut in it,** and isn't game 2 or 4 of a match. The press is ignored at any other time, so it never throws away a person's cut. That the button shows just then is only tested.
 - **It gives the game on show the deal that a single game of another number has,** with no cuts. The sign, the opponent, the sides and a match's finished games, which are all that score, stay as they were. A match's two deals never have the same number. That a rival drops the cut it was aiming at the old deal is only tested.
 
+**A sign that's set aside**
+
+- **Borrowing sets aside just what was in the box,** unless that's blank or a sample, or a sign is already aside. No borrowing, Back or Forward changes one that is, and bringing it back gives exactly that text.
+- **It's never a sample, and is on offer just while a sample is in the box.** Telling which texts are samples is only tested, and so is showing the offer.
+
 **The picture**
 
 What's proved is the list of things to draw. Where they go on the board, and that the canvas shows them, are only tested.
@@ -131,7 +136,7 @@ What's proved is the list of things to draw. Where they go on the board, and tha
 - A match's names, its scoreboard and scorecard, that no missed chance shows during it, and that the front desk's choices start the right kind of game.
 - That a match's link brings it back at any point, where an edited one stops, and that a link with no `side` or `play` is still one game with the person as Pink.
 - That Deal again covers nothing and moves nothing, on six sizes of screen, and that a match's link keeps a second deal that was dealt again.
-- The Undo button, links and reloads, and that a typed sign outlasts a reload or a borrowed one.
+- The Undo button, links and reloads, and that a typed sign outlasts a reload or a borrowed one. Random walks type, borrow, deal, go Back and Forward and reload, and check the offer at each move.
 - That Back and Forward find each screen as it was left, and that a rival's cuts are its own choices for that game. Tests press each kind of button that makes a step, and take random walks with reloads.
 - That counts of up to seven digits, and each breaker's letters, fit screens from 320 pixels wide.
 - That a game opens with its whole sign in sight: on each sample sign at three sizes of phone, and from each button by finger, mouse and keyboard.

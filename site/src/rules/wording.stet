@@ -31,8 +31,8 @@ pub fn Wording.borrow_next_sample(edit self) {
   // However often a person borrows, and whatever is showing, they don't lose what was set aside.
   claim if was.set_aside is not none { @set_aside == was.set_aside }
 
-  if not samples.signs.has(@text) and not @text.is_blank() { @set_aside = @text }
-  next = samples.signs.find(@text).map(at => at + 1) else 0
+  if @set_aside is none and not is_sample(@text) and not @text.is_blank() { @set_aside = @text }
+  next = samples.find(@text).map(at => at + 1) else 0
   @text = samples.signs[next % samples.signs.size]
 }
 
@@ -40,7 +40,7 @@ pub fn Wording.borrow_next_sample(edit self) {
 pub fn Wording.has_offer(self) -> Bool {
   claim result == (@set_aside is not none and is_sample(@text))
 
-  @set_aside is not none and samples.signs.has(@text)
+  @set_aside is not none and is_sample(@text)
 }
 
 pub fn Wording.bring_back(edit self) {
