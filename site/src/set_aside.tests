@@ -107,3 +107,18 @@ test "on any walk, a set-aside sign is offered just over a sample, and comes bac
     wait(600ms)
   }
 }
+
+test "Ctrl+Z and Ctrl+Shift+Z leave a borrowed sign and the offer as they are" {
+  set_time_limit(2m)
+  tab = open_page()
+  tab.type("Your sign", mabel)
+  tab.click("Borrow a sign")
+  if each(false, true) { tab.click("Your sign") }
+  for key in List.filled(4, Text("ctrl+z")) + List.filled(3, Text("ctrl+shift+z")) {
+    tab.press(key)
+    expect tab.value("Your sign") == starlite and tab.is_visible("Bring it back")
+  }
+
+  tab.click("Bring it back")
+  expect tab.value("Your sign") == mabel
+}
