@@ -122,3 +122,61 @@ test "Ctrl+Z and Ctrl+Shift+Z leave a borrowed sign and the offer as they are" {
   tab.click("Bring it back")
   expect tab.value("Your sign") == mabel
 }
+
+// Every text that the box holds on the way back through its history, and forward again.
+fn texts_through_undo(tab: BrowserTab) -> List<Text> {
+  var texts = List<Text>()
+  for key in ["ctrl+z", "ctrl+shift+z"] {
+    for _ in 0..6 {
+      tab.press_in("Your sign", key)
+      texts.push(tab.value("Your sign"))
+    }
+  }
+
+  texts
+}
+
+// Ways in which the page puts a text in the box, after something has been typed there.
+const replacements: List<List<Text>> = [
+  ["Borrow a sign"],
+  ["Borrow a sign", "Borrow a sign"],
+  ["Borrow a sign", "Dismiss"],
+  ["Borrow a sign", "Bring it back"],
+  ["Borrow a sign", "Bring it back", "Borrow a sign"],
+  ["Borrow a sign", "Deal the words", "New sign"],
+  ["Deal the words", "New sign"],
+]
+
+test "whatever the page has put in the box, Ctrl+Z takes back just what's been typed since" {
+  set_time_limit(4m)
+  tab = open_page()
+  for buttons in replacements {
+    tab.type("Your sign", "Rest camp")
+    for button in buttons { tab.click(button) }
+    (given, is_offered) = (tab.value("Your sign"), tab.is_visible("Bring it back"))
+    expect texts_through_undo(tab).all(text => text == given)
+    expect tab.is_visible("Bring it back") == is_offered
+    for key in ["ctrl+end", "x"] { tab.press_in("Your sign", key) }
+    expect texts_through_undo(tab) == List.filled(6, given) + List.filled(6, Text("{given}x"))
+  }
+}
+
+test "with no borrowing, Ctrl+Z and Ctrl+Shift+Z go through all that's been typed" {
+  set_time_limit(2m)
+  tab = open_page()
+  tab.type("Your sign", mabel)
+  tab.click("Manager")
+  texts = texts_through_undo(tab)
+  expect texts[5] == starlite and texts[11] == mabel
+}
+
+test "a sign that's brought back by keyboard can be typed on at once" {
+  set_time_limit(2m)
+  tab = open_page()
+  tab.type("Your sign", mabel)
+  tab.click("Borrow a sign")
+  tab.press_in("Your sign", "F8")
+  tab.press("enter")
+  tab.press("x")
+  expect tab.value("Your sign") == "{mabel}x"
+}
