@@ -26,6 +26,8 @@ New sign, Deal the words, Deal again, Replay this deal, Go back to the slip, Nex
 
 Borrowing a sign sets your own aside until you type, bring it back, dismiss the offer or reload. It's offered back whenever a sample is showing, in capitals or not. Meanwhile borrowing sets nothing else aside, even if Back has brought up another sign of yours. A sample is never taken for your own sign.
 
+Ctrl+Z doesn't undo borrowing, and leaves the box and the offer as they are. It and Ctrl+Shift+Z go through only what's been typed since the page last put a sign in the box, whether by borrowing, Bring it back or Back.
+
 ## The rules
 
 - A sign has up to 90 characters on up to five lines. It's read from left to right, and on from each line to the next. Digits and `. , ' ! ? - & $ * / :` are ornaments, which are on no circuit, stay lit and take no clicks. Curly apostrophes and long dashes are straightened. Any other character, such as an accented letter, a bracket or a no-break space, is refused.
@@ -137,6 +139,7 @@ What's proved is the list of things to draw. Where they go on the board, and tha
 - That a match's link brings it back at any point, where an edited one stops, and that a link with no `side` or `play` is still one game with the person as Pink.
 - That Deal again covers nothing and moves nothing, on six sizes of screen, and that a match's link keeps a second deal that was dealt again.
 - The Undo button, links and reloads, and that a typed sign outlasts a reload or a borrowed one. Random walks type, borrow, deal, go Back and Forward and reload, and check the offer at each move.
+- That Ctrl+Z and Ctrl+Shift+Z never run two signs together or end the offer of yours.
 - That Back and Forward find each screen as it was left, and that a rival's cuts are its own choices for that game. Tests press each kind of button that makes a step, and take random walks with reloads.
 - That counts of up to seven digits, and each breaker's letters, fit screens from 320 pixels wide.
 - That a game opens with its whole sign in sight: on each sample sign at three sizes of phone, and from each button by finger, mouse and keyboard.

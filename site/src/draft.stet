@@ -20,6 +20,7 @@ pub type Verdict = ready(Sign, words: List<Text>) | refused(Refusal)
 var wording = Wording()
 
 pub live typed = @wording.text
+pub live edition = @wording.edition
 
 pub var terms = usual_terms
 
@@ -89,6 +90,8 @@ task offer_own_sign_back {
   run while @wording.has_offer() and play.current is none
 
   if await toasts.show_with_button("Your own sign was set aside.", "Bring it back", duration: 0s) {
+    // The toast hands the focus back as it goes, perhaps to the box that's about to be replaced.
+    await next_draw()
     @wording.bring_back()
   } else {
     @wording.dismiss_offer()

@@ -10,6 +10,7 @@ fn deal() {
 }
 
 pub view FrontDesk() {
+  var is_box_focused = false
   live is_refused = draft.verdict is :refused(_)
 
   <form class="front-desk" on.submit={deal()}>
@@ -25,14 +26,20 @@ pub view FrontDesk() {
         "Borrow a sign"
       </button>
     </div>
+    // Ctrl+Z would undo old keys in a text that the page has put here, and garble it. So each such
+    // text gets a new box, which has nothing to undo, and takes the focus if the old one had it.
     <textarea
+      key={draft.edition}
       id="wording"
       rows="4"
       spellcheck="false"
       aria-describedby="verdict"
       aria-invalid={@is_refused}
+      autofocus={@is_box_focused}
       value={draft.typed}
       on.input={draft.retype(value)}
+      on.focus={@is_box_focused = true}
+      on.blur={@is_box_focused = false}
     ></textarea>
     <p class="findings">
       <span id="verdict" role="status" class.refused={@is_refused}>

@@ -1,7 +1,8 @@
 // What's in the front desk's box, and a person's own sign while that's set aside.
 import ./samples { is_sample }
 
-pub type Wording { pub readonly text: Text, pub readonly set_aside: Text? = none }
+// `edition` counts the times that the text has been changed by anything but typing.
+pub type Wording { pub readonly text: Text, pub readonly edition: Int = 0, set_aside: Text? = none }
   // A sample is never called a person's own sign.
   claim if @set_aside is some(own) { not is_sample(own) }
 
@@ -14,11 +15,16 @@ pub fn Wording.retype(edit self, text: Str) {
   @set_aside = none
 }
 
+fn Wording.replace_text(edit self, text: Str) {
+  if text != @text { @edition += 1 }
+  @text = text
+}
+
 // Going back isn't typing, so a sign that was set aside stays so.
 pub fn Wording.restore(edit self, text: Str) {
   claim @text == text and @set_aside == old @set_aside
 
-  @text = text
+  @replace_text(text)
 }
 
 pub fn Wording.borrow_next_sample(edit self) {
@@ -33,7 +39,7 @@ pub fn Wording.borrow_next_sample(edit self) {
 
   if @set_aside is none and not is_sample(@text) and not @text.is_blank() { @set_aside = @text }
   next = samples.find(@text).map(at => at + 1) else 0
-  @text = samples.signs[next % samples.signs.size]
+  @replace_text(samples.signs[next % samples.signs.size])
 }
 
 // The offer is made only while a sample is showing, so taking it up writes over nothing else.
@@ -46,7 +52,7 @@ pub fn Wording.has_offer(self) -> Bool {
 pub fn Wording.bring_back(edit self) {
   claim @text == (old @set_aside else old @text) and @set_aside is none
 
-  if @set_aside.take() is some(own) { @text = own }
+  if @set_aside.take() is some(own) { @replace_text(own) }
 }
 
 pub fn Wording.dismiss_offer(edit self) {
