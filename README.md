@@ -4,9 +4,9 @@ Two players burn out a neon motel sign, one circuit at a time. Each has five wor
 
 It's a web page written in Stet, whose pages are experimental. It has been tried only in Chromium.
 
-    stet run --watch    # serves it at http://127.0.0.1:8080
-    stet test           # needs Node 22.15 or later, and Chromium
-    stet release        # writes the site to site/dist
+    stet run --watch     # serves it at http://127.0.0.1:8080
+    stet test --scripts  # needs Node 22.15 or later, and Chromium
+    stet release         # writes the site to site/dist
 
 ## An open question
 
@@ -19,6 +19,8 @@ Should games 2 and 4 of a match offer Deal again at their start? For now they do
 3. Point at a word to watch its *routes*, which are the ways to spell it, and to learn its weak spot. Click it to keep it on show.
 
 On an upright phone of 360 by 640 or larger, with any sample sign, the sentence about what was tapped is in sight along with the sign and both lists. Reaching the breakers may need scrolling. Any button that opens a game shows the page from its top, as a link does, and a double press on it cuts nothing. That includes Go back to the slip and a scorecard's rows. Forecasts, cuts and Undo don't scroll.
+
+In high contrast (forced colors), a chosen option, a word that's kept on show and Sound while it's on are filled in. A cut breaker is dashed and struck through, with its lever down. The sign keeps its own colors.
 
 Whoever loses is shown the last chance that they missed, if there was one, and can go back to it. The address holds the game, the whole match, or the first 1,000 bytes of a sign that's being written, so a reload carries on. **Share deal** copies a link to the match's start, or to the game's start with the same sides. Deal again and Replay this deal keep your side.
 
@@ -144,6 +146,7 @@ What's proved is the list of things to draw. Where they go on the board, and tha
 - That counts of up to seven digits, and each breaker's letters, fit screens from 320 pixels wide.
 - That a game opens with its whole sign in sight: on each sample sign at three sizes of phone, and from each button by finger, mouse and keyboard.
 - That a tap's whole sentence is in sight, and covers and moves nothing, on each sample sign at five sizes of phone, in one game and in a match. That the score stays in sight as the page scrolls. That two taps cut, for each pair of places that they can land on.
+- That in high contrast, light and dark, each screen's text and icons can be made out, and that Sound, options, breakers, words and gauges show their state. Stet's page tests can't turn that mode on, so test/high_contrast.mjs has Chromium emulate it at 1280 by 800, and reads the pixels. No real contrast theme has been tried.
 
 No test listens to the sound.
 

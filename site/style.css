@@ -123,3 +123,10 @@ h1 span { color: #e0f8ff; text-shadow: 0 0 4px var(--blue), 0 0 16px var(--blue)
 @media (max-width: 62rem) and (orientation: portrait) {
   .playing :is(.scenery, .neon-sign) { height: min(76vw, 56dvh, max(100svh - 24rem, 16rem)) }
 }
+
+/* A contrast theme drops our colors, glows and gradients, so each sheet marks its states again. */
+@media (forced-colors: active) {
+  .toolbar button[aria-pressed="true"]:not(:hover) { background: Highlight }
+  button[aria-pressed="true"] { outline-color: Highlight }
+  button:disabled { opacity: 1 }
+}

@@ -56,3 +56,8 @@ legend { margin-bottom: 0.4rem; padding: 0 }
 @media (max-width: 62rem) {
   .front-desk { grid-column: 1 / 3; margin-bottom: 1rem; padding: 1rem }
 }
+
+@media (forced-colors: active) {
+  .option:has(:checked) { forced-color-adjust: none; border-color: Highlight; outline-color: CanvasText; background: Highlight; box-shadow: none }
+  .option:has(:checked) :is(b, small) { color: HighlightText }
+}

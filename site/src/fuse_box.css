@@ -103,3 +103,13 @@ p { margin: 0; max-width: none }
 @media (width < 22.5rem) {
   .tip { height: 6.25em }
 }
+
+@media (forced-colors: active) {
+  .breaker.aimed:not(:focus-visible) { outline: 3px solid Highlight; outline-offset: -3px }
+  .breaker.cut { border: 1px dashed GrayText }
+  .breaker.cut :is(b, small) { color: GrayText; text-decoration: line-through }
+  .lever { outline: 1px solid ButtonText }
+  .lever::before { background: ButtonText }
+  .cut .lever { outline-color: GrayText }
+  .cut .lever::before { background: GrayText; opacity: 1 }
+}

@@ -14,3 +14,7 @@ b { color: var(--ink) }
 }
 
 mark { padding: 0; background: none; color: #ffe3f6; text-shadow: 0 0 3px var(--pink), 0 0 12px var(--pink) }
+
+@media (forced-colors: active) {
+  mark { background: Mark }
+}

@@ -82,3 +82,12 @@ strong {
   .routes b { font-size: 0.85rem }
   .gauge { height: 3px }
 }
+
+@media (forced-colors: active) {
+  strong { transition: none }
+  .gauge, .at-risk { background: none }
+  .safe { background: ButtonText }
+  .word[aria-pressed="true"] { background: Highlight; box-shadow: none }
+  .word[aria-pressed="true"] :is(strong, .routes, b) { color: HighlightText; text-shadow: none }
+  .word[aria-pressed="true"] .safe { background: HighlightText }
+}

@@ -82,8 +82,8 @@ class Tab {
   // Gives the relative luminance at any x and y of the window, once every transition has ended.
   async picture() {
     await this.run(async () => {
-      await new Promise(requestAnimationFrame);
-      await Promise.allSettled(document.getAnimations().map((animation) => animation.finished));
+      do await new Promise(requestAnimationFrame);
+      while (document.getAnimations().some((animation) => animation.playState == "running"));
     });
 
     const { data } = await this.send("Page.captureScreenshot");
