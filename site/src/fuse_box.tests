@@ -177,7 +177,7 @@ test "the longer sentences of a match between friends are in sight on those phon
   expect_sentences_in_sight(open_match(typed, seed, cuts: cuts), round, "takes")
 }
 
-const one_cut_notice = "Pink can win with one cut. Try a longer sign."
+const one_cut_notice = "Pink can win with one cut. Deal again, or try a more varied sign."
 const draw_notice = "Perfect play ends in a draw. Deal again, or try a more varied sign."
 
 fn notices(tab: BrowserTab) -> List<Text> { tab.texts(css(".poor-deal")) }
@@ -199,7 +199,8 @@ test "a deal that one cut wins says so until it's played, and again when it's re
 test "a rival who is Pink may win with one cut, and the person stays Blue for another try" {
   set_time_limit(2m)
   tab = open_as_blue("Rest camp", 1, "clerk")
-  expect notices(tab) == ["The night clerk can win with one cut. Try a longer sign."]
+  expect notices(tab)
+    == ["The night clerk can win with one cut. Deal again, or try a more varied sign."]
   for button in ["Replay this deal", "Deal again"] {
     wait(3s)
     expect news(tab).starts_with("The night clerk wins. The night clerk cut circuit 7,")
@@ -216,6 +217,20 @@ test "the notice is about the deal, and not just the sign" {
   expect notices(open_deal("Star motel", 1)).is_empty()
   expect notices(open_deal("Motel ".repeat(15), 1)) == [draw_notice]
   expect notices(open_deal("Motel ".repeat(15), 2)).is_empty()
+}
+
+test "a drawn deal advises dealing again in game 1, and gives no advice in game 2" {
+  set_time_limit(2m)
+  tab = open_match("MOTEL ".repeat(15).trim(), 1)
+  expect notices(tab) == [draw_notice]
+  cut_in_turn(tab, List.filled_by(14, at => at + 1))
+  tab.click("Next game")
+  expect notices(tab) == ["Perfect play ends in a draw."]
+}
+
+test "a sign that fills the board isn't told to be longer" {
+  set_time_limit(2m)
+  expect notices(open_deal("TEA ".repeat(20) + "REST CAMP", 1)) == [one_cut_notice]
 }
 
 test "the notice follows the deal on show, however its start was reached" {

@@ -50,7 +50,8 @@ test "a poor deal has its notice at the start of both its games" {
   tab = open_match("Rest camp", 1)
   for at, pink in ["Player 1", "Player 2", "Player 2", "Player 1"] {
     if at > 0 { tab.click("Next game") }
-    expect tab.texts(css(".poor-deal")) == ["{pink} can win with one cut. Try a longer sign."]
+    advice = if at is 0 | 2 { " Deal again, or try a more varied sign." } else { "" }
+    expect tab.texts(css(".poor-deal")) == ["{pink} can win with one cut.{advice}"]
     cut_in_turn(tab, [if at < 2 { 7 } else { 3 }])
   }
 }

@@ -20,7 +20,7 @@ test "a deal's flaw is the one that's found by playing out every game" {
 
 test "a flaw is described in the players' own names" {
   expect Flaw.all.map(flaw => flaw.describe(tartan(none, []))) == [
-    "Pink can win with one cut. Try a longer sign.",
+    "Pink can win with one cut. Deal again, or try a more varied sign.",
     "Perfect play ends in a draw. Deal again, or try a more varied sign.",
     "Blue wins with perfect play. Deal again, or try a more varied sign.",
   ]
