@@ -13,6 +13,18 @@ test "a poor sign is refused with a reason as it's typed" {
   expect tab.texts(css("#verdict")) == ["8 letters, hiding 10 words."]
 }
 
+test "a poor sign is told to be longer just when the board has room for another word" {
+  set_time_limit(2m)
+  tab = open_page()
+  for size in [1, 85, 86, 87, 88, 89, 90] {
+    tab.type("Your sign", "Z".repeat(size))
+    expect tab.has_text(css("#verdict"), "more kinds of letters.")
+    is_advised = tab.has_text(css("#verdict"), "Try a longer sign")
+    tab.paste("Your sign", " INN")
+    expect is_advised == not tab.has_text(css("#verdict"), "the board holds 90")
+  }
+}
+
 test "borrowing goes through the sample signs" {
   set_time_limit(2m)
   tab = open_page()

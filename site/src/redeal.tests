@@ -164,3 +164,21 @@ test "a rival opens game 3's new deal, whether it was aiming at the old one or h
   expect opening != 13 and in_address(tab, "cuts") == "{earlier}{opening}"
   expect score(tab) == "Game 3 of 4, You: 1 win, Electrician: 1 win"
 }
+
+fn expect_advice_fits(tab: BrowserTab) {
+  (_, advice) = tab.texts(css(".poor-deal"))[0].cut('.')
+  expect advice == if offers(tab) == 1 { " Deal again, or try a more varied sign." } else { "" }
+}
+
+test "in any game, a poor deal's notice has advice just when Deal again is there to follow it" {
+  set_time_limit(4m)
+  rival = each("friend", "clerk")
+  for typed in [Text("Rest camp"), "Motel ".repeat(15)] {
+    expect_advice_fits(open_deal(typed, 1, rival: rival))
+    expect_advice_fits(open_as_blue(typed, 1, rival))
+  }
+
+  for cuts in ["", "7_", "7_7_", "7_7_3_"] {
+    expect_advice_fits(open_match("Rest camp", 1, rival: rival, cuts: cuts))
+  }
+}
