@@ -8,10 +8,6 @@ It's a web page written in Stet, whose pages are experimental. It has been tried
     stet test --scripts  # needs Node 22.15 or later, and Chromium
     stet release         # writes the site to site/dist
 
-## An open question
-
-Should games 2 and 4 of a match offer Deal again at their start? For now they don't. Each repeats a deal that has just been played, so a fresh one would leave each player with only one side of it. Playing the game before it again would throw away cuts and a score. A poor deal's notice is worded the same in those games, so it may advise dealing again where that isn't offered.
-
 ## How to play
 
 1. Type a sign or borrow one, choose a friend or one of three computer rivals, choose one game or a match, and deal. For one game against a rival, you may choose to be Blue.
@@ -34,12 +30,12 @@ Ctrl+Z doesn't undo borrowing, and leaves the box and the offer as they are. It 
 
 - A sign has up to 90 characters on up to five lines. It's read from left to right, and on from each line to the next. Digits and `. , ' ! ? - & $ * / :` are ornaments, which are on no circuit, stay lit and take no clicks. Curly apostrophes and long dashes are straightened. Any other character, such as an accented letter, a bracket or a no-break space, is refused.
 - A long line is folded to fit the board. A sign's own line breaks are dropped when they would make more than six rows.
-- Words come from a list of about 2,100 everyday ones, of three to five letters. A sign that hides fewer than ten is refused, and is told which it has.
+- Words come from a list of about 2,100 everyday ones, of three to five letters. A sign that hides fewer than ten is refused, and is told which it has. It's told to be longer only if the board has room for another word.
 - The letters are scattered over 16 circuits. On a sign of fewer than 16 letters, each has its own.
 - Pink goes first, and a rival plays the side that the person doesn't. A turn cuts one live circuit, and nobody may pass.
 - A word is out only when no ordered choice of lit letters spells it. A player with no words left loses, even by their own cut. If both last words go together, it's a draw.
 - The dealer tries up to 30 deals for one that Pink can win, but only by starting well. On a very short sign that win may take just one cut. On a repetitive one it may have to settle for a lopsided deal, or a drawn one, and dealing a very repetitive sign holds up the page for a few seconds. A match has that pause before games 1 and 3, and from game 3 on, a reload or Back has it twice.
-- A poor deal says so until its first cut, in a notice beside whose turn it is. A deal is poor just when Pink has a first cut that wins on the spot, or perfect play ends in a draw or a win for Blue. If a rival opens, that cut comes after about two seconds. The notice names no circuit, and the deal can still be played.
+- A poor deal says so until its first cut, in a notice beside whose turn it is. A deal is poor just when Pink has a first cut that wins on the spot, or perfect play ends in a draw or a win for Blue. If a rival opens, that cut comes after about two seconds. The notice names no circuit, and the deal can still be played. It ends "Deal again, or try a more varied sign." where Deal again is offered, and gives no advice in games 2 and 4 of a match.
 - **Deal again** is offered at a game's start: while it's unfinished and no person has cut in it. A rival's opening cut doesn't count, and Undo or Replay this deal brings the offer back. It gives the game a fully lit deal with another number, and keeps the sign, the opponent, the sides and any score. A rival who is Pink opens the new deal. Its coming and going moves nothing, and on a phone it's under the breakers. A single game offers it at its end too.
 - The night clerk counts routes one cut ahead, and picks among the better cuts at random. The manager weighs your best reply too. The electrician searches to the end of the game, and counts routes to choose among cuts that end the same way.
 
@@ -135,7 +131,7 @@ What's proved is the list of things to draw. Where they go on the board, and tha
 - Where letters and numbers go, and what a click lands on. On generated signs, every corner of a letter and of its number picks that letter, and an ornament picks none. In Chromium, on a folded sign, an ornamented one and a crowded one, pointing at each letter and each number picks its circuit, and a click on the last number cuts that circuit. Those tests read from the pixels whether a number has one digit or two, but not which digits.
 - How the rivals weigh routes, which is compared with writing every route out on small games. That the dealer finds a close game, which is tried on the sample signs.
 - The wording of refusals, commentary and advice, and the figures that forecasts add up.
-- That a poor deal's notice shows after a link, a deal, Undo, Replay or Back. The page's tests have one-cut and drawn deals. No sign is known on which the dealer settles for a win for Blue, so that notice is tested on small games without the page.
+- That a poor deal's notice shows after a link, a deal, Undo, Replay or Back, and has advice just when Deal again is offered. The page's tests have one-cut and drawn deals. No sign is known on which the dealer settles for a win for Blue, so that notice is tested on small games without the page.
 - That the page passes the rules the right values, and shows their answers. Tests play it in Chromium by mouse, finger and keyboard, and against each rival. They recount both lists after each cut of a game, and the weak spots, by brute force, and read the canvas's pixels to see which letters are lit.
 - A match's names, its scoreboard and scorecard, that no missed chance shows during it, and that the front desk's choices start the right kind of game.
 - That a match's link brings it back at any point, where an edited one stops, and that a link with no `side` or `play` is still one game with the person as Pink.

@@ -47,7 +47,7 @@ pub view FrontDesk() {
           :ready(
             sign, words,
           ) => "{sign.letters().size} letters, hiding {words.size.with_commas()} words."
-          :refused(refusal) => "{refusal.reason()}"
+          :refused(refusal) => "{refusal.reason(is_full: draft.drawable?.is_full() == true)}"
         }
       </span>
       if draft.example is some(example) {

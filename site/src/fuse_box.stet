@@ -28,7 +28,7 @@ pub view FuseBox(round: Round) {
       </strong>
       " "
       if @flaw is some(flaw) {
-        <span class="poor-deal">{flaw.describe(round)}</span>
+        <span class="poor-deal">{flaw.describe(round, play.can_redeal)}</span>
       } else {
         <span>{commentary.last_cut(round)}</span>
       }

@@ -289,6 +289,12 @@ test "the longest news of a game's start has room beside Deal again" {
   wait(3s)
   cut_in_turn(tab, [1])
   expect thrown(tab).size == 2 and tab.bounding_boxes(css(tappable)) == at_rest
+
+  // This notice has the rival's name in it too.
+  other = open_as_blue("Rest camp", 1, "clerk")
+  other.resize(993, 700)
+  expect not other.bounding_box(css(".news")).overlaps(other.bounding_box(css(".redeal")))
+  expect other.bounding_box(css(".tip")).y == tab.bounding_box(css(".tip")).y
 }
 
 test "on a small phone, a forecast stays in sight, and a tap before Deal again doesn't count after" {

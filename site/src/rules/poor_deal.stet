@@ -36,12 +36,14 @@ pub fn flaw_at_start(round: Round) -> Flaw? {
   }
 }
 
-pub fn Flaw.describe(self, round: Round) -> Text {
-  advice = "Deal again, or try a more varied sign."
-  match self {
-    :pink_wins_at_once => "{round.name(:pink)} can win with one cut. Try a longer sign."
-    :drawn => "Perfect play ends in a draw. {advice}"
-    :blue_wins if round.is_you(:blue) => "You win with perfect play. {advice}"
-    :blue_wins => "{round.name(:blue)} wins with perfect play. {advice}"
+// Games 2 and 4 of a match have to be played as they are, so there's nothing to advise.
+pub fn Flaw.describe(self, round: Round, can_redeal: Bool) -> Text {
+  fault = match self {
+    :pink_wins_at_once => "{round.name(:pink)} can win with one cut."
+    :drawn => "Perfect play ends in a draw."
+    :blue_wins if round.is_you(:blue) => "You win with perfect play."
+    :blue_wins => "{round.name(:blue)} wins with perfect play."
   }
+
+  if can_redeal { "{fault} Deal again, or try a more varied sign." } else { fault }
 }

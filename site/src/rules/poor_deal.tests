@@ -19,14 +19,22 @@ test "a deal's flaw is the one that's found by playing out every game" {
 }
 
 test "a flaw is described in the players' own names" {
-  expect Flaw.all.map(flaw => flaw.describe(tartan(none, []))) == [
+  expect Flaw.all.map(flaw => flaw.describe(tartan(none, []), true)) == [
     "Pink can win with one cut. Deal again, or try a more varied sign.",
     "Perfect play ends in a draw. Deal again, or try a more varied sign.",
     "Blue wins with perfect play. Deal again, or try a more varied sign.",
   ]
-  expect Flaw.pink_wins_at_once.describe(tartan(:clerk, [])).starts_with("You can win")
-  expect Flaw.blue_wins.describe(tartan(:clerk, [])).starts_with("The night clerk wins with")
+  expect Flaw.pink_wins_at_once.describe(tartan(:clerk, []), true).starts_with("You can win")
+  expect Flaw.blue_wins.describe(tartan(:clerk, []), true).starts_with("The night clerk wins with")
   as_blue = tartan(:clerk, [], player_one: :blue)
-  expect Flaw.pink_wins_at_once.describe(as_blue).starts_with("The night clerk can win")
-  expect Flaw.blue_wins.describe(as_blue).starts_with("You win with perfect play.")
+  expect Flaw.pink_wins_at_once.describe(as_blue, true).starts_with("The night clerk can win")
+  expect Flaw.blue_wins.describe(as_blue, true).starts_with("You win with perfect play.")
+}
+
+test "a flaw comes with no advice when the game can't be dealt again" {
+  expect Flaw.all.map(flaw => flaw.describe(tartan(none, []).match_game(:blue), false)) == [
+    "Player 2 can win with one cut.",
+    "Perfect play ends in a draw.",
+    "Player 1 wins with perfect play.",
+  ]
 }

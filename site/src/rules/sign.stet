@@ -161,14 +161,18 @@ pub fn Sign.word_supply(self) -> List<Text> fails Refusal {
   found
 }
 
-pub fn Refusal.reason(self) -> Text {
+// Whether there's no room for a space and another three letters, which is the shortest word.
+pub fn Sign.is_full(self) -> Bool { @text().size + 4 > most_characters }
+
+pub fn Refusal.reason(self, is_full: Bool = false) -> Text {
+  advice = if is_full { "a sign" } else { "a longer sign," }
   match self {
     :blank => "The sign is blank. Type something long to put up in lights."
     :no_tube_for(character) => describe_missing_tube(character)
     :too_long(characters) =>
       "That's {characters} characters, and the board holds {most_characters}."
     :too_many_lines => "The board holds {most_lines} lines. Join some together."
-    :too_few_words(found) => "{describe_supply(found)}, and two lists need {words_needed}. Try a longer sign, with more kinds of letters."
+    :too_few_words(found) => "{describe_supply(found)}, and two lists need {words_needed}. Try {advice} with more kinds of letters."
   }
 }
 

@@ -23,6 +23,12 @@ test "a poor sign is refused, with the words that it does have" {
   expect refusal_of("***").starts_with("This sign hides none of our words")
 }
 
+test "a poor sign that fills the board is told only to vary its letters" {
+  refusal = Refusal.too_few_words([])
+  expect refusal.reason().ends_with("need 10. Try a longer sign, with more kinds of letters.")
+  expect refusal.reason(is_full: true).ends_with("need 10. Try a sign with more kinds of letters.")
+}
+
 test "each other refusal has its reason" {
   expect refusal_of(" \n ").starts_with("The sign is blank.")
   expect refusal_of("Motel café").starts_with("The sign shop has no tube for “é”.")
