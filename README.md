@@ -117,7 +117,7 @@ The proofs are about the rules, and not the page around them. It's only tested t
 **A sign that's set aside**
 
 - **Borrowing sets aside just what was in the box,** unless that's blank or a sample, or a sign is already aside. No borrowing, Back or Forward changes one that is, and bringing it back gives exactly that text.
-- **It's never a sample, and is on offer just while a sample is in the box.** Telling which texts are samples is only tested, and so is showing the offer.
+- **A sample is never set aside.** Telling which texts are samples is only tested, and so is when the offer shows.
 
 **The picture**
 
@@ -150,7 +150,7 @@ No test listens to the sound.
 
 | In site/src | What it has |
 |-|-|
-| rules/ | The game, with no vars or views. Start with spelling.stet and game.stet. series.stet and score.stet have the match. perfect_play.stet defines what the solver has to find, and the files that end in _proof hold lemmas |
+| rules/ | The game, with no vars or views. Start with spelling.stet and game.stet. series.stet and score.stet have the match, and wording.stet the sign that's set aside. perfect_play.stet defines what the solver has to find, and the files that end in _proof hold lemmas |
 | picture/ | The tubes' shapes, the layout, and the painting of the three canvases |
 | draft, play, tracing, address, sound | The page's state |
 | app, stage, front_desk, word_list, fuse_box, scoreboard, scorecard, house_rules | Its views |

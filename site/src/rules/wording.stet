@@ -43,11 +43,7 @@ pub fn Wording.borrow_next_sample(edit self) {
 }
 
 // The offer is made only while a sample is showing, so taking it up writes over nothing else.
-pub fn Wording.has_offer(self) -> Bool {
-  claim result == (@set_aside is not none and is_sample(@text))
-
-  @set_aside is not none and is_sample(@text)
-}
+pub fn Wording.has_offer(self) -> Bool { @set_aside is not none and is_sample(@text) }
 
 pub fn Wording.bring_back(edit self) {
   claim @text == (old @set_aside else old @text) and @set_aside is none
