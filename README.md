@@ -26,6 +26,14 @@ Borrowing a sign sets your own aside until you type, bring it back, dismiss the 
 
 Ctrl+Z doesn't undo borrowing, and leaves the box and the offer as they are. It and Ctrl+Shift+Z go through only what's been typed since the page last put a sign in the box, whether by borrowing, Bring it back or Back.
 
+These limits are known, and accepted:
+
+- A pen is treated as a mouse, and cuts at its first tap.
+- Enter cuts the breaker that has the focus, even while the mouse shows another's forecast.
+- On a phone that's on its side, the forecast may be below the screen.
+- After very fast typing, the address's lag can lose a cut, as well as keys.
+- A sign that's typed but not dealt goes with Back and then New sign. Forward, in place of New sign, is the way to it.
+
 ## The rules
 
 - A sign has up to 90 characters on up to five lines. It's read from left to right, and on from each line to the next. Digits and `. , ' ! ? - & $ * / :` are ornaments, which are on no circuit, stay lit and take no clicks. Curly apostrophes and long dashes are straightened. Any other character, such as an accented letter, a bracket or a no-break space, is refused.
