@@ -1,8 +1,8 @@
 import random { Rng }
 import test_tabs { BrowserTab, css, role, wait }
 import ./helpers {
-  in_address, news, open_as_blue, open_deal, open_match, open_shared_link, open_page, starlite_game,
-  start_game, thrown, word_rows,
+  in_address, news, open_deal, open_page, open_shared_link, starlite_game, start_game, thrown,
+  word_rows,
 }
 import ./rules/round { Round }
 import ./rules/samples
@@ -26,15 +26,13 @@ test "a shared link opens the same deal from its start" {
   tab = start_game()
   dealt = word_rows(tab)
   tab.click("Circuit 5")
-  tab.click("Share deal")
-  link = tab.copied() else panic("nothing was copied")
-  other = open_page("/?{link.cut('?').1 else ""}")
-  expect link.starts_with("http") and word_rows(other) == dealt and thrown(other).is_empty()
+  other = open_shared_link(tab)
+  expect word_rows(other) == dealt and thrown(other).is_empty()
 }
 
 test "a person who is Blue stays so after a reload, and in a shared link" {
   set_time_limit(2m)
-  tab = open_as_blue(samples.signs[0], 7, "electrician", cuts: "16")
+  tab = open_deal(samples.signs[0], 7, rival: "electrician", side: "blue", cuts: "16")
   tab.reload()
   expect news(tab).starts_with("Your turn. The electrician cut circuit 16,")
   other = open_shared_link(tab)
@@ -220,13 +218,13 @@ test "on any walk through the page, Back and Forward find each screen as it was 
 test "on a walk through a match, Back and Forward find each screen as it was left" {
   set_time_limit(4m)
   (rival, cuts) = each(("friend", "7_7_3"), ("clerk", "7"))
-  tab = open_match("Rest camp", 1, rival: rival, cuts: cuts)
+  tab = open_deal("Rest camp", 1, rival: rival, play: "match", cuts: cuts)
   expect_walk_keeps_screens(tab, match_steps + ["Replay this deal"], 1)
 }
 
 test "on a walk that deals a match's games again, each screen is found as it was left" {
   set_time_limit(4m)
-  tab = open_match("Star motel", 1, rival: "clerk", cuts: "1.4_9.1.6_")
+  tab = open_deal("Star motel", 1, rival: "clerk", play: "match", cuts: "1.4_9.1.6_")
   expect_walk_keeps_screens(tab, match_steps + ["Deal again"], 1)
 }
 
@@ -259,7 +257,7 @@ test "each button of a match is one step too" {
   set_time_limit(4m)
   button = match_steps[each(0..match_steps.size)]
   cuts = if button == "Next game" { "7_7" } else { "7_7_3_3" }
-  expect_one_step(open_match("Rest camp", 1, cuts: cuts), button)
+  expect_one_step(open_deal("Rest camp", 1, play: "match", cuts: cuts), button)
 }
 
 test "after Back, New sign starts from that game's sign and opponent" {

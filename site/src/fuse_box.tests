@@ -1,8 +1,8 @@
 import random
 import test_tabs { BoundingBox, BrowserTab, css, wait }
 import ./helpers {
-  cut_in_turn, in_address, is_in_sight, news, open_as_blue, open_deal, open_match, score,
-  starlite_game, starlite_match, start_game, tap_letter, test_sign, thrown, word_rows,
+  cut_in_turn, in_address, is_in_sight, news, open_deal, score, starlite_game, starlite_match,
+  start_game, tap_letter, test_sign, thrown, word_rows,
 }
 import ./rules/commentary
 import ./rules/dealer
@@ -93,7 +93,7 @@ test "on a small phone, a match has its score in sight too, and its sign is no s
 
 test "on any screen, the score is in sight however far it's scrolled, and clear of the header" {
   set_time_limit(2m)
-  tab = open_match(samples.signs[0], 7, rival: "clerk")
+  tab = starlite_match("", rival: "clerk")
   for (width, height) in [(320, 568), (360, 640), (740, 360), (1000, 700), (1280, 500)] {
     tab.resize(width, height)
     for scroll in [1000.0, -1000.0] {
@@ -174,7 +174,7 @@ test "the longer sentences of a match between friends are in sight on those phon
   typed = samples.signs[sample]
   var round = Round(Sign.read(typed), seed, none).match_game(:pink)
   expect round.replay(cuts)
-  expect_sentences_in_sight(open_match(typed, seed, cuts: cuts), round, "takes")
+  expect_sentences_in_sight(open_deal(typed, seed, play: "match", cuts: cuts), round, "takes")
 }
 
 const one_cut_notice = "Pink can win with one cut. Deal again, or try a more varied sign."
@@ -198,7 +198,7 @@ test "a deal that one cut wins says so until it's played, and again when it's re
 
 test "a rival who is Pink may win with one cut, and the person stays Blue for another try" {
   set_time_limit(2m)
-  tab = open_as_blue("Rest camp", 1, "clerk")
+  tab = open_deal("Rest camp", 1, rival: "clerk", side: "blue")
   expect notices(tab)
     == ["The night clerk can win with one cut. Deal again, or try a more varied sign."]
   for button in ["Replay this deal", "Deal again"] {
@@ -221,7 +221,7 @@ test "the notice is about the deal, and not just the sign" {
 
 test "a drawn deal advises dealing again in game 1, and gives no advice in game 2" {
   set_time_limit(2m)
-  tab = open_match("MOTEL ".repeat(15).trim(), 1)
+  tab = open_deal("MOTEL ".repeat(15).trim(), 1, play: "match")
   expect notices(tab) == [draw_notice]
   cut_in_turn(tab, List.filled_by(14, at => at + 1))
   tab.click("Next game")
@@ -281,7 +281,7 @@ test "on any screen, Deal again covers nothing, and its coming and going moves n
 
 test "the longest news of a game's start has room beside Deal again" {
   set_time_limit(2m)
-  tab = open_as_blue("Motel ".repeat(15), 1, "clerk")
+  tab = open_deal("Motel ".repeat(15), 1, rival: "clerk", side: "blue")
   tab.resize(993, 700)
   expect news(tab) == "The night clerk is counting routes… {draw_notice}"
   expect not tab.bounding_box(css(".news")).overlaps(tab.bounding_box(css(".redeal")))
@@ -291,7 +291,7 @@ test "the longest news of a game's start has room beside Deal again" {
   expect thrown(tab).size == 2 and tab.bounding_boxes(css(tappable)) == at_rest
 
   // This notice has the rival's name in it too.
-  other = open_as_blue("Rest camp", 1, "clerk")
+  other = open_deal("Rest camp", 1, rival: "clerk", side: "blue")
   other.resize(993, 700)
   expect not other.bounding_box(css(".news")).overlaps(other.bounding_box(css(".redeal")))
   expect other.bounding_box(css(".tip")).y == tab.bounding_box(css(".tip")).y

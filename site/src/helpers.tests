@@ -16,26 +16,35 @@ pub fn open_page(address: Str = "/") -> BrowserTab {
   tab
 }
 
+// Opens the link to a game or a match. This doesn't use the page's own code for links, since a
+// mistake there would then be in the tests too.
+pub fn open_deal(
+  typed: Str,
+  seed: Int,
+  rival: Str = "friend",
+  play: Str? = none,
+  side: Str? = none,
+  deal2: Str? = none,
+  cuts: Str? = none,
+) -> BrowserTab {
+  var link: Href = "/?sign={typed}&deal={seed}&rival={rival}"
+  if play is some(length) { link = "{link}&play={length}" }
+  if side is some(color) { link = "{link}&side={color}" }
+  if deal2 is some(second) { link = "{link}&deal2={second}" }
+  if cuts is some(record) { link = "{link}&cuts={record}" }
+  open_page("{link}")
+}
+
 pub fn start_game(rival: Str = "friend", cuts: Str = "") -> BrowserTab {
   open_deal(test_sign, 1, rival: rival, cuts: cuts)
 }
 
-pub fn open_deal(typed: Str, seed: Int, rival: Str = "friend", cuts: Str = "") -> BrowserTab {
-  link: Href = "/?sign={typed}&deal={seed}&rival={rival}&cuts={cuts}"
-  open_page("{link}")
-}
+// It's Blue's turn, and the sign's first S is on circuit 16.
+pub fn starlite_game() -> BrowserTab { open_deal(samples.signs[0], 7, cuts: "5") }
 
-pub fn open_as_blue(typed: Str, seed: Int, rival: Str, cuts: Str = "") -> BrowserTab {
-  link: Href = "/?sign={typed}&deal={seed}&rival={rival}&side=blue&cuts={cuts}"
-  open_page("{link}")
+pub fn starlite_match(cuts: Str, rival: Str = "friend", deal2: Str? = none) -> BrowserTab {
+  open_deal(samples.signs[0], 7, rival: rival, play: "match", deal2: deal2, cuts: cuts)
 }
-
-pub fn open_match(typed: Str, seed: Int, rival: Str = "friend", cuts: Str = "") -> BrowserTab {
-  link: Href = "/?sign={typed}&deal={seed}&rival={rival}&play=match&cuts={cuts}"
-  open_page("{link}")
-}
-
-pub fn starlite_match(cuts: Str) -> BrowserTab { open_match(samples.signs[0], 7, cuts: cuts) }
 
 // The cuts of a whole Starlite match.
 pub const four_games = "6.11.15.16_4.6.10.16_2.3.13_2.8.13.16"
@@ -59,11 +68,9 @@ pub fn in_address(tab: BrowserTab, name: Str) -> Text {
 pub fn open_shared_link(tab: BrowserTab) -> BrowserTab {
   tab.click("Share deal")
   link = tab.copied() else panic("nothing was copied")
+  expect link.starts_with("http")
   open_page("/?{link.cut('?').1 else ""}")
 }
-
-// It's Blue's turn, and the sign's first S is on circuit 16.
-pub fn starlite_game() -> BrowserTab { open_deal(samples.signs[0], 7, cuts: "5") }
 
 pub fn news(tab: BrowserTab) -> Text { tab.texts(css(".news"))[0] }
 

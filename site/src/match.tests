@@ -1,7 +1,7 @@
 import test_tabs { BrowserTab, css, wait }
 import ./helpers {
-  cut_in_turn, four_games, list_of, news, open_deal, open_match, open_page, open_shared_link, score,
-  starlite_match, thrown, word_rows,
+  cut_in_turn, four_games, list_of, news, open_deal, open_shared_link, score, starlite_match,
+  thrown, word_rows,
 }
 import ./rules/samples
 
@@ -29,7 +29,7 @@ test "game 1 ends with Next game alone, and in game 2 the players have changed s
 
 test "the electrician opens games 2 and 3, and waits for the person in games 1 and 4" {
   set_time_limit(2m)
-  tab = open_match(samples.signs[0], 7, rival: "electrician")
+  tab = starlite_match("", rival: "electrician")
   for at, opening in ["", "16", "13", ""] {
     if at > 0 { tab.click("Next game") }
     wait(5s)
@@ -47,7 +47,7 @@ test "the electrician opens games 2 and 3, and waits for the person in games 1 a
 
 test "a poor deal has its notice at the start of both its games" {
   set_time_limit(2m)
-  tab = open_match("Rest camp", 1)
+  tab = open_deal("Rest camp", 1, play: "match")
   for at, pink in ["Player 1", "Player 2", "Player 2", "Player 1"] {
     if at > 0 { tab.click("Next game") }
     advice = if at is 0 | 2 { " Deal again, or try a more varied sign." } else { "" }
@@ -71,14 +71,9 @@ test "an edited link is cut short, and can't choose a side in a match" {
   expect list_of(tab, "pink").starts_with("You ")
 }
 
-fn with_second_deal(second: Str, cuts: Str) -> BrowserTab {
-  link: Href = "/?sign={samples.signs[0]}&deal=7&rival=friend&play=match&deal2={second}&cuts={cuts}"
-  open_page("{link}")
-}
-
 test "a link can name the second deal, which is kept from the match's start" {
   set_time_limit(2m)
-  tab = with_second_deal("40", "6.11.15.16_4.6.10.16")
+  tab = starlite_match("6.11.15.16_4.6.10.16", deal2: "40")
   expect list_of(tab, "pink") == "Player 2 TELL LOVE SHOW MALT RAVE"
   tab.click("Next game")
   expect word_rows(tab) == word_rows(open_deal(samples.signs[0], 40))
@@ -87,15 +82,16 @@ test "a link can name the second deal, which is kept from the match's start" {
 
 test "a link whose second deal is its first, or isn't a number, has the next one" {
   set_time_limit(2m)
-  tab = with_second_deal(each("7", "x"), "6.11.15.16_4.6.10.16_")
+  tab = starlite_match("6.11.15.16_4.6.10.16_", deal2: each("7", "x"))
   expect list_of(tab, "pink") == "Player 2 SOOT POLAR DOLL POET SOAK"
   expect tab.address().ends_with("&deal=7&rival=friend&play=match&cuts=6.11.15.16_4.6.10.16_")
 }
 
 test "a match can't begin on the last deal number, since it needs the next" {
   set_time_limit(2m)
-  expect open_match("Rest camp", Int.max_value() - 1, cuts: "1").is_visible("New sign")
-  tab = open_match("Rest camp", Int.max_value())
+  expect open_deal("Rest camp", Int.max_value() - 1, play: "match", cuts: "1")
+    .is_visible("New sign")
+  tab = open_deal("Rest camp", Int.max_value(), play: "match")
   expect tab.value("Your sign") == "Rest camp" and tab.is_checked("A match")
 }
 
@@ -171,7 +167,7 @@ test "a row opens a single game with its missed chance, and nothing done there c
 
 test "a row's game keeps its deal and the person's side, and New sign starts from those" {
   set_time_limit(2m)
-  tab = open_match(samples.signs[0], 7, rival: "clerk", cuts: four_games)
+  tab = starlite_match(four_games, rival: "clerk")
   expect rows(tab)[1] == "Game 2 | Night clerk | The night clerk wins. | 1: TELL"
   tab.click("Game 3")
   expect tab.address().ends_with("&deal=8&rival=clerk&side=blue&cuts=2.3.13")
@@ -181,7 +177,7 @@ test "a row's game keeps its deal and the person's side, and New sign starts fro
 
 test "New match keeps the sign and the opponent, and draws a new deal" {
   set_time_limit(2m)
-  tab = open_match(samples.signs[0], 7, rival: "manager", cuts: four_games)
+  tab = starlite_match(four_games, rival: "manager")
   sign = copy tab.address().cut('&').0
   tab.click("New match")
   expect tab.address().starts_with("{sign}&deal=") and not tab.address().contains("&deal=7&")
@@ -190,7 +186,7 @@ test "New match keeps the sign and the opponent, and draws a new deal" {
 
 test "the scorecard fits any screen, with its decision in sight, and all of a row opens it" {
   set_time_limit(2m)
-  tab = open_match(samples.signs[0], 7, rival: "electrician", cuts: four_games)
+  tab = starlite_match(four_games, rival: "electrician")
   for width in [320, 360, 1000, 1280] {
     tab.resize(width, 640)
     expect not ["html", ".scorecard", ".games"].any(part => tab.overflows_horizontally(css(part)))

@@ -1,7 +1,7 @@
 import test_tabs { BrowserTab, css, wait }
 import ./helpers {
-  color_of, middle_of, news, open_as_blue, open_page, spoken_letters, starlite_game, start_game,
-  stems, tap_letter, tap_number, test_sign, thrown, word_rows,
+  color_of, middle_of, news, open_deal, spoken_letters, starlite_game, start_game, stems,
+  tap_letter, tap_number, test_sign, thrown, word_rows,
 }
 import ./rules/rival { Rival }
 import ./rules/round { Round }
@@ -260,7 +260,7 @@ test "Undo goes back to the player's own turn, even while the rival is aiming" {
 
 test "against a person who is Blue, the rival opens, and Undo leaves that cut" {
   set_time_limit(2m)
-  tab = open_as_blue(samples.signs[0], 7, "electrician")
+  tab = open_deal(samples.signs[0], 7, rival: "electrician", side: "blue")
   for _ in 0..2 { tap_letter(tab, 1, typed: samples.signs[0]) }
   expect thrown(tab).is_empty() and tab.is_disabled("Circuit 2")
   wait(10s)
@@ -289,8 +289,7 @@ test "a gauge shows the share of a word's routes that's left" {
 
 test "a long forecast isn't cut off on a small phone" {
   set_time_limit(2m)
-  link: Href = "/?sign={"Motel ".repeat(15)}&deal=1&rival=friend"
-  tab = open_page("{link}")
+  tab = open_deal("Motel ".repeat(15), 1)
   tab.resize(320, 640)
   tab.tap("Circuit 8")
   expect tab.has_text(css(".word-list"), "→") and not tab.overflows_horizontally(css(".word-list"))
@@ -307,8 +306,7 @@ const demanding_signs: List<Text> = [
 // A breaker that moved as it was pointed at would give the click to its neighbor.
 test "on any screen, every figure and letter fits its place, and pointing moves no breaker" {
   set_time_limit(4m)
-  link: Href = "/?sign={demanding_signs[each(0..demanding_signs.size)]}&deal=1&rival=friend"
-  tab = open_page("{link}")
+  tab = open_deal(demanding_signs[each(0..demanding_signs.size)], 1)
   for width in [320, 360, 412, 1000, 1280] {
     tab.hover(css("h1"))
     tab.resize(width, 1000)

@@ -1,8 +1,8 @@
 // Deal again, at a game's start.
 import test_tabs { BrowserTab, css, role, wait }
 import ./helpers {
-  cut_in_turn, in_address, list_of, news, open_as_blue, open_deal, open_match, open_shared_link,
-  score, spoken_letters, starlite_match, thrown, word_rows,
+  cut_in_turn, in_address, list_of, news, open_deal, open_shared_link, score, spoken_letters,
+  starlite_match, thrown, word_rows,
 }
 import ./rules/round { Round }
 import ./rules/samples
@@ -50,7 +50,7 @@ test "a person's cut takes the offer away, and Undo brings it back" {
 
 test "a rival's opening cut leaves the offer, and goes with its deal" {
   set_time_limit(2m)
-  tab = open_as_blue(starlite, 7, "electrician")
+  tab = open_deal(starlite, 7, rival: "electrician", side: "blue")
   expect offers(tab) == 1
   wait(3s)
   expect thrown(tab) == ["16"] and offers(tab) == 1
@@ -63,7 +63,7 @@ test "a rival's opening cut leaves the offer, and goes with its deal" {
 
 test "a rival who was aiming at the old deal makes one cut, which is its own for the new one" {
   set_time_limit(2m)
-  tab = open_as_blue(starlite, 7, "electrician")
+  tab = open_deal(starlite, 7, rival: "electrician", side: "blue")
   wait(1500ms)
   expect tab.texts(css(".breaker.aimed b")) == ["16"]
   tab.click("Deal again")
@@ -91,7 +91,7 @@ test "a sign with just ten words shares out the same ten" {
 
 test "a game that a rival's opening has ended has only its usual buttons, until it's replayed" {
   set_time_limit(2m)
-  tab = open_as_blue("Rest camp", 1, "clerk")
+  tab = open_deal("Rest camp", 1, rival: "clerk", side: "blue")
   wait(3s)
   expect news(tab).starts_with("The night clerk wins. The night clerk cut circuit 7,")
   expect offers(tab) == 1
@@ -115,7 +115,7 @@ test "dealing game 1 again leaves a match at its start, and its shared link has 
 test "games 2 and 4 aren't dealt again, since each player has had only one side of their deal" {
   set_time_limit(2m)
   (rival, cuts) = (each("friend", "clerk"), each("6.11.15.16_", "6.11.15.16_4.6.10.16_2.3.13_"))
-  tab = open_match(starlite, 7, rival: rival, cuts: cuts)
+  tab = starlite_match(cuts, rival: rival)
   expect tab.is_visible("Circuit 1") and thrown(tab).is_empty() and offers(tab) == 0
 }
 
@@ -153,7 +153,7 @@ test "dealing game 3 again keeps the score, and its deal lasts through game 4 to
 test "a rival opens game 3's new deal, whether it was aiming at the old one or had cut it" {
   set_time_limit(2m)
   earlier = "6.11.15.16_4.6.10.16_"
-  tab = open_match(starlite, 7, rival: "electrician", cuts: earlier)
+  tab = starlite_match(earlier, rival: "electrician")
   wait(each(1500ms, 3s))
   expect tab.texts(css(".breaker:is(.aimed, .cut) b")) == ["13"]
   tab.click("Deal again")
@@ -175,10 +175,10 @@ test "in any game, a poor deal's notice has advice just when Deal again is there
   rival = each("friend", "clerk")
   for typed in [Text("Rest camp"), "Motel ".repeat(15)] {
     expect_advice_fits(open_deal(typed, 1, rival: rival))
-    expect_advice_fits(open_as_blue(typed, 1, rival))
+    expect_advice_fits(open_deal(typed, 1, rival: rival, side: "blue"))
   }
 
   for cuts in ["", "7_", "7_7_", "7_7_3_"] {
-    expect_advice_fits(open_match("Rest camp", 1, rival: rival, cuts: cuts))
+    expect_advice_fits(open_deal("Rest camp", 1, rival: rival, play: "match", cuts: cuts))
   }
 }
