@@ -1,8 +1,8 @@
 import random
 import test_tabs { BoundingBox, BrowserTab, css, wait }
 import ./helpers {
-  cut_in_turn, in_address, is_in_sight, news, open_deal, score, starlite_game, starlite_match,
-  start_game, tap_letter, test_sign, thrown, word_rows,
+  cut_in_turn, is_in_sight, news, number_in_address, open_deal, pixels_per_unit, score,
+  starlite_game, starlite_match, start_game, tap_letter, test_sign, thrown, word_rows,
 }
 import ./rules/commentary
 import ./rules/dealer
@@ -26,7 +26,7 @@ fn cuts_ending_in(outcome: Outcome) -> List<Text> {
 
 // Reads the upright of the N, on the small sign between the poles.
 fn says_no_vacancy(tab: BrowserTab) -> Bool {
-  scale = tab.bounding_box(css("#sign")).width / 900.0
+  scale = pixels_per_unit(tab)
   tab.color_at(css("#sign"), 310.0 * scale, 640.0 * scale).r > 200
 }
 
@@ -308,7 +308,7 @@ test "on a small phone, a forecast stays in sight, and a tap before Deal again d
   tab.tap("Deal again")
   expect not tab.has_text(css(".tip"), "Tap it again to cut.")
   tap_letter(tab, 0, typed: samples.signs[0])
-  seed = in_address(tab, "deal").to_int() else panic("no deal")
+  seed = number_in_address(tab, "deal")
   round = Round(Sign.read(samples.signs[0]), seed, none)
   forecast = commentary.forecast(round, round.game.deal.sockets[0].circuit)
   expect seed != 7 and tab.texts(css(".tip")) == ["{forecast} Tap it again to cut."]

@@ -65,6 +65,10 @@ pub fn in_address(tab: BrowserTab, name: Str) -> Text {
   web.query_pairs(tab.address()).first_where(pair => pair.0 == name)?.1 else ""
 }
 
+pub fn number_in_address(tab: BrowserTab, name: Str) -> Int {
+  in_address(tab, name).to_int() else panic("the address has no such number")
+}
+
 pub fn open_shared_link(tab: BrowserTab) -> BrowserTab {
   tab.click("Share deal")
   link = tab.copied() else panic("nothing was copied")
@@ -99,9 +103,26 @@ pub fn middle_of(tab: BrowserTab, letter: Int, typed: Str = test_sign) -> Point 
   on_canvas(tab, lay_out(Sign.read(typed)).letters[letter].frame.center())
 }
 
-fn on_canvas(tab: BrowserTab, point: Point) -> Point {
-  scale = tab.bounding_box(css("#sign")).width / picture_width
+pub fn pixels_per_unit(tab: BrowserTab) -> F64 {
+  tab.bounding_box(css("#sign")).width / picture_width
+}
+
+// Where a point of the picture is, in pixels from the canvas's corner.
+pub fn on_canvas(tab: BrowserTab, point: Point) -> Point {
+  scale = pixels_per_unit(tab)
   Point { x: point.x * scale, y: point.y * scale }
+}
+
+pub fn point_at_canvas(tab: BrowserTab, point: Point) {
+  tab.point_at(css("#sign"), point.x, point.y)
+}
+
+pub fn click_canvas(tab: BrowserTab, point: Point) { click_at(tab, css("#sign"), point) }
+
+pub fn click_at(tab: BrowserTab, target: Str, point: Point) {
+  tab.point_at(target, point.x, point.y)
+  tab.pointer_down()
+  tab.pointer_up()
 }
 
 // A step scrolls its target into view, which a finger wouldn't, so the target is the whole page.

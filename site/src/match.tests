@@ -1,8 +1,9 @@
 import test_tabs { BrowserTab, css, wait }
 import ./helpers {
-  cut_in_turn, four_games, list_of, news, open_deal, open_shared_link, score, starlite_match,
-  thrown, word_rows,
+  click_at, cut_in_turn, four_games, list_of, news, open_deal, open_shared_link, score,
+  starlite_match, thrown, word_rows,
 }
+import ./picture/layout { Point }
 import ./rules/samples
 
 with test_tabs
@@ -194,8 +195,6 @@ test "the scorecard fits any screen, with its decision in sight, and all of a ro
     expect box.y + box.height <= 640.0
   }
 
-  tab.point_at(css("tbody tr:nth-child(2)"), 400.0, 10.0)
-  tab.pointer_down()
-  tab.pointer_up()
+  click_at(tab, css("tbody tr:nth-child(2)"), Point { x: 400.0, y: 10.0 })
   expect tab.address().ends_with("&side=blue&cuts=4.6.10.16")
 }

@@ -1,7 +1,7 @@
 import test_tabs { BrowserTab, css, wait }
 import ./helpers {
-  color_of, middle_of, news, open_deal, spoken_letters, starlite_game, start_game, stems,
-  tap_letter, tap_number, test_sign, thrown, word_rows,
+  click_canvas, color_of, middle_of, news, open_deal, point_at_canvas, spoken_letters,
+  starlite_game, start_game, stems, tap_letter, tap_number, test_sign, thrown, word_rows,
 }
 import ./rules/rival { Rival }
 import ./rules/round { Round }
@@ -78,11 +78,9 @@ test "a breaker lists the letters that it darkens" {
 test "a click on a letter cuts its circuit, and the canvas darkens just those letters" {
   set_time_limit(2m)
   tab = start_game()
-  middle = middle_of(tab, 2)
-  tab.point_at(css("#sign"), middle.x, middle.y)
+  point_at_canvas(tab, middle_of(tab, 2))
   expect color_of(tab, 2).b > 245
-  tab.pointer_down()
-  tab.pointer_up()
+  click_canvas(tab, middle_of(tab, 2))
   left = spoken_letters(tab)
   expect left[2] == '_' and thrown(tab).size == 1
   for at in stems() { expect (color_of(tab, at).r > 200) == (left[at] != '_') }
@@ -188,10 +186,7 @@ test "the rival shows its choice and then cuts it, and its turn can't be taken f
   tab.click("Circuit 1")
   expect news(tab).starts_with("The manager is counting routes… You cut circuit 1")
   expect tab.is_disabled("Circuit 2")
-  middle = middle_of(tab, spoken_letters(tab).find('T') else panic("every T is dark"))
-  tab.point_at(css("#sign"), middle.x, middle.y)
-  tab.pointer_down()
-  tab.pointer_up()
+  click_canvas(tab, middle_of(tab, spoken_letters(tab).find('T') else panic("every T is dark")))
   wait(1500ms)
   expect thrown(tab) == ["1"]
   chosen = tab.texts(css(".breaker.aimed b"))[0]

@@ -1,8 +1,8 @@
 // Deal again, at a game's start.
 import test_tabs { BrowserTab, css, role, wait }
 import ./helpers {
-  cut_in_turn, in_address, list_of, news, open_deal, open_shared_link, score, spoken_letters,
-  starlite_match, thrown, word_rows,
+  cut_in_turn, in_address, list_of, news, number_in_address, open_deal, open_shared_link, score,
+  spoken_letters, starlite_match, thrown, word_rows,
 }
 import ./rules/round { Round }
 import ./rules/samples
@@ -13,10 +13,6 @@ with test_tabs
 const starlite = samples.signs[0]
 
 fn offers(tab: BrowserTab) -> Int { tab.count(role(:button, "Deal again")) }
-
-fn number_in_address(tab: BrowserTab, name: Str) -> Int {
-  in_address(tab, name).to_int() else panic("the address has no such number")
-}
 
 test "Deal again gives a fresh deal on the same sign, in one step that outlasts a reload" {
   set_time_limit(2m)

@@ -1,6 +1,9 @@
 import test_tabs { BrowserTab, css, wait }
-import ./helpers { middle_of, open_deal, spoken_letters, start_game, thrown }
-import ./picture/layout { Frame, Point, lay_out, picture_width }
+import ./helpers {
+  click_canvas, middle_of, on_canvas, open_deal, pixels_per_unit, point_at_canvas, spoken_letters,
+  start_game, thrown,
+}
+import ./picture/layout { Frame, lay_out }
 import ./rules/dealer
 import ./rules/sign { Sign }
 
@@ -9,9 +12,7 @@ with test_tabs
 // Cuts the circuit of the sign's first T, and says how much light is then drawn over that letter.
 fn flash_from_cut(tab: BrowserTab) -> Int {
   middle = middle_of(tab, 2)
-  tab.point_at(css("#sign"), middle.x, middle.y)
-  tab.pointer_down()
-  tab.pointer_up()
+  click_canvas(tab, middle)
   tab.color_at(css("#effects"), middle.x, middle.y).a
 }
 
@@ -39,13 +40,6 @@ const awkward_signs: List<Text> = [
   "Inn\nPool\nSpa\nBar\nFilling station with little tiki grill",
 ]
 
-fn pixels_per_unit(tab: BrowserTab) -> F64 { tab.bounding_box(css("#sign")).width / picture_width }
-
-fn point_at(tab: BrowserTab, point: Point) {
-  scale = pixels_per_unit(tab)
-  tab.point_at(css("#sign"), point.x * scale, point.y * scale)
-}
-
 // A number's shape depends on the device's font, but the width of its ink gives away its digits.
 fn digits_painted(tab: BrowserTab, tag: Frame) -> Int {
   scale = pixels_per_unit(tab)
@@ -71,7 +65,7 @@ test "every letter has its circuit's number under it, and pointing at either pic
     == sockets.map(socket => "{socket.circuit}".size)
   for at, place in places {
     for frame in [place.frame, place.tag_frame()] {
-      point_at(tab, frame.center())
+      point_at_canvas(tab, on_canvas(tab, frame.center()))
       expect tab.texts(css(".breaker.aimed b")) == ["{sockets[at].circuit}"]
     }
   }
@@ -88,9 +82,7 @@ test "on a phone, a click on a number cuts that circuit, and one on an ornament 
   last = layout.letters.size - 1
   for frame in layout.ornaments.map(place => place.frame) + [layout.letters[last].tag_frame()] {
     expect thrown(tab).is_empty()
-    point_at(tab, frame.center())
-    tab.pointer_down()
-    tab.pointer_up()
+    click_canvas(tab, on_canvas(tab, frame.center()))
     wait(1s)
   }
 

@@ -1,6 +1,7 @@
 import test_tabs { BrowserTab, css, wait }
 import ./helpers {
-  color_of, middle_of, spoken_letters, start_game, stems, tap_letter, test_sign, thrown,
+  color_of, middle_of, point_at_canvas, spoken_letters, start_game, stems, tap_letter, test_sign,
+  thrown,
 }
 import ./rules/round { Round }
 import ./rules/routes { count_carried }
@@ -91,11 +92,10 @@ type Pick = tap | click | enter
 
 // On the test deal, the sign's first T is on circuit 11.
 fn look_at_circuit(tab: BrowserTab, look: Look) {
-  middle = middle_of(tab, 2)
   match look {
     :tap_on_letter => tap_letter(tab, 2)
     :tap_on_breaker => tab.tap("Circuit 11")
-    :mouse_on_letter => tab.point_at(css("#sign"), middle.x, middle.y)
+    :mouse_on_letter => point_at_canvas(tab, middle_of(tab, 2))
     :mouse_on_breaker => tab.hover("Circuit 11")
     :focus_on_breaker => tab.press_in("Circuit 10", "tab")
   }
