@@ -5,7 +5,7 @@ import ./helpers {
   word_rows,
 }
 import ./rules/round { Round }
-import ./rules/samples
+import ./rules/samples { starlite }
 
 with test_tabs
 
@@ -32,7 +32,7 @@ test "a shared link opens the same deal from its start" {
 
 test "a person who is Blue stays so after a reload, and in a shared link" {
   set_time_limit(2m)
-  tab = open_deal(samples.signs[0], 7, rival: "electrician", side: "blue", cuts: "16")
+  tab = open_deal(starlite, 7, rival: "electrician", side: "blue", cuts: "16")
   tab.reload()
   expect news(tab).starts_with("Your turn. The electrician cut circuit 16,")
   other = open_shared_link(tab)
@@ -99,7 +99,7 @@ test "cuts and Undo add no steps, and Back works after a reload" {
 
 test "a rival waits while its game is left, and makes one cut on the return" {
   set_time_limit(2m)
-  tab = open_deal(samples.signs[0], 7, rival: "manager")
+  tab = open_deal(starlite, 7, rival: "manager")
   tab.click("Circuit 5")
   wait(500ms)
   tab.click("New sign")

@@ -24,7 +24,7 @@ pub live edition = @wording.edition
 
 pub var terms = usual_terms
 
-pub live is_untouched = @typed == samples.signs[0] and @terms == usual_terms
+pub live is_untouched = @typed == samples.starlite and @terms == usual_terms
 
 pub live verdict = judge(@typed)
 
@@ -74,7 +74,7 @@ pub fn restore(text: Str, terms: Terms) {
   @terms = terms
 }
 
-pub fn start_over() { restore(samples.signs[0], usual_terms) }
+pub fn start_over() { restore(samples.starlite, usual_terms) }
 
 pub fn choose_terms(terms: Terms) { @terms = terms }
 

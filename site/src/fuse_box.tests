@@ -8,7 +8,7 @@ import ./rules/commentary
 import ./rules/dealer
 import ./rules/game { Game, Outcome }
 import ./rules/round { Round }
-import ./rules/samples
+import ./rules/samples { starlite }
 import ./rules/sign { Sign }
 
 with test_tabs
@@ -70,12 +70,12 @@ test "on a phone, a tapped letter's forecast is in sight with the sign and the w
   tab = starlite_game()
   tab.resize(width, height)
   sign = tab.bounding_box(css("#sign"))
-  tap_letter(tab, 0, typed: samples.signs[0])
+  tap_letter(tab, 0, typed: starlite)
   expect tab.texts(css(".tip")) == [
     "Circuit 16 costs Pink 50 routes (putting out SHOW), and Blue 39 routes (putting out SALON and NINE). Tap it again to cut.",
   ]
   expect is_in_sight(tab, "#sign, .word, .tip", height) and tab.bounding_box(css("#sign")) == sign
-  tap_letter(tab, 0, typed: samples.signs[0])
+  tap_letter(tab, 0, typed: starlite)
   expect thrown(tab) == ["5", "16"]
 }
 
@@ -84,7 +84,7 @@ test "on a small phone, a match has its score in sight too, and its sign is no s
   (single, tab) = (starlite_game(), starlite_match("6.11.15.16_"))
   single.resize(360, 640)
   tab.resize(360, 640)
-  tap_letter(tab, 0, typed: samples.signs[0])
+  tap_letter(tab, 0, typed: starlite)
   expect score(tab) == "Game 2 of 4, Player 1: 1 win, Player 2: 0 wins"
   expect tab.has_text(css(".tip"), "routes from Player 2 (putting out SHOW), and")
   expect is_in_sight(tab, ".scoreboard, h1, .toolbar, #sign, .word, .news", 640)
@@ -262,7 +262,7 @@ test "on a small phone, the notice is in sight, and its going moves nothing" {
 
 test "on any screen, Deal again covers nothing, and its coming and going moves nothing" {
   set_time_limit(2m)
-  tab = open_deal(samples.signs[0], 7)
+  tab = open_deal(starlite, 7)
   for (width, height) in [(320, 568), (360, 640), (740, 360), (992, 700), (993, 500), (1280, 720)] {
     tab.resize(width, height)
 
@@ -299,17 +299,17 @@ test "the longest news of a game's start has room beside Deal again" {
 
 test "on a small phone, a forecast stays in sight, and a tap before Deal again doesn't count after" {
   set_time_limit(2m)
-  tab = open_deal(samples.signs[0], 7)
+  tab = open_deal(starlite, 7)
   tab.resize(360, 640)
   at_rest = tab.bounding_boxes(css(tappable))
-  tap_letter(tab, 0, typed: samples.signs[0])
+  tap_letter(tab, 0, typed: starlite)
   expect is_in_sight(tab, "#sign, .word", 640)
   expect_sentence(tab, "Circuit 16 costs", at_rest, 640)
   tab.tap("Deal again")
   expect not tab.has_text(css(".tip"), "Tap it again to cut.")
-  tap_letter(tab, 0, typed: samples.signs[0])
+  tap_letter(tab, 0, typed: starlite)
   seed = number_in_address(tab, "deal")
-  round = Round(Sign.read(samples.signs[0]), seed, none)
+  round = Round(Sign.read(starlite), seed, none)
   forecast = commentary.forecast(round, round.game.deal.sockets[0].circuit)
   expect seed != 7 and tab.texts(css(".tip")) == ["{forecast} Tap it again to cut."]
   expect thrown(tab).is_empty()

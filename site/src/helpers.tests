@@ -3,7 +3,7 @@
 import test_tabs { BrowserTab, TestColor, css, open_blank_tab, wait }
 import web
 import ./picture/layout { Point, lay_out, picture_width }
-import ./rules/samples
+import ./rules/samples { starlite }
 import ./rules/sign { Sign }
 
 // The middle of a T or an I is on its tube, so this sign has many places where a color can be read.
@@ -40,14 +40,11 @@ pub fn start_game(rival: Str = "friend", cuts: Str = "") -> BrowserTab {
 }
 
 // It's Blue's turn, and the sign's first S is on circuit 16.
-pub fn starlite_game() -> BrowserTab { open_deal(samples.signs[0], 7, cuts: "5") }
+pub fn starlite_game() -> BrowserTab { open_deal(starlite, 7, cuts: "5") }
 
 pub fn starlite_match(cuts: Str, rival: Str = "friend", deal2: Str? = none) -> BrowserTab {
-  open_deal(samples.signs[0], 7, rival: rival, play: "match", deal2: deal2, cuts: cuts)
+  open_deal(starlite, 7, rival: rival, play: "match", deal2: deal2, cuts: cuts)
 }
-
-// The cuts of a whole Starlite match.
-pub const four_games = "6.11.15.16_4.6.10.16_2.3.13_2.8.13.16"
 
 // The pauses keep a button and the breaker that takes its place from counting as a double press.
 pub fn cut_in_turn(tab: BrowserTab, circuits: [Int]) {

@@ -1,10 +1,11 @@
 import test_tabs { BrowserTab, css, wait }
 import ./helpers {
-  click_at, cut_in_turn, four_games, list_of, news, open_deal, open_shared_link, score,
-  starlite_match, thrown, word_rows,
+  click_at, cut_in_turn, list_of, news, open_deal, open_shared_link, score, starlite_match, thrown,
+  word_rows,
 }
 import ./picture/layout { Point }
-import ./rules/samples
+import ./rules/samples { starlite }
+import ./rules/series { four_games }
 
 with test_tabs
 
@@ -77,7 +78,7 @@ test "a link can name the second deal, which is kept from the match's start" {
   tab = starlite_match("6.11.15.16_4.6.10.16", deal2: "40")
   expect list_of(tab, "pink") == "Player 2 TELL LOVE SHOW MALT RAVE"
   tab.click("Next game")
-  expect word_rows(tab) == word_rows(open_deal(samples.signs[0], 40))
+  expect word_rows(tab) == word_rows(open_deal(starlite, 40))
   expect open_shared_link(tab).address().ends_with("&deal=7&rival=friend&play=match&deal2=40&cuts=")
 }
 

@@ -5,15 +5,15 @@ import ./helpers {
 }
 import ./rules/rival { Rival }
 import ./rules/round { Round }
-import ./rules/samples
+import ./rules/samples { starlite }
 import ./rules/sign { Sign }
-import ./rules/spelling { count_slowly, tubes_of }
+import ./rules/spelling { count_slowly, tubes_from_text }
 
 with test_tabs
 
 // Counts a list's routes by brute force, in the letters that the page says are lit.
 fn expected_routes(tab: BrowserTab, list: Str) -> List<Int> {
-  tubes = tubes_of(spoken_letters(tab))
+  tubes = tubes_from_text(spoken_letters(tab))
   tab.texts(css("{list} strong")).map(word => count_slowly(tubes, word))
 }
 
@@ -108,7 +108,7 @@ test "a tap on a breaker and then on one of its letters cuts it" {
   set_time_limit(2m)
   tab = starlite_game()
   tab.tap("Circuit 16")
-  tap_letter(tab, 0, typed: samples.signs[0])
+  tap_letter(tab, 0, typed: starlite)
   expect thrown(tab) == ["5", "16"]
 }
 
@@ -116,7 +116,7 @@ test "a tap on a breaker and then on another circuit's letter only looks" {
   set_time_limit(2m)
   tab = starlite_game()
   tab.tap("Circuit 15")
-  tap_letter(tab, 0, typed: samples.signs[0])
+  tap_letter(tab, 0, typed: starlite)
   expect thrown(tab) == ["5"] and tab.has_text(css(".tip"), "Circuit 16 costs")
 }
 
@@ -126,8 +126,8 @@ type Spot = letter | number | breaker
 fn tap_circuit(tab: BrowserTab, circuit: Int, spot: Spot) {
   letter = if circuit == 16 { 0 } else { 1 }
   match spot {
-    :letter => tap_letter(tab, letter, typed: samples.signs[0])
-    :number => tap_number(tab, letter, typed: samples.signs[0])
+    :letter => tap_letter(tab, letter, typed: starlite)
+    :number => tap_number(tab, letter, typed: starlite)
     :breaker => tab.tap("Circuit {circuit}")
   }
 }
@@ -255,8 +255,8 @@ test "Undo goes back to the player's own turn, even while the rival is aiming" {
 
 test "against a person who is Blue, the rival opens, and Undo leaves that cut" {
   set_time_limit(2m)
-  tab = open_deal(samples.signs[0], 7, rival: "electrician", side: "blue")
-  for _ in 0..2 { tap_letter(tab, 1, typed: samples.signs[0]) }
+  tab = open_deal(starlite, 7, rival: "electrician", side: "blue")
+  for _ in 0..2 { tap_letter(tab, 1, typed: starlite) }
   expect thrown(tab).is_empty() and tab.is_disabled("Circuit 2")
   wait(10s)
   expect thrown(tab) == ["16"] and tab.is_disabled("Undo")

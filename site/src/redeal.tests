@@ -5,12 +5,10 @@ import ./helpers {
   spoken_letters, starlite_match, thrown, word_rows,
 }
 import ./rules/round { Round }
-import ./rules/samples
+import ./rules/samples { starlite }
 import ./rules/sign { Sign }
 
 with test_tabs
-
-const starlite = samples.signs[0]
 
 fn offers(tab: BrowserTab) -> Int { tab.count(role(:button, "Deal again")) }
 

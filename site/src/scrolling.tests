@@ -1,10 +1,11 @@
 // Where a phone's page is scrolled to when a game opens, and while it's played.
 import test_tabs { BrowserTab, css, wait }
 import ./helpers {
-  four_games, in_address, is_in_sight, open_deal, open_page, score, starlite_game, starlite_match,
-  tap_letter, thrown,
+  in_address, is_in_sight, open_deal, open_page, score, starlite_game, starlite_match, tap_letter,
+  thrown,
 }
-import ./rules/samples
+import ./rules/samples { starlite }
+import ./rules/series { four_games }
 
 with test_tabs
 
@@ -72,8 +73,8 @@ type Screen = front_desk | start | ending | match_start | interval | scorecard
 fn open_screen(screen: Screen) -> BrowserTab {
   match screen {
     :front_desk => open_page()
-    :start => open_deal(samples.signs[0], 7)
-    :ending => open_deal(samples.signs[0], 7, cuts: "6.11.15.16")
+    :start => open_deal(starlite, 7)
+    :ending => open_deal(starlite, 7, cuts: "6.11.15.16")
     :match_start => starlite_match("6.11.15.16_4.6.10.16_")
     :interval => starlite_match("6.11.15.16")
     :scorecard => starlite_match(four_games)
@@ -123,7 +124,7 @@ test "forecasts, cuts and Undo leave the page where it is" {
   // Undo is still in reach from here.
   tab.scroll_by(css("main"), 0.0, 10.0)
   for _ in 0..2 {
-    tap_letter(tab, 0, typed: samples.signs[0])
+    tap_letter(tab, 0, typed: starlite)
     expect scrolled(tab) == 10.0
   }
 

@@ -2,12 +2,11 @@
 import random
 import test_tabs { BrowserTab, wait }
 import ./helpers { open_page }
-import ./rules/samples
+import ./rules/samples { starlite }
 
 with test_tabs
 
 const mabel = "Aunt Mabel Roadside Cabins"
-const starlite = samples.signs[0]
 
 test "a sign that was set aside is still offered after Back and New sign" {
   set_time_limit(2m)

@@ -6,7 +6,7 @@ import ./helpers {
 import ./rules/round { Round }
 import ./rules/routes { count_carried }
 import ./rules/sign { Sign }
-import ./rules/spelling { count_slowly, tubes_of }
+import ./rules/spelling { count_slowly, tubes_from_text }
 
 with test_tabs
 
@@ -14,7 +14,7 @@ test "pointing at a word goes through its routes" {
   set_time_limit(2m)
   tab = start_game()
   word = tab.texts(css(".blue .word strong"))[0]
-  total = count_slowly(tubes_of(spoken_letters(tab)), word)
+  total = count_slowly(tubes_from_text(spoken_letters(tab)), word)
   tab.hover(css(".blue .word", showing: word))
   expect tab.has_text(css(".tip"), "{word}, route 1 of {total}. Its weak spot is circuit")
   wait(1200ms)
@@ -29,7 +29,7 @@ test "the weak spot that's shown is the circuit that most of the word's routes u
   var round = Round(Sign.read(test_sign), 1, none), words_checked = 0
   expect round.replay("4")
   for word in round.game.deal.pink_words + round.game.deal.blue_words {
-    total = count_slowly(tubes_of(spoken_letters(tab)), word)
+    total = count_slowly(tubes_from_text(spoken_letters(tab)), word)
     if total < 2 { continue }
     carried = count_carried(round.game, word)
     most = carried.max() else 0
@@ -47,7 +47,7 @@ test "the weak spot that's shown is the circuit that most of the word's routes u
 test "the sign shows just the letters that a word can use in its side's color" {
   set_time_limit(2m)
   tab = start_game()
-  tubes = tubes_of(spoken_letters(tab))
+  tubes = tubes_from_text(spoken_letters(tab))
   var blue_letters = 0
   for word in tab.texts(css(".blue .word strong")) {
     tab.hover(css(".blue .word", showing: word))

@@ -1,8 +1,12 @@
 // Signs for anyone who'd rather not write their own.
 import ./sign { Sign }
 
+// The front desk opens with this one.
+pub const starlite =
+  "Starlite Motel\nHeated pool * Color TV\nAir conditioned rooms\nTruckers welcome"
+
 pub const signs: List<Text> = [
-  "Starlite Motel\nHeated pool * Color TV\nAir conditioned rooms\nTruckers welcome",
+  starlite,
   "Desert Rose Inn\nClean sheets, cold beer\nElvis almost slept here",
   "The Last Resort\nMotor lodge & diner\nHot pie all night\nNo questions asked",
   "Lonesome Pines\nCabins * Bait * Steaks\nPlease do not feed\nthe night manager",

@@ -1,6 +1,6 @@
 import ./rival { Rival }
 import ./routes { list_routes }
-import ./series { FirstSeed, random_match, starlite }
+import ./series { FirstSeed, four_games, random_match, starlite_series }
 
 // Player 1's wins and words, and then Player 2's.
 fn figures(series: Series) -> List<Int> {
@@ -8,19 +8,19 @@ fn figures(series: Series) -> List<Int> {
 }
 
 test "level wins are decided by the words left lit, and level words make a draw" {
-  decided = starlite("6.11.15.16_4.6.10.16_2.3.13_2.8.13.16")
+  decided = starlite_series(four_games)
   expect figures(decided) == [2, 6, 2, 4] and decide(decided) == :on_words(:one)
-  level = starlite("6.11.15.16_4.6.10.16_2.3.13_1.2.3.13")
+  level = starlite_series("6.11.15.16_4.6.10.16_2.3.13_1.2.3.13")
   expect figures(level) == [2, 4, 2, 4] and decide(level) == :drawn
 }
 
 test "more wins beat more words, and a drawn game counts for neither" {
-  series = starlite("6.10.15.16_4.6.10.16_1.2.3.5.13_5.8.10.16.11")
+  series = starlite_series("6.10.15.16_4.6.10.16_1.2.3.5.13_5.8.10.16.11")
   expect figures(series) == [1, 3, 2, 2] and decide(series) == :on_wins(:two)
 }
 
 fn announced(record: Str, rival: Rival?) -> Text {
-  series = starlite(record, rival: rival)
+  series = starlite_series(record, rival: rival)
   decision = decide(series) else panic("the match isn't over")
   "{decision.headline(series)} {decision.reason(series)}"
 }
@@ -28,8 +28,7 @@ fn announced(record: Str, rival: Rival?) -> Text {
 test "the decision names its winner, and gives the winner's figure first" {
   on_wins = "6.10.15.16_4.6.10.16_1.2.3.5.13_5.8.10.16.11"
   expect announced(on_wins, :clerk) == "The night clerk takes the match by 2 wins to 1."
-  expect announced("6.11.15.16_4.6.10.16_2.3.13_2.8.13.16", :manager)
-    == "You take the match by 6 words to 4, after 2 wins each."
+  expect announced(four_games, :manager) == "You take the match by 6 words to 4, after 2 wins each."
   expect announced("4.6.10.16_6.11.15.16_2.8.13.16_2.3.13", none)
     == "Player 2 takes the match by 6 words to 4, after 2 wins each."
 }

@@ -1,14 +1,17 @@
 import random
-import ./samples
+import ./samples { starlite }
 
-pub fn starlite(record: Str, rival: Rival? = none) -> Series {
-  var series = Series(Sign.read(samples.signs[0]), 7, rival)
+// The cuts of a whole match on Starlite's deal 7.
+pub const four_games = "6.11.15.16_4.6.10.16_2.3.13_2.8.13.16"
+
+pub fn starlite_series(record: Str, rival: Rival? = none) -> Series {
+  var series = Series(Sign.read(starlite), 7, rival)
   series.replay(record)
   series
 }
 
 test "the players change sides on one deal, and change back on the next" {
-  series = starlite("6.11.15.16_4.6.10.16_2.3.13_2.8.13.16")
+  series = starlite_series(four_games)
   (first, second) = ("TELL LOVE SHOW MALT RAVE", "SOOT POLAR DOLL POET SOAK")
   expect series.is_over() and series.rounds.map(round => round.seed) == [7, 7, 8, 8]
   expect series.rounds.map(round => "{round.name(:pink)}: {round.game.deal.pink_words.join(" ")}")
@@ -16,21 +19,20 @@ test "the players change sides on one deal, and change back on the next" {
 }
 
 test "a record stops at the first refused cut, an unfinished game or the fourth game's end" {
-  whole = "6.11.15.16_4.6.10.16_2.3.13_2.8.13.16"
-  for record in ["", "6.11", "6.11.15.16", "6.11.15.16_", "6.11.15.16_4", whole] {
-    expect starlite(record).record() == record
+  for record in ["", "6.11", "6.11.15.16", "6.11.15.16_", "6.11.15.16_4", four_games] {
+    expect starlite_series(record).record() == record
   }
 
-  expect starlite("_4").record() == "" and starlite("6.11_4.6").record() == "6.11"
-  expect starlite("6.6.11.15.16_4").record() == "6"
-  expect starlite("6.11.15.16.3_4").record() == "6.11.15.16"
-  expect starlite("6.11.15.16_4.x.6").record() == "6.11.15.16_4"
-  expect starlite("6.11.15.16__2").record() == "6.11.15.16_"
-  expect starlite("{whole}_1").record() == whole
+  expect starlite_series("_4").record() == "" and starlite_series("6.11_4.6").record() == "6.11"
+  expect starlite_series("6.6.11.15.16_4").record() == "6"
+  expect starlite_series("6.11.15.16.3_4").record() == "6.11.15.16"
+  expect starlite_series("6.11.15.16_4.x.6").record() == "6.11.15.16_4"
+  expect starlite_series("6.11.15.16__2").record() == "6.11.15.16_"
+  expect starlite_series("{four_games}_1").record() == four_games
 }
 
 test "undo takes back a game's end, but never reaches an earlier game" {
-  var ended = starlite("6.11.15.16"), begun = starlite("6.11.15.16_")
+  var ended = starlite_series("6.11.15.16"), begun = starlite_series("6.11.15.16_")
   ended.undo()
   begun.undo()
   expect ended.record() == "6.11.15" and begun.record() == "6.11.15.16_"
@@ -38,13 +40,13 @@ test "undo takes back a game's end, but never reaches an earlier game" {
 
 test "only games 1 and 3 can be dealt again, and only at their start" {
   (first, second) = ("6.11.15.16", "6.11.15.16_4.6.10.16")
-  expect starlite("").can_redeal() and starlite("{second}_").can_redeal()
+  expect starlite_series("").can_redeal() and starlite_series("{second}_").can_redeal()
   for record in ["6", first, "{first}_", second, "{second}_2", "{second}_2.3.13_"] {
-    expect not starlite(record).can_redeal()
+    expect not starlite_series(record).can_redeal()
   }
 
-  expect starlite("{second}_2", rival: :clerk).can_redeal()
-  expect not starlite("{second}_2.3", rival: :clerk).can_redeal()
+  expect starlite_series("{second}_2", rival: :clerk).can_redeal()
+  expect not starlite_series("{second}_2.3", rival: :clerk).can_redeal()
 }
 
 test "dealing game 1 again gives the match that the new number starts" {
@@ -54,7 +56,7 @@ test "dealing game 1 again gives the match that the new number starts" {
 }
 
 test "dealing game 3 again keeps the games before it, and game 4 has the new deal too" {
-  var series = starlite("6.11.15.16_4.6.10.16_2", rival: :clerk)
+  var series = starlite_series("6.11.15.16_4.6.10.16_2", rival: :clerk)
   series.redeal(40)
   expect series.record() == "6.11.15.16_4.6.10.16_"
   for circuit in 1..=16 { _ = series.cut(circuit) }

@@ -1,33 +1,33 @@
 // A capital is lit, and a small letter is dark.
-pub fn tubes_of(letters: Str) -> List<Tube> {
+pub fn tubes_from_text(letters: Str) -> List<Tube> {
   letters.bytes.map(letter => {
     if letter is 'a'..='z' { Tube { letter: letter - 32, is_lit: false } } else { Tube { letter } }
   })
 }
 
 test "a word is read in order, and may skip letters" {
-  expect count_spellings(tubes_of("NOVACANCY"), "NAY") == 2
-  expect count_spellings(tubes_of("NOVACANCY"), "VAN") == 2
-  expect count_spellings(tubes_of("NOVACANCY"), "NAVY") == 0
+  expect count_spellings(tubes_from_text("NOVACANCY"), "NAY") == 2
+  expect count_spellings(tubes_from_text("NOVACANCY"), "VAN") == 2
+  expect count_spellings(tubes_from_text("NOVACANCY"), "NAVY") == 0
 }
 
 test "a repeated letter is a spare route" {
-  expect is_readable(tubes_of("NOVaCANCY"), "VAN")
-  expect is_readable(tubes_of("NOVACaNCY"), "VAN")
-  expect not is_readable(tubes_of("NOVaCaNCY"), "VAN")
+  expect is_readable(tubes_from_text("NOVaCANCY"), "VAN")
+  expect is_readable(tubes_from_text("NOVACaNCY"), "VAN")
+  expect not is_readable(tubes_from_text("NOVaCaNCY"), "VAN")
 }
 
 test "a lit letter in the wrong place is no help" {
-  expect not is_readable(tubes_of("NOVACAnCY"), "VAN")
+  expect not is_readable(tubes_from_text("NOVACAnCY"), "VAN")
 }
 
 test "a double letter takes two tubes" {
-  expect count_spellings(tubes_of("POoL"), "POOL") == 0
-  expect count_spellings(tubes_of("POOOL"), "POOL") == 3
+  expect count_spellings(tubes_from_text("POoL"), "POOL") == 0
+  expect count_spellings(tubes_from_text("POOOL"), "POOL") == 3
 }
 
 test "the count is exact when there are millions of routes" {
-  expect count_spellings(tubes_of("A".repeat(90)), "AAAAA") == 43_949_268
+  expect count_spellings(tubes_from_text("A".repeat(90)), "AAAAA") == 43_949_268
 }
 
 // Tries each tube as the first letter, and so visits every spelling.
@@ -51,10 +51,10 @@ test "the count agrees with trying every choice" (sign: [(Letter, Bool); 16], wo
 }
 
 test "the spellings can be gone through in order" {
-  tubes = tubes_of("TOTOtOT")
+  tubes = tubes_from_text("TOTOtOT")
   expect List.filled_by(6, index => nth_spelling(tubes, "TOT", index))
     == [[0, 1, 2], [0, 1, 6], [0, 3, 6], [0, 5, 6], [2, 3, 6], [2, 5, 6]]
-  expect places_in_use(tubes_of("NAVAcANCY"), "VAN") == [2, 3, 5, 6]
+  expect places_in_use(tubes_from_text("NAVAcANCY"), "VAN") == [2, 3, 5, 6]
 }
 
 test "each index gives another true spelling" (sign: [(Letter, Bool); 20], word: [Letter; 3]) {

@@ -6,7 +6,7 @@ pub type Wording { pub readonly text: Text, pub readonly edition: Int = 0, set_a
   // A sample is never called a person's own sign.
   claim if @set_aside is some(own) { not is_sample(own) }
 
-pub fn Wording.new() -> Wording { Wording { text: samples.signs[0] } }
+pub fn Wording.new() -> Wording { Wording { text: samples.starlite } }
 
 pub fn Wording.retype(edit self, text: Str) {
   claim @text == text and @set_aside is none
