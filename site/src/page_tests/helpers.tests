@@ -2,9 +2,9 @@
 // runs first waits for it to start, so each of them sets a longer time limit.
 import test_tabs { BrowserTab, TestColor, css, open_blank_tab, wait }
 import web
-import ./picture/layout { Point, lay_out, picture_width }
-import ./rules/samples { starlite }
-import ./rules/sign { Sign }
+import ../picture/layout { Point, lay_out, picture_width }
+import ../rules/samples { starlite }
+import ../rules/sign { Sign }
 
 // The middle of a T or an I is on its tube, so this sign has many places where a color can be read.
 pub const test_sign = "Little Tahiti Inn\nTwin suites, tiki torches"

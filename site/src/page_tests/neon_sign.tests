@@ -1,11 +1,12 @@
+// What the sign's canvases show, and which circuit each place on them picks.
 import test_tabs { BrowserTab, css, wait }
+import ../picture/layout { Frame, lay_out }
+import ../rules/dealer
+import ../rules/sign { Sign }
 import ./helpers {
   click_canvas, middle_of, on_canvas, open_deal, pixels_per_unit, point_at_canvas, spoken_letters,
   start_game, thrown,
 }
-import ./picture/layout { Frame, lay_out }
-import ./rules/dealer
-import ./rules/sign { Sign }
 
 with test_tabs
 

@@ -1,3 +1,4 @@
+// The Sound button. No test listens to the sound itself.
 import test_tabs
 import ./helpers { start_game, thrown }
 

@@ -1,15 +1,15 @@
 import random
 import test_tabs { BoundingBox, BrowserTab, css, wait }
+import ../rules/commentary
+import ../rules/dealer
+import ../rules/game { Game, Outcome }
+import ../rules/round { Round }
+import ../rules/samples { starlite }
+import ../rules/sign { Sign }
 import ./helpers {
   cut_in_turn, is_in_sight, news, number_in_address, open_deal, pixels_per_unit, score,
   starlite_game, starlite_match, start_game, tap_letter, test_sign, thrown, word_rows,
 }
-import ./rules/commentary
-import ./rules/dealer
-import ./rules/game { Game, Outcome }
-import ./rules/round { Round }
-import ./rules/samples { starlite }
-import ./rules/sign { Sign }
 
 with test_tabs
 

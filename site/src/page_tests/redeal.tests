@@ -1,12 +1,12 @@
 // Deal again, at a game's start.
 import test_tabs { BrowserTab, css, role, wait }
+import ../rules/round { Round }
+import ../rules/samples { starlite }
+import ../rules/sign { Sign }
 import ./helpers {
   cut_in_turn, in_address, list_of, news, number_in_address, open_deal, open_shared_link, score,
   spoken_letters, starlite_match, thrown, word_rows,
 }
-import ./rules/round { Round }
-import ./rules/samples { starlite }
-import ./rules/sign { Sign }
 
 with test_tabs
 

@@ -1,11 +1,11 @@
 import test_tabs { BrowserTab, css, wait }
+import ../picture/layout { Point }
+import ../rules/samples { starlite }
+import ../rules/series { four_games }
 import ./helpers {
   click_at, cut_in_turn, list_of, news, open_deal, open_shared_link, score, starlite_match, thrown,
   word_rows,
 }
-import ./picture/layout { Point }
-import ./rules/samples { starlite }
-import ./rules/series { four_games }
 
 with test_tabs
 

@@ -1,11 +1,13 @@
 import random { Rng }
 import test_tabs { BrowserTab, css, role, wait }
+import ../rules/rival { Rival }
+import ../rules/round { Round }
+import ../rules/samples { starlite }
+import ../rules/sign { Sign }
 import ./helpers {
   in_address, news, open_deal, open_page, open_shared_link, starlite_game, start_game, thrown,
   word_rows,
 }
-import ./rules/round { Round }
-import ./rules/samples { starlite }
 
 with test_tabs
 

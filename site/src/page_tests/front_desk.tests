@@ -1,3 +1,4 @@
+// Writing or borrowing a sign, and choosing the terms of play.
 import test_tabs { BrowserTab, css, wait }
 import ./helpers { color_of, open_page, stems, test_sign }
 

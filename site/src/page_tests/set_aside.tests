@@ -1,8 +1,8 @@
 // A person's own sign, while a borrowed one is in its place.
 import random
 import test_tabs { BrowserTab, wait }
+import ../rules/samples { starlite }
 import ./helpers { open_page }
-import ./rules/samples { starlite }
 
 with test_tabs
 

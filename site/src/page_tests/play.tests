@@ -1,13 +1,13 @@
 import test_tabs { BrowserTab, css, wait }
+import ../rules/rival { Rival }
+import ../rules/round { Round }
+import ../rules/samples { starlite }
+import ../rules/sign { Sign }
+import ../rules/spelling { count_slowly, tubes_from_text }
 import ./helpers {
   click_canvas, color_of, middle_of, news, open_deal, point_at_canvas, spoken_letters,
   starlite_game, start_game, stems, tap_letter, tap_number, test_sign, thrown, word_rows,
 }
-import ./rules/rival { Rival }
-import ./rules/round { Round }
-import ./rules/samples { starlite }
-import ./rules/sign { Sign }
-import ./rules/spelling { count_slowly, tubes_from_text }
 
 with test_tabs
 

@@ -1,12 +1,13 @@
+// A word's routes and its weak spot, while it's pointed at or kept on show.
 import test_tabs { BrowserTab, css, wait }
+import ../rules/round { Round }
+import ../rules/routes { count_carried }
+import ../rules/sign { Sign }
+import ../rules/spelling { count_slowly, tubes_from_text }
 import ./helpers {
   color_of, middle_of, point_at_canvas, spoken_letters, start_game, stems, tap_letter, test_sign,
   thrown,
 }
-import ./rules/round { Round }
-import ./rules/routes { count_carried }
-import ./rules/sign { Sign }
-import ./rules/spelling { count_slowly, tubes_from_text }
 
 with test_tabs
 

@@ -1,11 +1,11 @@
 // Where a phone's page is scrolled to when a game opens, and while it's played.
 import test_tabs { BrowserTab, css, wait }
+import ../rules/samples { starlite }
+import ../rules/series { four_games }
 import ./helpers {
   in_address, is_in_sight, open_deal, open_page, score, starlite_game, starlite_match, tap_letter,
   thrown,
 }
-import ./rules/samples { starlite }
-import ./rules/series { four_games }
 
 with test_tabs
 
