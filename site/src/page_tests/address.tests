@@ -273,22 +273,6 @@ test "after Back, New sign starts from that game's sign and opponent" {
   expect tab.value("Your sign") == "STAR MOTEL" and tab.is_checked("Manager")
 }
 
-test "a sign that was set aside isn't offered in place of another that Back has brought up" {
-  set_time_limit(2m)
-  tab = open_page("/?sign=Star+motel")
-  tab.click("Deal the words")
-  tab.click("New sign")
-  tab.type("Your sign", "Rest camp")
-  tab.click("Borrow a sign")
-  tab.back()
-  tab.back()
-  expect tab.value("Your sign") == "Star motel" and not tab.is_visible("Bring it back")
-  tab.forward()
-  tab.forward()
-  tab.click("Bring it back")
-  expect tab.value("Your sign") == "Rest camp"
-}
-
 // Browsers limit how often an address may change, and each key changes it. This doesn't show what a
 // real Back does in the half second that the address takes to catch up.
 test "a burst of typing stays with its own step" {

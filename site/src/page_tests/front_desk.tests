@@ -1,5 +1,5 @@
 // Writing or borrowing a sign, and choosing the terms of play.
-import test_tabs { BrowserTab, css, wait }
+import test_tabs { css, wait }
 import ./helpers { color_of, open_page, stems, test_sign }
 
 with test_tabs
@@ -107,69 +107,4 @@ test "a sign that's being written outlasts a reload" {
   tab.type("Your sign", "Rosie's rest camp")
   tab.reload()
   expect tab.value("Your sign") == "Rosie's rest camp"
-}
-
-test "a sign that's being written can be had back after borrowing one" {
-  set_time_limit(2m)
-  tab = open_page()
-  tab.type("Your sign", "Rosie's rest camp")
-  tab.click("Borrow a sign")
-  expect tab.value("Your sign").starts_with("Starlite Motel")
-  tab.click("Bring it back")
-  expect tab.value("Your sign") == "Rosie's rest camp"
-}
-
-// Fit, poor, too long, untidy, and full of what an address has to escape.
-const drafts: List<Text> = [
-  "Rosie's rest camp",
-  "Inn",
-  "Starlite ".repeat(12),
-  "  two  spaces \n\n",
-  "B&B=50% +tax? #1 café ⭐ &deal=1",
-]
-
-type Detour = reload | borrow | borrow_and_play | borrow_and_go_back | read_rules
-
-fn take_detour(tab: BrowserTab, detour: Detour) {
-  match detour {
-    :reload => tab.reload()
-    :borrow => {
-      tab.click("Borrow a sign")
-      tab.click("Borrow a sign")
-      wait(20s)
-      tab.click("Bring it back")
-    }
-    :borrow_and_play => {
-      tab.click("Borrow a sign")
-      tab.click("Deal the words")
-      expect not tab.is_visible("Bring it back")
-      tab.click("New sign")
-      tab.click("Bring it back")
-    }
-    :borrow_and_go_back => {
-      tab.click("Borrow a sign")
-      tab.click("Deal the words")
-      tab.back()
-      tab.forward()
-      tab.back()
-      tab.click("Bring it back")
-    }
-    :read_rules => {
-      tab.click("Rules")
-      tab.click("Got it")
-    }
-  }
-}
-
-test "whatever has been typed and chosen is still there after any detour" {
-  set_time_limit(4m)
-  at = each(0..drafts.size)
-  opponent = ["Night clerk", "Manager", "Electrician", "A friend"][at % 4]
-  tab = open_page()
-  tab.type("Your sign", drafts[at])
-  tab.click(opponent)
-  for detour in Detour.all[..] + [Detour.reload] {
-    take_detour(tab, detour)
-    expect tab.value("Your sign") == drafts[at] and tab.is_checked(opponent)
-  }
 }

@@ -1,4 +1,4 @@
-// A person's own sign, while a borrowed one is in its place.
+// A person's own sign, while a borrowed one is in its place, and what Ctrl+Z then does.
 import random
 import test_tabs { BrowserTab, wait }
 import ../rules/samples { starlite }
@@ -7,6 +7,16 @@ import ./helpers { open_page }
 with test_tabs
 
 const mabel = "Aunt Mabel Roadside Cabins"
+
+test "a sign that's being written can be had back after borrowing one" {
+  set_time_limit(2m)
+  tab = open_page()
+  tab.type("Your sign", "Rosie's rest camp")
+  tab.click("Borrow a sign")
+  expect tab.value("Your sign").starts_with("Starlite Motel")
+  tab.click("Bring it back")
+  expect tab.value("Your sign") == "Rosie's rest camp"
+}
 
 test "a sign that was set aside is still offered after Back and New sign" {
   set_time_limit(2m)
@@ -37,12 +47,83 @@ test "an earlier game's sign doesn't take the place of one that was set aside" {
   expect tab.value("Your sign") == mabel
 }
 
+test "a sign that was set aside isn't offered in place of another that Back has brought up" {
+  set_time_limit(2m)
+  tab = open_page("/?sign=Star+motel")
+  tab.click("Deal the words")
+  tab.click("New sign")
+  tab.type("Your sign", "Rest camp")
+  tab.click("Borrow a sign")
+  tab.back()
+  tab.back()
+  expect tab.value("Your sign") == "Star motel" and not tab.is_visible("Bring it back")
+  tab.forward()
+  tab.forward()
+  tab.click("Bring it back")
+  expect tab.value("Your sign") == "Rest camp"
+}
+
 test "the sample that a link was played on isn't set aside as the person's own" {
   set_time_limit(2m)
   link: Href = "/?sign={samples.signs[1].upper_ascii()}&deal=7"
   tab = open_page("{link}")
   for button in ["New sign", "Borrow a sign"] { tab.click(button) }
   expect not tab.is_visible("Bring it back")
+}
+
+// Fit, poor, too long, untidy, and full of what an address has to escape.
+const drafts: List<Text> = [
+  "Rosie's rest camp",
+  "Inn",
+  "Starlite ".repeat(12),
+  "  two  spaces \n\n",
+  "B&B=50% +tax? #1 café ⭐ &deal=1",
+]
+
+type Detour = reload | borrow | borrow_and_play | borrow_and_go_back | read_rules
+
+fn take_detour(tab: BrowserTab, detour: Detour) {
+  match detour {
+    :reload => tab.reload()
+    :borrow => {
+      tab.click("Borrow a sign")
+      tab.click("Borrow a sign")
+      wait(20s)
+      tab.click("Bring it back")
+    }
+    :borrow_and_play => {
+      tab.click("Borrow a sign")
+      tab.click("Deal the words")
+      expect not tab.is_visible("Bring it back")
+      tab.click("New sign")
+      tab.click("Bring it back")
+    }
+    :borrow_and_go_back => {
+      tab.click("Borrow a sign")
+      tab.click("Deal the words")
+      tab.back()
+      tab.forward()
+      tab.back()
+      tab.click("Bring it back")
+    }
+    :read_rules => {
+      tab.click("Rules")
+      tab.click("Got it")
+    }
+  }
+}
+
+test "whatever has been typed and chosen is still there after any detour" {
+  set_time_limit(4m)
+  at = each(0..drafts.size)
+  opponent = ["Night clerk", "Manager", "Electrician", "A friend"][at % 4]
+  tab = open_page()
+  tab.type("Your sign", drafts[at])
+  tab.click(opponent)
+  for detour in Detour.all[..] + [Detour.reload] {
+    take_detour(tab, detour)
+    expect tab.value("Your sign") == drafts[at] and tab.is_checked(opponent)
+  }
 }
 
 fn shows_sample(tab: BrowserTab) -> Bool {
