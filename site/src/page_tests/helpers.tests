@@ -1,6 +1,6 @@
 // Steps and readings that the page tests share. The canvas sends them to Chromium, and whichever
 // runs first waits for it to start, so each of them sets a longer time limit.
-import test_tabs { BrowserTab, TestColor, css, open_blank_tab, wait }
+import test_tabs { BrowserTab, TestColor, css, open_blank_tab, role, wait }
 import web
 import ../picture/layout { Point, lay_out, picture_width }
 import ../rules/samples { starlite }
@@ -74,6 +74,14 @@ pub fn open_shared_link(tab: BrowserTab) -> BrowserTab {
 }
 
 pub fn news(tab: BrowserTab) -> Text { tab.texts(css(".news"))[0] }
+
+// A poor deal's notice, if one is showing.
+pub fn notices(tab: BrowserTab) -> List<Text> { tab.texts(css(".poor-deal")) }
+
+pub const one_cut_notice = "Pink can win with one cut. Deal again, or try a more varied sign."
+pub const draw_notice = "Perfect play ends in a draw. Deal again, or try a more varied sign."
+
+pub fn deal_again_buttons(tab: BrowserTab) -> Int { tab.count(role(:button, "Deal again")) }
 
 pub fn score(tab: BrowserTab) -> Text { tab.texts(css(".scoreboard li")).join(", ") }
 

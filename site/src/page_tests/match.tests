@@ -47,17 +47,6 @@ test "the electrician opens games 2 and 3, and waits for the person in games 1 a
   }
 }
 
-test "a poor deal has its notice at the start of both its games" {
-  set_time_limit(2m)
-  tab = open_deal("Rest camp", 1, play: "match")
-  for at, pink in ["Player 1", "Player 2", "Player 2", "Player 1"] {
-    if at > 0 { tab.click("Next game") }
-    advice = if at is 0 | 2 { " Deal again, or try a more varied sign." } else { "" }
-    expect tab.texts(css(".poor-deal")) == ["{pink} can win with one cut.{advice}"]
-    cut_in_turn(tab, [if at < 2 { 7 } else { 3 }])
-  }
-}
-
 test "a link that's shared from game 3 is to the match's start" {
   set_time_limit(2m)
   other = open_shared_link(starlite_match("6.11.15.16_4.6.10.16_2"))

@@ -1,16 +1,14 @@
 // Deal again, at a game's start.
-import test_tabs { BrowserTab, css, role, wait }
+import test_tabs { BrowserTab, css, wait }
 import ../rules/round { Round }
 import ../rules/samples { starlite }
 import ../rules/sign { Sign }
 import ./helpers {
-  cut_in_turn, in_address, list_of, news, number_in_address, open_deal, open_shared_link, score,
-  spoken_letters, starlite_match, thrown, word_rows,
+  cut_in_turn, deal_again_buttons, in_address, list_of, news, number_in_address, open_deal,
+  open_shared_link, score, spoken_letters, starlite_match, thrown, word_rows,
 }
 
 with test_tabs
-
-fn offers(tab: BrowserTab) -> Int { tab.count(role(:button, "Deal again")) }
 
 test "Deal again gives a fresh deal on the same sign, in one step that outlasts a reload" {
   set_time_limit(2m)
@@ -33,23 +31,23 @@ test "a person's cut takes the offer away, and Undo brings it back" {
   set_time_limit(2m)
   (rival, cuts_after_reply) = each(("friend", 1), ("manager", 2))
   tab = open_deal(starlite, 7, rival: rival)
-  expect offers(tab) == 1
+  expect deal_again_buttons(tab) == 1
   tab.click("Circuit 5")
-  expect offers(tab) == 0
+  expect deal_again_buttons(tab) == 0
   wait(3s)
-  expect thrown(tab).size == cuts_after_reply and offers(tab) == 0
+  expect thrown(tab).size == cuts_after_reply and deal_again_buttons(tab) == 0
   tab.click("Undo")
-  expect offers(tab) == 1
+  expect deal_again_buttons(tab) == 1
 }
 
 test "a rival's opening cut leaves the offer, and goes with its deal" {
   set_time_limit(2m)
   tab = open_deal(starlite, 7, rival: "electrician", side: "blue")
-  expect offers(tab) == 1
+  expect deal_again_buttons(tab) == 1
   wait(3s)
-  expect thrown(tab) == ["16"] and offers(tab) == 1
+  expect thrown(tab) == ["16"] and deal_again_buttons(tab) == 1
   cut_in_turn(tab, [5])
-  expect offers(tab) == 0
+  expect deal_again_buttons(tab) == 0
   tab.click("Undo")
   tab.click("Deal again")
   expect thrown(tab).is_empty() and not spoken_letters(tab).has('_')
@@ -88,10 +86,10 @@ test "a game that a rival's opening has ended has only its usual buttons, until 
   tab = open_deal("Rest camp", 1, rival: "clerk", side: "blue")
   wait(3s)
   expect news(tab).starts_with("The night clerk wins. The night clerk cut circuit 7,")
-  expect offers(tab) == 1
+  expect deal_again_buttons(tab) == 1
     and tab.texts(css(".choices button")) == ["Deal again", "Replay this deal"]
   tab.click("Replay this deal")
-  expect offers(tab) == 1 and tab.count(css(".choices")) == 0
+  expect deal_again_buttons(tab) == 1 and tab.count(css(".choices")) == 0
 }
 
 test "dealing game 1 again leaves a match at its start, and its shared link has the new lists" {
@@ -110,7 +108,7 @@ test "games 2 and 4 aren't dealt again, since each player has had only one side 
   set_time_limit(2m)
   (rival, cuts) = (each("friend", "clerk"), each("6.11.15.16_", "6.11.15.16_4.6.10.16_2.3.13_"))
   tab = starlite_match(cuts, rival: rival)
-  expect tab.is_visible("Circuit 1") and thrown(tab).is_empty() and offers(tab) == 0
+  expect tab.is_visible("Circuit 1") and thrown(tab).is_empty() and deal_again_buttons(tab) == 0
 }
 
 fn play_to_the_end(tab: BrowserTab) {
@@ -157,22 +155,4 @@ test "a rival opens game 3's new deal, whether it was aiming at the old one or h
   opening = round.rivals_cut() else panic("it isn't the rival's turn")
   expect opening != 13 and in_address(tab, "cuts") == "{earlier}{opening}"
   expect score(tab) == "Game 3 of 4, You: 1 win, Electrician: 1 win"
-}
-
-fn expect_advice_fits(tab: BrowserTab) {
-  (_, advice) = tab.texts(css(".poor-deal"))[0].cut('.')
-  expect advice == if offers(tab) == 1 { " Deal again, or try a more varied sign." } else { "" }
-}
-
-test "in any game, a poor deal's notice has advice just when Deal again is there to follow it" {
-  set_time_limit(4m)
-  rival = each("friend", "clerk")
-  for typed in [Text("Rest camp"), "Motel ".repeat(15)] {
-    expect_advice_fits(open_deal(typed, 1, rival: rival))
-    expect_advice_fits(open_deal(typed, 1, rival: rival, side: "blue"))
-  }
-
-  for cuts in ["", "7_", "7_7_", "7_7_3_"] {
-    expect_advice_fits(open_deal("Rest camp", 1, rival: rival, play: "match", cuts: cuts))
-  }
 }
