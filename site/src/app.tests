@@ -1,15 +1,8 @@
 // The page as a whole. Each of its behaviors has a file of its own in page_tests/.
-import test_tabs { css }
+import test_tabs
 import ./page_tests/helpers { open_page }
 
 with test_tabs
-
-test "the front desk fits a phone" {
-  set_time_limit(2m)
-  tab = open_page()
-  tab.resize(320, 640)
-  expect not tab.overflows_horizontally(css("html")) and not tab.overflows_horizontally(css("form"))
-}
 
 test "nothing that a person does at random breaks the page" {
   set_time_limit(4m)

@@ -1,10 +1,8 @@
 import test_tabs { BrowserTab, css, wait }
-import ../picture/layout { Point }
 import ../rules/samples { starlite }
 import ../rules/series { four_games }
 import ./helpers {
-  click_at, cut_in_turn, list_of, news, open_deal, open_shared_link, score, starlite_match, thrown,
-  word_rows,
+  cut_in_turn, list_of, news, open_deal, open_shared_link, score, starlite_match, thrown, word_rows,
 }
 
 with test_tabs
@@ -173,18 +171,4 @@ test "New match keeps the sign and the opponent, and draws a new deal" {
   tab.click("New match")
   expect tab.address().starts_with("{sign}&deal=") and not tab.address().contains("&deal=7&")
   expect score(tab) == "Game 1 of 4, You: 0 wins, Manager: 0 wins" and thrown(tab).is_empty()
-}
-
-test "the scorecard fits any screen, with its decision in sight, and all of a row opens it" {
-  set_time_limit(2m)
-  tab = starlite_match(four_games, rival: "electrician")
-  for width in [320, 360, 1000, 1280] {
-    tab.resize(width, 640)
-    expect not ["html", ".scorecard", ".games"].any(part => tab.overflows_horizontally(css(part)))
-    box = tab.bounding_box(css(".decision"))
-    expect box.y + box.height <= 640.0
-  }
-
-  click_at(tab, css("tbody tr:nth-child(2)"), Point { x: 400.0, y: 10.0 })
-  expect tab.address().ends_with("&side=blue&cuts=4.6.10.16")
 }

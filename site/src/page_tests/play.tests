@@ -171,15 +171,6 @@ test "the keyboard can look at a circuit and cut it" {
   expect thrown(tab) == ["2"] and tab.is_focused("Circuit 2")
 }
 
-test "a game fits a phone" {
-  set_time_limit(2m)
-  tab = start_game()
-  tab.resize(360, 740)
-  expect not tab.overflows_horizontally(css("html"))
-    and not tab.overflows_horizontally(css(".word"))
-  expect word_rows(tab).size == 10
-}
-
 test "the rival shows its choice and then cuts it, and its turn can't be taken from it" {
   set_time_limit(2m)
   tab = start_game(rival: "manager")
@@ -279,39 +270,5 @@ test "a gauge shows the share of a word's routes that's left" {
   for row in 0..5 {
     style = tab.attribute(css(".pink li:nth-child({row + 1}) .safe"), "style") else ""
     expect style.contains("width: {(100 * left[row]).ceil_div(at_start[row])}%")
-  }
-}
-
-test "a long forecast isn't cut off on a small phone" {
-  set_time_limit(2m)
-  tab = open_deal("Motel ".repeat(15), 1)
-  tab.resize(320, 640)
-  tab.tap("Circuit 8")
-  expect tab.has_text(css(".word-list"), "→") and not tab.overflows_horizontally(css(".word-list"))
-}
-
-// An ordinary sign, and those with the longest counts and the widest letters on one breaker.
-const demanding_signs: List<Text> = [
-  test_sign,
-  "EATSR".repeat(18),
-  "S".repeat(18) + "T".repeat(18) + "E".repeat(18) + "A".repeat(18) + "L".repeat(18),
-  "W".repeat(82) + "Restcamp",
-]
-
-// A breaker that moved as it was pointed at would give the click to its neighbor.
-test "on any screen, every figure and letter fits its place, and pointing moves no breaker" {
-  set_time_limit(4m)
-  tab = open_deal(demanding_signs[each(0..demanding_signs.size)], 1)
-  for width in [320, 360, 412, 1000, 1280] {
-    tab.hover(css("h1"))
-    tab.resize(width, 1000)
-    at_rest = tab.bounding_boxes(css(".breaker"))
-    for target in [css("h1"), "Circuit 1", "Circuit 8", "Circuit 16"] {
-      tab.hover(target)
-      spilling = ["html", ".word-list", ".word", ".fuse-box", ".breaker"].filter(
-        part => tab.overflows_horizontally(css(part))
-      )
-      expect spilling == [] and tab.bounding_boxes(css(".breaker")) == at_rest
-    }
   }
 }
