@@ -1,3 +1,4 @@
+// How a single game's end is shown, with its missed chance, and the ways on from there.
 import random
 import test_tabs { BrowserTab, css, wait }
 import ../rules/dealer
