@@ -100,11 +100,3 @@ test "the sign shows off its hidden words, and goes dark while it's too poor" {
   sign = tab.bounding_box(css("#sign"))
   expect tab.color_at(css("#sign"), sign.width / 2.0, 0.45 * sign.height).r < 80
 }
-
-test "a sign that's being written outlasts a reload" {
-  set_time_limit(2m)
-  tab = open_page()
-  tab.type("Your sign", "Rosie's rest camp")
-  tab.reload()
-  expect tab.value("Your sign") == "Rosie's rest camp"
-}

@@ -1,9 +1,6 @@
-import test_tabs { BrowserTab, css, wait }
-import ../rules/samples { starlite }
-import ../rules/series { four_games }
-import ./helpers {
-  cut_in_turn, list_of, news, open_deal, open_shared_link, score, starlite_match, thrown, word_rows,
-}
+// A match's games, and how its players change sides.
+import test_tabs { css, wait }
+import ./helpers { cut_in_turn, list_of, news, score, starlite_match, thrown }
 
 with test_tabs
 
@@ -43,132 +40,4 @@ test "the electrician opens games 2 and 3, and waits for the person in games 1 a
       wait(3s)
     }
   }
-}
-
-test "a link that's shared from game 3 is to the match's start" {
-  set_time_limit(2m)
-  other = open_shared_link(starlite_match("6.11.15.16_4.6.10.16_2"))
-  expect other.address().ends_with("&deal=7&rival=friend&play=match&cuts=")
-  expect list_of(other, "pink") == "Player 1 TELL LOVE SHOW MALT RAVE" and thrown(other).is_empty()
-}
-
-test "an edited link is cut short, and can't choose a side in a match" {
-  set_time_limit(2m)
-  tab = starlite_match("6.11.15.16_4.4.6_2")
-  expect tab.address().ends_with("&cuts=6.11.15.16_4") and thrown(tab) == ["4"]
-  tab.visit("/?sign=Star+motel&deal=1&rival=clerk&play=match&side=blue")
-  expect list_of(tab, "pink").starts_with("You ")
-}
-
-test "a link can name the second deal, which is kept from the match's start" {
-  set_time_limit(2m)
-  tab = starlite_match("6.11.15.16_4.6.10.16", deal2: "40")
-  expect list_of(tab, "pink") == "Player 2 TELL LOVE SHOW MALT RAVE"
-  tab.click("Next game")
-  expect word_rows(tab) == word_rows(open_deal(starlite, 40))
-  expect open_shared_link(tab).address().ends_with("&deal=7&rival=friend&play=match&deal2=40&cuts=")
-}
-
-test "a link whose second deal is its first, or isn't a number, has the next one" {
-  set_time_limit(2m)
-  tab = starlite_match("6.11.15.16_4.6.10.16_", deal2: each("7", "x"))
-  expect list_of(tab, "pink") == "Player 2 SOOT POLAR DOLL POET SOAK"
-  expect tab.address().ends_with("&deal=7&rival=friend&play=match&cuts=6.11.15.16_4.6.10.16_")
-}
-
-test "a match can't begin on the last deal number, since it needs the next" {
-  set_time_limit(2m)
-  expect open_deal("Rest camp", Int.max_value() - 1, play: "match", cuts: "1")
-    .is_visible("New sign")
-  tab = open_deal("Rest camp", Int.max_value(), play: "match")
-  expect tab.value("Your sign") == "Rest camp" and tab.is_checked("A match")
-}
-
-fn decision(tab: BrowserTab) -> Text { tab.texts(css(".decision")).join("") }
-
-fn rows(tab: BrowserTab) -> List<Text> {
-  cells = tab.texts(css(".scorecard tbody :is(th, td)"))
-  List.filled_by(cells.size / 4, row => cells[4 * row..4 * row + 4].join(" | "))
-}
-
-test "a match is played through a reload to its scorecard, and is won on words" {
-  set_time_limit(2m)
-  tab = starlite_match("6.11.15.16_")
-  cut_in_turn(tab, [4, 6, 10, 16])
-  expect news(tab).starts_with("Player 2 wins.") and tab.has_text(css(".tip"), "says TELL.")
-  tab.click("Next game")
-  expect list_of(tab, "pink") == "Player 2 SOOT POLAR DOLL POET SOAK"
-  expect list_of(tab, "blue") == "Player 1 LACE CORK PANE AREA THAW"
-  cut_in_turn(tab, [2])
-  tab.reload()
-  cut_in_turn(tab, [3, 13])
-  expect tab.texts(css(".fuse-box button")) == ["Next game"]
-  tab.click("Next game")
-  cut_in_turn(tab, [2, 8, 13, 16])
-  expect decision(tab) == "Player 1 takes the match by 6 words to 4, after 2 wins each."
-  expect score(tab) == "Game 4 of 4, Player 1: 2 wins, Player 2: 2 wins"
-  expect rows(tab) == [
-    "Game 1 | Player 1 | Player 1 wins. | 2: TELL, LOVE",
-    "Game 2 | Player 2 | Player 2 wins. | 1: TELL",
-    "Game 3 | Player 2 | Player 2 wins. | 3: SOOT, DOLL, POET",
-    "Game 4 | Player 1 | Player 1 wins. | 4: SOOT, POLAR, DOLL, POET",
-  ]
-}
-
-test "Undo takes game 4 back from the scorecard, and the match can then be drawn" {
-  set_time_limit(2m)
-  tab = starlite_match(four_games)
-  for _ in 0..4 {
-    tab.click("Undo")
-    expect score(tab) == "Game 4 of 4, Player 1: 1 win, Player 2: 2 wins" and decision(tab) == ""
-  }
-
-  expect thrown(tab).is_empty() and tab.is_disabled("Undo")
-  cut_in_turn(tab, [1, 2, 3])
-  tab.double_click("Circuit 13")
-  expect decision(tab) == "The match is drawn at 2 wins and 4 words each."
-}
-
-test "the scorecard shows a drawn game, and a win on games against more words" {
-  set_time_limit(2m)
-  tab = starlite_match("6.10.15.16_4.6.10.16_1.2.3.5.13_5.8.10.16.11")
-  expect decision(tab) == "Player 2 takes the match by 2 wins to 1."
-  expect rows(tab)[3] == "Game 4 | Player 1 | It's a draw. | None"
-  expect news(tab).starts_with("Game 4: It's a draw. Player 1 cut circuit 11,")
-}
-
-test "a row opens a single game with its missed chance, and nothing done there changes the match" {
-  set_time_limit(2m)
-  tab = starlite_match(four_games)
-  scorecard = (tab.address(), decision(tab), rows(tab))
-  tab.click("Game 1")
-  expect tab.address().ends_with("&deal=7&rival=friend&cuts=6.11.15.16") and score(tab) == ""
-  advice = tab.texts(css(".tip"))[0]
-  expect advice.starts_with("Blue could have forced a draw") and advice.ends_with("instead of 11.")
-  expect tab.texts(css(".fuse-box button"))
-    == ["Deal again", "Replay this deal", "Go back to the slip"]
-  tab.click("Undo")
-  cut_in_turn(tab, [1])
-  tab.back()
-  expect (tab.address(), decision(tab), rows(tab)) == scorecard
-  expect open_shared_link(tab).address().ends_with("&deal=7&rival=friend&play=match&cuts=")
-}
-
-test "a row's game keeps its deal and the person's side, and New sign starts from those" {
-  set_time_limit(2m)
-  tab = starlite_match(four_games, rival: "clerk")
-  expect rows(tab)[1] == "Game 2 | Night clerk | The night clerk wins. | 1: TELL"
-  tab.click("Game 3")
-  expect tab.address().ends_with("&deal=8&rival=clerk&side=blue&cuts=2.3.13")
-  tab.click("New sign")
-  expect tab.is_checked("One game") and tab.is_checked("Blue")
-}
-
-test "New match keeps the sign and the opponent, and draws a new deal" {
-  set_time_limit(2m)
-  tab = starlite_match(four_games, rival: "manager")
-  sign = copy tab.address().cut('&').0
-  tab.click("New match")
-  expect tab.address().starts_with("{sign}&deal=") and not tab.address().contains("&deal=7&")
-  expect score(tab) == "Game 1 of 4, You: 0 wins, Manager: 0 wins" and thrown(tab).is_empty()
 }

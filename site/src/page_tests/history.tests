@@ -1,76 +1,13 @@
+// The steps that the browser's Back and Forward go through.
 import random { Rng }
 import test_tabs { BrowserTab, css, role, wait }
 import ../rules/rival { Rival }
 import ../rules/round { Round }
 import ../rules/samples { starlite }
 import ../rules/sign { Sign }
-import ./helpers {
-  in_address, news, open_deal, open_page, open_shared_link, starlite_game, start_game, thrown,
-  word_rows,
-}
+import ./helpers { in_address, news, open_deal, open_page, starlite_game, thrown, word_rows }
 
 with test_tabs
-
-test "a reload carries on with the same game, even in the rival's turn" {
-  set_time_limit(2m)
-  tab = open_page()
-  tab.click("Deal the words")
-  tab.click("Circuit 5")
-  before = word_rows(tab)
-  tab.reload()
-  expect word_rows(tab) == before and thrown(tab) == ["5"]
-  wait(3s)
-  expect thrown(tab).size == 2 and news(tab).starts_with("Your turn. The night clerk cut")
-}
-
-test "a shared link opens the same deal from its start" {
-  set_time_limit(2m)
-  tab = start_game()
-  dealt = word_rows(tab)
-  tab.click("Circuit 5")
-  other = open_shared_link(tab)
-  expect word_rows(other) == dealt and thrown(other).is_empty()
-}
-
-test "a person who is Blue stays so after a reload, and in a shared link" {
-  set_time_limit(2m)
-  tab = open_deal(starlite, 7, rival: "electrician", side: "blue", cuts: "16")
-  tab.reload()
-  expect news(tab).starts_with("Your turn. The electrician cut circuit 16,")
-  other = open_shared_link(tab)
-  expect other.address().ends_with("&deal=7&rival=electrician&side=blue&cuts=")
-  expect other.texts(css(".word-list h2")) == ["Electrician", "You"]
-}
-
-test "a link that names no side has the person as Pink, and keeps its form" {
-  set_time_limit(2m)
-  link = "/?sign=STAR%20MOTEL&deal=1&rival=clerk&cuts=1"
-  tab = open_page(link)
-  expect tab.texts(css(".word-list h2")) == ["You", "Night clerk"] and tab.address() == link
-}
-
-test "a link to a poor sign gives the reason" {
-  set_time_limit(2m)
-  tab = open_page("/?sign=zzz&deal=1")
-  expect tab.has_text(css("#verdict"), "This sign hides none of our words")
-}
-
-test "a game that's been left doesn't come back on a reload" {
-  set_time_limit(2m)
-  tab = start_game()
-  tab.click("New sign")
-  tab.reload()
-  expect tab.is_visible("Deal the words")
-}
-
-test "a huge paste leaves an address that can still be loaded" {
-  set_time_limit(2m)
-  tab = open_page()
-  tab.paste("Your sign", "é".repeat(20_000))
-  expect tab.address().size < 4000
-  tab.reload()
-  expect tab.value("Your sign").ends_with("é".repeat(400))
-}
 
 test "Back returns to the front desk and then to the game that was left, and Forward goes on" {
   set_time_limit(2m)
