@@ -2,8 +2,8 @@
 import test_tabs { BrowserTab, css }
 import ../rules/samples { starlite }
 import ./helpers {
-  click_canvas, color_of, middle_of, news, point_at_canvas, spoken_letters, starlite_game,
-  start_game, stems, tap_letter, tap_number, thrown,
+  click_canvas, color_of, middle_of, news, open_deal, point_at_canvas, spoken_letters,
+  starlite_game, start_game, stems, tap_letter, tap_number, thrown,
 }
 
 with test_tabs
@@ -117,4 +117,14 @@ test "the keyboard can look at a circuit and cut it" {
   expect tab.has_text(css(".tip"), "Circuit 2 costs")
   tab.press("enter")
   expect thrown(tab) == ["2"] and tab.is_focused("Circuit 2")
+}
+
+test "Enter cuts the breaker that has the focus, even while the mouse shows another's forecast" {
+  set_time_limit(2m)
+  tab = open_deal(starlite, 7)
+  tab.press_in("Circuit 4", "tab")
+  tab.hover("Circuit 16")
+  expect tab.texts(css(".tip"))[0].starts_with("Circuit 16 costs")
+  tab.press("enter")
+  expect news(tab) == "Blue's turn. Pink cut circuit 5, which took 36 of SALON's 48 routes."
 }

@@ -26,6 +26,22 @@ test "a poor sign is told to be longer just when the board has room for another 
   }
 }
 
+test "a sign's length is counted without its spare spaces, and decides the advice" {
+  set_time_limit(2m)
+  poor = "This sign hides only 5 of our words (ANY, CAN, NAY, VAN, NOVA), and two lists need 10."
+  tab = open_page()
+  for (opening, sevens, refusal) in [
+    ("No vacancy", 75, "{poor} Try a longer sign, with more kinds of letters."),
+    ("No    vacancy", 75, "{poor} Try a longer sign, with more kinds of letters."),
+    ("No vacancy", 76, "{poor} Try a sign with more kinds of letters."),
+    ("No vacancy", 79, "{poor} Try a sign with more kinds of letters."),
+    ("No vacancy", 80, "That's 91 characters, and the board holds 90."),
+  ] {
+    tab.type("Your sign", "{opening} {"7".repeat(sevens)}")
+    expect tab.texts(css("#verdict")) == [refusal]
+  }
+}
+
 test "borrowing goes through the sample signs" {
   set_time_limit(2m)
   tab = open_page()
@@ -34,6 +50,20 @@ test "borrowing goes through the sample signs" {
   tab.type("Your sign", "")
   tab.click("Borrow a sign")
   expect tab.value("Your sign").starts_with("Starlite Motel")
+}
+
+test "borrowing every sample sets nothing aside, and comes round to the untouched page" {
+  set_time_limit(2m)
+  tab = open_page()
+  for opening in [
+    "Desert Rose Inn", "The Last Resort", "Lonesome Pines", "Saucer Landing", "Blue Heron Court",
+    "Starlite Motel",
+  ] {
+    tab.click("Borrow a sign")
+    expect tab.value("Your sign").starts_with(opening) and not tab.is_visible("Bring it back")
+  }
+
+  expect tab.address() == "/"
 }
 
 test "the game that's dealt has the sign and the opponent that were chosen" {

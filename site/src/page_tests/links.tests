@@ -68,6 +68,18 @@ test "a sign that's being written outlasts a reload" {
   expect tab.value("Your sign") == "Rosie's rest camp"
 }
 
+test "the address has the front desk's choices, even a side that isn't on offer" {
+  set_time_limit(2m)
+  tab = open_page()
+  tab.type("Your sign", "Rest camp")
+  for choice in ["Manager", "Blue", "A match"] { tab.click(choice) }
+  expect tab.address() == "/?sign=Rest%20camp&rival=manager&play=match&side=blue"
+  tab.reload()
+  tab.click("One game")
+  expect tab.is_checked("Blue")
+  expect tab.address() == "/?sign=Rest%20camp&rival=manager&play=game&side=blue"
+}
+
 test "a huge paste leaves an address that can still be loaded" {
   set_time_limit(2m)
   tab = open_page()
@@ -90,6 +102,17 @@ test "an edited link is cut short, and can't choose a side in a match" {
   expect tab.address().ends_with("&cuts=6.11.15.16_4") and thrown(tab) == ["4"]
   tab.visit("/?sign=Star+motel&deal=1&rival=clerk&play=match&side=blue")
   expect list_of(tab, "pink").starts_with("You ")
+}
+
+test "a link loses whatever means nothing in its game or match" {
+  set_time_limit(2m)
+  tab = open_page("/?sign=Rest camp&deal=1&rival=nobody&side=blue&deal2=40&cuts=7.3")
+  expect news(tab).starts_with("Pink wins.")
+  expect tab.address() == "/?sign=REST%20CAMP&deal=1&rival=friend&cuts=7"
+  tab.visit("/?sign=Rest camp&deal=1&rival=clerk&play=match&side=blue&deal2=2")
+  expect tab.address() == "/?sign=REST%20CAMP&deal=1&rival=clerk&play=match&cuts="
+  tab.visit("/?sign=Rest camp&deal=-5&rival=clerk&side=green")
+  expect tab.address() == "/?sign=REST%20CAMP&deal=-5&rival=clerk&cuts="
 }
 
 test "a link can name the second deal, which is kept from the match's start" {

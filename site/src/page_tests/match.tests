@@ -1,5 +1,5 @@
 // A match's games, and how its players change sides.
-import test_tabs { css, wait }
+import test_tabs { BrowserTab, css, wait }
 import ./helpers { cut_in_turn, list_of, news, score, starlite_match, thrown }
 
 with test_tabs
@@ -40,4 +40,25 @@ test "the electrician opens games 2 and 3, and waits for the person in games 1 a
       wait(3s)
     }
   }
+}
+
+fn spoken_list_names(tab: BrowserTab) -> List<Text> {
+  ["pink", "blue"].map(side => tab.name_of(css(".word-list.{side}")))
+}
+
+test "the lists and a forecast name whoever now holds each side" {
+  set_time_limit(2m)
+  tab = starlite_match("6.11.15.16_5", rival: "manager")
+  expect tab.texts(css(".word-list h2")) == ["Manager", "You"]
+  expect spoken_list_names(tab) == ["Pink's words", "Blue's words"]
+  tab.hover("Circuit 16")
+  expect tab.texts(css(".tip")) == [
+    "Circuit 16 costs the manager 50 routes (putting out SHOW), and you 39 routes (putting out SALON and NINE).",
+  ]
+  friends = starlite_match("6.11.15.16_5")
+  expect spoken_list_names(friends) == ["Player 2's words", "Player 1's words"]
+  friends.hover("Circuit 16")
+  expect friends.texts(css(".tip")) == [
+    "Circuit 16 takes 50 routes from Player 2 (putting out SHOW), and 39 routes from Player 1 (putting out SALON and NINE).",
+  ]
 }

@@ -85,6 +85,21 @@ test "a row's game keeps its deal and the person's side, and New sign starts fro
   expect tab.is_checked("One game") and tab.is_checked("Blue")
 }
 
+test "Deal again in a row's game starts one game, and Back returns to the scorecard" {
+  set_time_limit(2m)
+  tab = starlite_match(four_games, rival: "clerk")
+  expect news(tab)
+    == "Game 4: You win! The night clerk cut circuit 16, which put out LACE, PANE and THAW."
+  tab.click("Game 2")
+  expect tab.texts(css(".tip"))
+    == ["You could have forced a draw by cutting circuit 11 instead of 16."]
+  tab.click("Deal again")
+  expect score(tab) == "" and tab.address().ends_with("&rival=clerk&side=blue&cuts=")
+  expect tab.texts(css(".word-list h2")) == ["Night clerk", "You"]
+  for _ in 0..2 { tab.back() }
+  expect decision(tab) == "You take the match by 6 words to 4, after 2 wins each."
+}
+
 test "New match keeps the sign and the opponent, and draws a new deal" {
   set_time_limit(2m)
   tab = starlite_match(four_games, rival: "manager")
