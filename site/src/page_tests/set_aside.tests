@@ -2,7 +2,7 @@
 import random
 import test_tabs { BrowserTab, wait }
 import ../rules/samples { starlite }
-import ./helpers { open_page }
+import ./helpers { open_deal, open_page }
 
 with test_tabs
 
@@ -65,8 +65,7 @@ test "a sign that was set aside isn't offered in place of another that Back has 
 
 test "the sample that a link was played on isn't set aside as the person's own" {
   set_time_limit(2m)
-  link: Href = "/?sign={samples.signs[1].upper_ascii()}&deal=7"
-  tab = open_page("{link}")
+  tab = open_deal(samples.signs[1].upper_ascii(), 7)
   for button in ["New sign", "Borrow a sign"] { tab.click(button) }
   expect not tab.is_visible("Bring it back")
 }

@@ -1,4 +1,4 @@
-// All that's being played, and so all that a link holds: one game, or a match.
+// All that's being played: one game, or a match.
 import ./dealer
 import ./game { Game }
 import ./round { Round, has_same_players }
@@ -34,12 +34,6 @@ pub fn Contest.seed(self) -> Int {
     :single(round) => round.seed
     :series(series) => series.seed
   }
-}
-
-// The number of a match's second deal, if that isn't just the next one.
-pub fn Contest.second_seed(self) -> Int? {
-  :series(series) = self else return none
-  if series.second_seed == series.seed + 1 { none } else { series.second_seed }
 }
 
 pub fn Contest.terms(self) -> Terms {

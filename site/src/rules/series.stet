@@ -12,6 +12,8 @@ pub const games_per_match = 4
 // The second deal usually has the next number, so there has to be one.
 pub type FirstSeed = Int where it < Int.max_value()
 
+fn usual_second_seed(first: FirstSeed) -> Int { first + 1 }
+
 // `rounds` has the games that have begun. The last of them is the one on show.
 pub type Series {
   pub readonly sign: Sign,
@@ -53,9 +55,12 @@ pub fn Series.new(sign: Sign, seed: FirstSeed, rival: Rival?, second: Int? = non
     result.rounds.size == 1 and result.current().game == Game(dealer.deal(sign, seed))
   }
 
-  second_seed = if second is some(given) and given != seed { given } else { seed + 1 }
+  usual = usual_second_seed(seed)
+  second_seed = if second is some(given) and given != seed { given } else { usual }
   Series { sign, seed, second_seed, rival, rounds: [Round(sign, seed, rival).match_game(:pink)] }
 }
+
+pub fn Series.has_usual_second_seed(self) -> Bool { @second_seed == usual_second_seed(@seed) }
 
 pub fn Series.current(self) -> read Round { @rounds[@rounds.size - 1] }
 
@@ -117,7 +122,7 @@ pub fn Series.redeal(edit self, seed: FirstSeed) {
   @rounds[@rounds.size - 1].redeal(seed)
   if @rounds.size == 1 {
     @seed = seed
-    @second_seed = seed + 1
+    @second_seed = usual_second_seed(seed)
   } else {
     @second_seed = seed
   }
