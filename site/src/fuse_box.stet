@@ -41,7 +41,7 @@ pub view FuseBox(round: Round) {
       </div>
       <p class="tip"><span>{tip(round)}</span></p>
       if play.can_redeal {
-        <button class="redeal ghost small" on.click={play.redeal()}>"Deal again"</button>
+        <button class="redeal ghost small" on.click={play.redeal_current_game()}>"Deal again"</button>
       }
     } else if play.series is some(series) and @decision is some(decision) {
       <Scorecard series={series} decision={decision}/>
@@ -65,7 +65,7 @@ view Ending(round: Round) {
   live slip = last_slip(round)
 
   <div class="choices">
-    <button class="primary" on.click={play.deal_again()}>"Deal again"</button>
+    <button class="primary" on.click={play.start_new_contest()}>"Deal again"</button>
     <button on.click={play.rewind(0)}>"Replay this deal"</button>
     if @slip is some(slip) {
       <button on.click={play.rewind(slip.turns)}>"Go back to the slip"</button>

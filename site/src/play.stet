@@ -47,13 +47,13 @@ pub fn start(sign: Sign, terms: Terms) {
   move_on(Contest.of(sign, Random.below(seed_count), terms) else return)
 }
 
-// After a game or a match, this starts another on the same terms.
-pub fn deal_again() {
+// Deal again at a game's end, and New match. Only the sign and the terms are kept.
+pub fn start_new_contest() {
   if @contest is some(contest) { start(copy contest.round().sign, contest.terms()) }
 }
 
-// At a game's start, this changes only its deal.
-pub fn redeal() {
+// Deal again at a game's start. A match goes on, and keeps its score.
+pub fn redeal_current_game() {
   var next = copy @contest else return
   if not next.can_redeal() { return }
   var seed = Random.below(seed_count)

@@ -46,6 +46,6 @@ pub view Scorecard(series: Series, decision: Decision) {
         }
       }
     </data_table.Table>
-    <button class="primary" on.click={play.deal_again()}>"New match"</button>
+    <button class="primary" on.click={play.start_new_contest()}>"New match"</button>
   </section>
 }
