@@ -34,7 +34,7 @@ view Page() {
         <FrontDesk/>
       }
     </div>
-    if play.current is some(round) { <FuseBox round={round}/> }
+    if play.contest is some(contest) { <FuseBox contest={contest}/> }
     <ToastList/>
   </main>
 }

@@ -1,56 +1,66 @@
 // The strip under the sign, which says how the game stands and has a breaker for each circuit.
 import ./play
 import ./rules/commentary
+import ./rules/contest { Contest, Phase }
 import ./rules/game { Game, side_for_turn }
 import ./rules/hindsight { last_slip }
 import ./rules/poor_deal { flaw_at_start }
 import ./rules/round { Round }
-import ./rules/score { decide }
 import ./scorecard { Scorecard }
 import ./tracing
 
-pub view FuseBox(round: Round) {
-  live subject = commentary.headline_side(round.game)
-  live flaw = flaw_at_start(round)
-  live decision = if play.series is some(series) { decide(series) } else { none }
+pub view FuseBox(contest: Contest) {
+  live phase = contest.phase()
 
-  <section class="fuse-box" class.tall={@decision is not none} aria-label="Fuse box" tabindex="-1">
-    <p
-      class="news"
-      class.final={round.game.outcome() is not none and @decision is none}
-      class.pink={@subject == :pink}
-      class.blue={@subject == :blue}
-      role="status"
-    >
-      <strong>
-        if @decision is not none { "Game 4: " }
-        {commentary.headline(round)}
-      </strong>
-      " "
-      if @flaw is some(flaw) {
-        <span class="poor-deal">{flaw.describe(round, play.can_redeal)}</span>
-      } else {
-        <span>{commentary.last_cut(round)}</span>
-      }
-    </p>
-    if round.game.outcome() is none {
-      <div class="breakers">
-        for circuit in 1..=round.game.deal.circuit_count {
-          <Breaker game={round.game} circuit={circuit}/>
-        }
-      </div>
-      <p class="tip"><span>{tip(round)}</span></p>
-      if play.can_redeal {
-        <button class="redeal ghost small" on.click={play.redeal_current_game()}>"Deal again"</button>
-      }
-    } else if play.series is some(series) and @decision is some(decision) {
-      <Scorecard series={series} decision={decision}/>
-    } else if round.is_in_match {
-      <Interval game={round.game}/>
-    } else {
-      <Ending round={round}/>
+  round = contest.round()
+
+  <section
+    class="fuse-box"
+    class.tall={@phase is :match_over(_, _)}
+    aria-label="Fuse box"
+    tabindex="-1"
+  >
+    <News round={round} phase={@phase}/>
+    match @phase {
+      :playing => <Breakers round={round}/>
+      :single_game_over => <Ending round={round}/>
+      :between_games => <Interval game={round.game}/>
+      :match_over(series, decision) => <Scorecard series={series} decision={decision}/>
     }
   </section>
+}
+
+view News(round: Round, phase: Phase) {
+  live subject = commentary.headline_side(round.game)
+  live flaw = flaw_at_start(round)
+
+  <p
+    class="news"
+    class.final={phase is :single_game_over | :between_games}
+    class.pink={@subject == :pink}
+    class.blue={@subject == :blue}
+    role="status"
+  >
+    <strong>{commentary.news_headline(round, phase)}</strong>
+    " "
+    if @flaw is some(flaw) {
+      <span class="poor-deal">{flaw.describe(round, play.can_redeal)}</span>
+    } else {
+      <span>{commentary.last_cut(round)}</span>
+    }
+  </p>
+}
+
+view Breakers(round: Round) {
+  <div class="breakers">
+    for circuit in 1..=round.game.deal.circuit_count {
+      <Breaker game={round.game} circuit={circuit}/>
+    }
+  </div>
+  <p class="tip"><span>{tip(round)}</span></p>
+  if play.can_redeal {
+    <button class="redeal ghost small" on.click={play.redeal_current_game()}>"Deal again"</button>
+  }
 }
 
 // A missed chance would give away a deal that's still to be played from the other side.

@@ -1,4 +1,5 @@
 // Puts a game into sentences.
+import ./contest { Phase }
 import ./deal { Side }
 import ./game { Game }
 import ./round { Round }
@@ -15,6 +16,12 @@ pub fn headline(round: Round) -> Text {
     none if round.is_you(mover) => "Your turn."
     none => "{round.name(mover)} is counting routes…"
   }
+}
+
+// Above a match's decision, the headline has to say that it's about only the last game.
+pub fn news_headline(round: Round, phase: Phase) -> Text {
+  :match_over(series, _) = phase else return headline(round)
+  "Game {series.rounds.size}: {headline(round)}"
 }
 
 // The side that the headline is about.

@@ -2,11 +2,15 @@
 import ./dealer
 import ./game { Game }
 import ./round { Round, has_same_players }
+import ./score { Decision, decide }
 import ./series { FirstSeed, Series }
 import ./sign { Sign }
 import ./terms { Terms }
 
 pub type Contest = single(Round) | series(Series)
+
+// How far play has got. Just one of these holds at a time.
+pub type Phase = playing | single_game_over | between_games | match_over(Series, Decision)
 
 // Returns none if the sign is too poor, or if a match has no number for its second deal.
 pub fn Contest.of(sign: Sign, seed: Int, terms: Terms, second_seed: Int? = none) -> Contest? {
@@ -27,6 +31,12 @@ pub fn Contest.round(self) -> read Round {
     :single(round) => round
     :series(series) => series.current()
   }
+}
+
+pub fn Contest.phase(self) -> Phase {
+  if @round().game.outcome() is none { return :playing }
+  :series(series) = self else return :single_game_over
+  if decide(series) is some(decision) { :match_over(series, decision) } else { :between_games }
 }
 
 pub fn Contest.seed(self) -> Int {
