@@ -1,4 +1,5 @@
 // Which game of a match is on show, and each player's wins.
+import ./rules/names { name_of }
 import ./rules/round { Player }
 import ./rules/score { score_of }
 import ./rules/series { Series, games_per_match }
@@ -12,7 +13,8 @@ pub view Scoreboard(series: Series) {
     for player in Player.all {
       side = @round.side_of(player)
       <li class={side.name}>
-        "{@round.title(side)}: " <b>{score_of(series, player).wins.with_noun("win", "wins")}</b>
+        "{name_of(@round, side).heading()}: "
+        <b>{score_of(series, player).wins.with_noun("win", "wins")}</b>
       </li>
     }
   </ul>

@@ -3,6 +3,7 @@ import fields
 import extra/data_table
 import ./play
 import ./rules/commentary
+import ./rules/names { name_of }
 import ./rules/score { Decision, words_left_lit }
 import ./rules/series { Series }
 
@@ -15,7 +16,7 @@ fn row_for(series: Series, at: Int) -> Row {
   words = words_left_lit(round.game)
   Row {
     number: at + 1,
-    pink: round.title(:pink),
+    pink: name_of(round, :pink).heading(),
     outcome: commentary.headline(round),
     words: if words.is_empty() { "None" } else { "{words.size}: {words.join(", ")}" },
   }

@@ -2,6 +2,7 @@
 import ./play
 import ./rules/commentary
 import ./rules/deal { Side }
+import ./rules/names { list_label, name_of }
 import ./rules/round { Round }
 import ./rules/routes { Tally, tallies }
 import ./tracing
@@ -9,15 +10,14 @@ import ./tracing
 pub view WordList(round: Round, side: Side) {
   live words = tallies(round.game, side, play.aim)
   live readable = @words.count(tally => tally.now > 0)
-  live owner = if round.rival is none { round.name(side) } else { side.label }
 
   <section
     class="word-list {side.name}"
     class.active={commentary.headline_side(round.game) == side}
-    aria-label="{@owner}'s words"
+    aria-label={list_label(round, side)}
   >
     <header>
-      <h2>{round.title(side)}</h2>
+      <h2>{name_of(round, side).heading()}</h2>
       <p>"{@readable} of {@words.size} lit"</p>
     </header>
     <ul>

@@ -2,19 +2,22 @@
 import ./contest { Phase }
 import ./deal { Side }
 import ./game { Game }
+import ./names { name_of }
 import ./round { Round }
 import ./routes { Tally, Trace, tallies, weak_spot }
 import ./sign { is_letter }
 
 pub fn headline(round: Round) -> Text {
-  mover = round.game.mover()
+  mover = name_of(round, round.game.mover())
   match round.game.outcome() {
     some(:draw) => "It's a draw."
-    some(:won(winner)) if round.is_you(winner) => "You win!"
-    some(:won(winner)) => "{round.name(winner)} wins."
-    none if round.rival is none => "{round.name(mover)}'s turn."
-    none if round.is_you(mover) => "Your turn."
-    none => "{round.name(mover)} is counting routes…"
+    some(:won(side)) => {
+      winner = name_of(round, side)
+      mark = if winner == :you { "!" } else { "." }
+      winner.with_verb("win") + mark
+    }
+    none if mover is :rival(_) => "{mover.subject()} is counting routes…"
+    none => "{mover.possessive()} turn."
   }
 }
 
@@ -32,7 +35,8 @@ pub fn headline_side(game: Game) -> Side? {
 pub fn last_cut(round: Round) -> Text {
   circuit = round.game.cuts.last() else return opening_hint(round)
   before = round.game.rewound(round.game.cuts.size - 1)
-  "{round.name(before.mover())} cut circuit {circuit}, which {harm_done(before, circuit)}."
+  cutter = name_of(round, before.mover())
+  "{cutter.subject()} cut circuit {circuit}, which {harm_done(before, circuit)}."
 }
 
 fn opening_hint(round: Round) -> Text {
@@ -78,20 +82,22 @@ pub fn epitaph(game: Game) -> Text {
 
 // What a cut would do to each side.
 pub fn forecast(round: Round, circuit: Int) -> Text {
-  verb = if has_numbered_names(round) { "takes" } else { "costs" }
+  verb = if name_of(round, :pink).ends_in_number() { "takes" } else { "costs" }
   "Circuit {circuit} {verb} {cost(round, :pink, circuit)}, and {cost(round, :blue, circuit)}."
 }
 
-// A count can't follow such a name, as it would read "Player 2 50 routes".
-fn has_numbered_names(round: Round) -> Bool { round.is_in_match and round.rival is none }
-
 fn cost(round: Round, side: Side, circuit: Int) -> Text {
-  who = if round.rival is none { round.name(side) } else { round.name(side).lower_ascii() }
+  name = name_of(round, side)
   words = tallies(round.game, side, circuit)
   is_last = words.all(tally => tally.after == 0)
   routes = words.sum(tally => tally.lost()).with_noun("route", "routes")
   lost = if is_last { "every word that's left" } else { routes }
-  loss = if has_numbered_names(round) { "{lost} from {who}" } else { "{who} {lost}" }
+  loss = if name.ends_in_number() {
+    "{lost} from {name.object()}"
+  } else {
+    "{name.object()} {lost}"
+  }
+
   dead = words.filter(tally => tally.is_doomed())
   if is_last or dead.is_empty() { loss } else { "{loss} (putting out {list_words(dead)})" }
 }

@@ -1,6 +1,7 @@
 // Looks back over a finished game for the last chance that a person let slip.
 import ./deal { Side }
 import ./game { Game, Outcome, side_for_turn, standing }
+import ./names { name_of }
 import ./perfect_play { is_better_for, perfect_ending }
 import ./round { Round }
 import ./solver { Solver, worth_to }
@@ -95,5 +96,6 @@ proof fn no_cut_improves_its_ending(game: Game, turn: Int) {
 
 pub fn Slip.describe(self, round: Round) -> Text {
   prize = if @ending == :draw { "a draw" } else { "a win" }
-  "{round.name(@side)} could have forced {prize} by cutting circuit {@better} instead of {@played}."
+  who = name_of(round, @side).subject()
+  "{who} could have forced {prize} by cutting circuit {@better} instead of {@played}."
 }

@@ -1,5 +1,6 @@
 // Finds what makes a deal a poor game, so that the players can be told before they start.
 import ./game { standing }
+import ./names { name_of }
 import ./perfect_play { perfect_ending, some_cut_is_perfect }
 import ./round { Round }
 import ./solver { Solver }
@@ -39,10 +40,9 @@ pub fn flaw_at_start(round: Round) -> Flaw? {
 // Games 2 and 4 of a match have to be played as they are, so there's nothing to advise.
 pub fn Flaw.describe(self, round: Round, can_redeal: Bool) -> Text {
   fault = match self {
-    :pink_wins_at_once => "{round.name(:pink)} can win with one cut."
+    :pink_wins_at_once => "{name_of(round, :pink).subject()} can win with one cut."
     :drawn => "Perfect play ends in a draw."
-    :blue_wins if round.is_you(:blue) => "You win with perfect play."
-    :blue_wins => "{round.name(:blue)} wins with perfect play."
+    :blue_wins => "{name_of(round, :blue).with_verb("win")} with perfect play."
   }
 
   if can_redeal { "{fault} Deal again, or try a more varied sign." } else { fault }

@@ -97,9 +97,6 @@ pub fn Round.side_of(self, player: Player) -> Side {
 
 pub fn Round.is_person(self, side: Side) -> Bool { @rival is none or side == @player_one }
 
-// A person who plays a rival is spoken to, and not of.
-pub fn Round.is_you(self, side: Side) -> Bool { @rival is not none and side == @player_one }
-
 pub fn Round.awaits_person(self) -> Bool {
   claim result == (@game.outcome() is none and (@rival is none or @game.mover() == @player_one))
 
@@ -124,20 +121,6 @@ pub fn Round.rivals_cut(self) -> Int? {
 
   if not @awaits_rival() { return none }
   (try @rival).choose_cut(@game, @seed)
-}
-
-// What a side is called in a heading.
-pub fn Round.title(self, side: Side) -> Text {
-  match @rival {
-    some(rival) => if @is_you(side) { "You" } else { rival.title }
-    none if @is_in_match => if side == @player_one { "Player 1" } else { "Player 2" }
-    none => side.label
-  }
-}
-
-// What a side is called at the start of a sentence.
-pub fn Round.name(self, side: Side) -> Text {
-  if @is_person(side) { @title(side) } else { "The {@title(side).lower_ascii()}" }
 }
 
 // How many turns had been played when a person last cut. Undo goes back to there.

@@ -1,5 +1,6 @@
 // A match's score. It's never stored, so it can't disagree with the games.
 import ./game { Game, standing }
+import ./names { name_of }
 import ./round { Player, Round }
 import ./series { Series }
 import ./spelling { is_readable }
@@ -91,10 +92,8 @@ proof fn each_win_is_one_players(rounds: [Round]) {
 pub fn Decision.headline(self, series: Series) -> Text {
   round = series.current()
   match self {
-    :on_wins(winner) | :on_words(winner) => {
-      side = round.side_of(winner)
-      if round.is_you(side) { "You take the match" } else { "{round.name(side)} takes the match" }
-    }
+    :on_wins(winner) | :on_words(winner) =>
+      "{name_of(round, round.side_of(winner)).with_verb("take")} the match"
     :drawn => "The match is drawn"
   }
 }

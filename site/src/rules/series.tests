@@ -1,4 +1,5 @@
 import random
+import ./names { name_of }
 import ./samples { starlite }
 
 // The cuts of a whole match on Starlite's deal 7.
@@ -14,8 +15,9 @@ test "the players change sides on one deal, and change back on the next" {
   series = starlite_series(four_games)
   (first, second) = ("TELL LOVE SHOW MALT RAVE", "SOOT POLAR DOLL POET SOAK")
   expect series.is_over() and series.rounds.map(round => round.seed) == [7, 7, 8, 8]
-  expect series.rounds.map(round => "{round.name(:pink)}: {round.game.deal.pink_words.join(" ")}")
-    == ["Player 1: {first}", "Player 2: {first}", "Player 2: {second}", "Player 1: {second}"]
+  expect series.rounds.map(round => {
+    "{name_of(round, :pink).subject()}: {round.game.deal.pink_words.join(" ")}"
+  }) == ["Player 1: {first}", "Player 2: {first}", "Player 2: {second}", "Player 1: {second}"]
 }
 
 test "a record stops at the first refused cut, an unfinished game or the fourth game's end" {
