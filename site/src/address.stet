@@ -28,7 +28,7 @@ fn resume() {
   contest = link.contest()
 
   // New sign starts from a game's own sign. If the draft is already that, it stays as it was typed.
-  is_drafted = contest is not none and contest?.round().sign == draft.drawable
+  is_drafted = contest is some(opened) and draft.reads_as(opened.round().sign)
   draft.restore(if is_drafted { copy draft.typed } else { link.sign }, link.terms)
   play.show(contest)
 }

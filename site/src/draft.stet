@@ -4,9 +4,10 @@ import ./play
 import ./rules/deal { Side }
 import ./rules/rival { Rival }
 import ./rules/samples
-import ./rules/sign { Refusal, Sign }
+import ./rules/sign { Sign }
 import ./rules/spelling { Tube, nth_spelling }
 import ./rules/terms { Terms }
+import ./rules/verdict { judge }
 import ./rules/wording { Wording }
 
 const time_per_example = 3s
@@ -14,8 +15,6 @@ const usual_terms = Terms { rival: :clerk }
 
 // One of the hidden words, which the sign picks out to show what the game is about.
 pub data Example { word: Text, route: List<Int> }
-
-pub type Verdict = ready(Sign, words: List<Text>) | refused(Refusal)
 
 var wording = Wording()
 
@@ -28,24 +27,12 @@ pub live is_untouched = @typed == samples.starlite and @terms == usual_terms
 
 pub live verdict = judge(@typed)
 
-// A sign that's too poor to play can still be shown.
-pub live drawable: Sign? = Sign.read(@typed) catch _ { none }
-
 var example_step = 0
 
 pub live example: Example? = if @verdict is :ready(sign, words) {
   pick_example(sign, words, @example_step)
 } else {
   none
-}
-
-fn judge(typed: Str) -> Verdict {
-  {
-    sign = Sign.read(typed)
-    Verdict.ready(sign, sign.word_supply())
-  } catch refusal {
-    :refused(refusal)
-  }
 }
 
 // The words are in alphabetical order, so a long stride keeps the examples varied.
@@ -65,6 +52,11 @@ task change_example {
     await sleep(time_per_example)
     @example_step += 1
   }
+}
+
+// This doesn't ask the verdict, whose search for words would hold up a game that's opening.
+pub fn reads_as(sign: Sign) -> Bool {
+  sign == (Sign.read(@typed) catch _ { return false })
 }
 
 pub fn retype(text: Str) { @wording.retype(text) }

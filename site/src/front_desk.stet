@@ -42,14 +42,7 @@ pub view FrontDesk() {
       on.blur={@is_box_focused = false}
     ></textarea>
     <p class="findings">
-      <span id="verdict" role="status" class.refused={@is_refused}>
-        match draft.verdict {
-          :ready(
-            sign, words,
-          ) => "{sign.letters().size} letters, hiding {words.size.with_commas()} words."
-          :refused(refusal) => "{refusal.reason(is_full: draft.drawable?.is_full() == true)}"
-        }
-      </span>
+      <span id="verdict" role="status" class.refused={@is_refused}>{draft.verdict.describe()}</span>
       if draft.example is some(example) {
         " Here's " <b class="example-word">{example.word}</b> "."
       }

@@ -20,7 +20,12 @@ fn follow_size(canvas: HTMLCanvasElement) {
   }).observe(canvas)
 }
 
-live sign_on_show = if play.current is some(round) { some(round.sign) } else { draft.drawable }
+live sign_on_show = if play.current is some(round) {
+  some(round.sign)
+} else {
+  draft.verdict.drawable()
+}
+
 live placed = @sign_on_show.map(lay_out) else Layout {}
 
 live shown = match play.current {

@@ -39,7 +39,7 @@ pub spec fn is_full_size(dealt: Deal) -> Bool {
 // Looks for a close game: one that Pink, who goes first, can win, but only by starting well.
 pub fn deal(sign: Sign, seed: Int) -> Deal fails Refusal {
   claim fails == (sign.hidden_words().size < 10)
-  claim if fails refusal { refusal == :too_few_words(sign.hidden_words()) }
+  claim if fails refusal { refusal == :too_few_words(sign, sign.hidden_words()) }
   claim if succeeds { has_letters_of(result, sign) and is_full_size(result) }
 
   supply = sign.word_supply()

@@ -33,7 +33,7 @@ test "a sign with just ten words deals them all, and one with nine is refused" {
   dealt = deal(sign, 1)
   expect (dealt.pink_words + dealt.blue_words).sorted() == sign.hidden_words().sorted()
   expect dealt.circuit_count == dealt.sockets.size
-  expect deal(Sign.read("Red lodge"), 1) fails Refusal.too_few_words(_)
+  expect deal(Sign.read("Red lodge"), 1) fails Refusal.too_few_words(_, _)
 }
 
 test "any sign is either dealt or too poor" (choices: [u8; 4], seed: Int) {

@@ -18,7 +18,7 @@ pub type Refusal =
   | no_tube_for(Char)
   | too_long(characters: Int)
   | too_many_lines
-  | too_few_words(List<Text>)
+  | too_few_words(Sign, found: List<Text>)
 
 pub type Sign { pub readonly lines: List<Text> }
   claim fits_board(@lines)
@@ -62,7 +62,7 @@ pub fn Sign.read(typed: Str) -> Sign fails Refusal {
         and any line in tidied { line.chars.has(character) }
       :too_long(characters) => characters == tidied.join(" ").size > 90
       :too_many_lines => tidied.size > 5
-      :too_few_words(_) => false
+      :too_few_words(_, _) => false
     }
   }
 
@@ -154,25 +154,31 @@ pub fn Sign.hidden_words(self) -> List<Text> {
 pub fn Sign.word_supply(self) -> List<Text> fails Refusal {
   claim fails == (@hidden_words().size < 10)
   claim if succeeds { result == @hidden_words() }
-  claim if fails refusal { refusal == :too_few_words(@hidden_words()) }
+  claim if fails refusal { refusal == :too_few_words(self, @hidden_words()) }
 
   found = @hidden_words()
-  if found.size < words_needed { fail Refusal.too_few_words(found) }
+  if found.size < words_needed { fail Refusal.too_few_words(self, found) }
   found
 }
 
-// Whether there's no room for a space and another three letters, which is the shortest word.
-pub fn Sign.is_full(self) -> Bool { @text().size + 4 > most_characters }
-
-pub fn Refusal.reason(self, is_full: Bool = false) -> Text {
-  advice = if is_full { "a sign" } else { "a longer sign," }
+pub fn Refusal.reason(self) -> Text {
   match self {
     :blank => "The sign is blank. Type something long to put up in lights."
     :no_tube_for(character) => describe_missing_tube(character)
     :too_long(characters) =>
       "That's {characters} characters, and the board holds {most_characters}."
     :too_many_lines => "The board holds {most_lines} lines. Join some together."
-    :too_few_words(found) => "{describe_supply(found)}, and two lists need {words_needed}. Try {advice} with more kinds of letters."
+    :too_few_words(sign, found) =>
+      "{describe_supply(found)}, and two lists need {words_needed}. {advice_for(sign)}"
+  }
+}
+
+// A sign can't usefully grow unless there's room for a space and the three letters of a short word.
+fn advice_for(sign: Sign) -> Str {
+  if sign.text().size + 4 > most_characters {
+    "Try a sign with more kinds of letters."
+  } else {
+    "Try a longer sign, with more kinds of letters."
   }
 }
 

@@ -24,9 +24,9 @@ test "a poor sign is refused, with the words that it does have" {
 }
 
 test "a poor sign that fills the board is told only to vary its letters" {
-  refusal = Refusal.too_few_words([])
-  expect refusal.reason().ends_with("need 10. Try a longer sign, with more kinds of letters.")
-  expect refusal.reason(is_full: true).ends_with("need 10. Try a sign with more kinds of letters.")
+  (has_room, is_full) = (refusal_of("Z".repeat(86)), refusal_of("Z".repeat(87)))
+  expect has_room.ends_with("need 10. Try a longer sign, with more kinds of letters.")
+  expect is_full.ends_with("need 10. Try a sign with more kinds of letters.")
 }
 
 test "each other refusal has its reason" {
