@@ -5,10 +5,10 @@ import ./rules/deal { Side }
 import ./rules/rival { Rival }
 import ./rules/samples
 import ./rules/sign { Sign }
+import ./rules/sign_box { SignBox }
 import ./rules/spelling { Tube, nth_spelling }
 import ./rules/terms { Terms }
 import ./rules/verdict { judge }
-import ./rules/wording { Wording }
 
 const time_per_example = 3s
 const usual_terms = Terms { rival: :clerk }
@@ -16,10 +16,10 @@ const usual_terms = Terms { rival: :clerk }
 // One of the hidden words, which the sign picks out to show what the game is about.
 pub data Example { word: Text, route: List<Int> }
 
-var wording = Wording()
+var box = SignBox()
 
-pub live typed = @wording.text
-pub live edition = @wording.edition
+pub live typed = @box.text
+pub live edition = @box.edition
 
 pub var terms = usual_terms
 
@@ -59,10 +59,10 @@ pub fn reads_as(sign: Sign) -> Bool {
   sign == (Sign.read(@typed) catch _ { return false })
 }
 
-pub fn retype(text: Str) { @wording.retype(text) }
+pub fn retype(text: Str) { @box.retype(text) }
 
 pub fn restore(text: Str, terms: Terms) {
-  @wording.restore(text)
+  @box.restore(text)
   @terms = terms
 }
 
@@ -76,16 +76,16 @@ pub fn choose_match(is_match: Bool) { @terms.is_match = is_match }
 
 pub fn choose_side(side: Side) { @terms.side = side }
 
-pub fn borrow_next_sample() { @wording.borrow_next_sample() }
+pub fn borrow_next_sample() { @box.borrow_next_sample() }
 
 task offer_own_sign_back {
-  run while @wording.has_offer() and play.current is none
+  run while @box.has_offer() and play.current is none
 
   if await toasts.show_with_button("Your own sign was set aside.", "Bring it back", duration: 0s) {
     // The toast hands the focus back as it goes, perhaps to the box that's about to be replaced.
     await next_draw()
-    @wording.bring_back()
+    @box.bring_back()
   } else {
-    @wording.dismiss_offer()
+    @box.dismiss_offer()
   }
 }

@@ -53,7 +53,12 @@ fn click_sign(event: PointerEvent) {
   }
 }
 
-live wording = if play.current is some(round) { commentary.lit_text(round) } else { draft.typed }
+// What a screen reader is told that the sign says.
+live spoken_text = if play.current is some(round) {
+  commentary.lit_text(round)
+} else {
+  draft.typed
+}
 
 fn last_cut_places() -> List<Place> {
   round = play.current else return []
@@ -99,7 +104,7 @@ pub view NeonSign() {
   }
 
   // A keyboard has the breakers, which do all that a click on the sign does.
-  <div class="neon-sign" role="img" aria-label="A neon sign that says {@wording}">
+  <div class="neon-sign" role="img" aria-label="A neon sign that says {@spoken_text}">
     <canvas
       id="sign"
       class.aiming={play.aim is not none and play.is_persons_turn}

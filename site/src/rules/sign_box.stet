@@ -2,32 +2,32 @@
 import ./samples { is_sample }
 
 // `edition` counts the times that the text has been changed by anything but typing.
-pub type Wording { pub readonly text: Text, pub readonly edition: Int = 0, set_aside: Text? = none }
+pub type SignBox { pub readonly text: Text, pub readonly edition: Int = 0, set_aside: Text? = none }
   // A sample is never called a person's own sign.
   claim if @set_aside is some(own) { not is_sample(own) }
 
-pub fn Wording.new() -> Wording { Wording { text: samples.starlite } }
+pub fn SignBox.new() -> SignBox { SignBox { text: samples.starlite } }
 
-pub fn Wording.retype(edit self, text: Str) {
+pub fn SignBox.retype(edit self, text: Str) {
   claim @text == text and @set_aside is none
 
   @text = text
   @set_aside = none
 }
 
-fn Wording.replace_text(edit self, text: Str) {
+fn SignBox.replace_text(edit self, text: Str) {
   if text != @text { @edition += 1 }
   @text = text
 }
 
 // Going back isn't typing, so a sign that was set aside stays so.
-pub fn Wording.restore(edit self, text: Str) {
+pub fn SignBox.restore(edit self, text: Str) {
   claim @text == text and @set_aside == old @set_aside
 
   @replace_text(text)
 }
 
-pub fn Wording.borrow_next_sample(edit self) {
+pub fn SignBox.borrow_next_sample(edit self) {
   spec was = old self
   claim samples.signs.has(@text)
   claim if was.set_aside is none {
@@ -43,15 +43,15 @@ pub fn Wording.borrow_next_sample(edit self) {
 }
 
 // The offer is made only while a sample is showing, so taking it up writes over nothing else.
-pub fn Wording.has_offer(self) -> Bool { @set_aside is not none and is_sample(@text) }
+pub fn SignBox.has_offer(self) -> Bool { @set_aside is not none and is_sample(@text) }
 
-pub fn Wording.bring_back(edit self) {
+pub fn SignBox.bring_back(edit self) {
   claim @text == (old @set_aside else old @text) and @set_aside is none
 
   if @set_aside.take() is some(own) { @replace_text(own) }
 }
 
-pub fn Wording.dismiss_offer(edit self) {
+pub fn SignBox.dismiss_offer(edit self) {
   claim @text == old @text and @set_aside is none
 
   @set_aside = none
