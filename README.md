@@ -1,55 +1,44 @@
 # No Vacancy, Fewer Letters
 
-Two players burn out a neon motel sign, one circuit at a time. Each has five words that hide in it, letters in order, and the last player with a readable word wins.
+This is a word game for two, in which you burn out a neon motel sign one circuit at a time. You each have five words that hide in the sign, and the last player with a readable word wins. It's for a few minutes' play with a friend at one screen, or against the computer, on any sign that you care to write.
 
-It's a web page written in Stet, whose pages are experimental. It has been tried only in Chromium.
+It's a web page with no server. It's written in Stet, whose pages are experimental, and it has been tried only in Chromium.
 
-    stet run --watch     # serves it at http://127.0.0.1:8080
-    stet test --scripts  # needs Node 22.15 or later, and Chromium
+    stet run --watch     # serves the page at http://127.0.0.1:8080, and needs Node 22.15 or later
+    stet test --scripts  # runs the tests, which need Chromium too
+    stet prove           # proves the claims
     stet release         # writes the site to site/dist
 
 ## How to play
 
-1. Type a sign or borrow one, choose a friend or one of three computer rivals, choose one game or a match, and deal. For one game against a rival, you may choose to be Blue.
-2. Point at a letter or its breaker to see what cutting that circuit would cost each side, and click to cut it. With a finger, tap once to look, and again to cut, on any of that circuit's letters, its numbers or its breaker. With a keyboard, use Tab and Enter.
-3. Point at a word to watch its *routes*, which are the ways to spell it, and to learn its weak spot. Click it to keep it on show.
+The page opens at the *front desk*. Type a sign or borrow one, choose a friend or a computer *rival*, choose one game or a match, and press Deal the words. For one game against a rival, you may also choose to be Blue instead of Pink, and the rival plays the other side.
 
-On an upright phone of 360 by 640 or larger, with any sample sign, the sentence about what was tapped is in sight along with the sign and both lists. Reaching the breakers may need scrolling. Any button that opens a game shows the page from its top, as a link does, and a double press on it cuts nothing. That includes Go back to the slip and a scorecard's rows. Forecasts, cuts and Undo don't scroll.
+- **Your words hide in the sign.** Read it from left to right and line by line, skipping any letters you like. Each way to spell a word is a *route*. VAN has two in NO VACANCY, since either A will do.
+- **On your turn, cut one live circuit.** Every letter with its number goes dark, for both of you. Pink goes first, and nobody may pass.
+- **A word is out when it has no routes left.** A player with no words left loses, even by their own cut. If both last words go together, it's a draw.
 
-In high contrast (forced colors), a chosen option, a word that's kept on show and Sound while it's on are filled in. A cut breaker is dashed and struck through, with its lever down. The sign keeps its own colors.
+Point at a letter, or at its *breaker* below the sign, for a forecast of what that cut would cost each side, and click to make it. With a finger, tap once to look and again to cut, on any of that circuit's letters, its numbers or its breaker. With a keyboard, use Tab and Enter.
 
-Whoever loses is shown the last chance that they missed, if there was one, and can go back to it. The address holds the game, the whole match, or the first 1,000 bytes of a sign that's being written, so a reload carries on. **Share deal** copies a link to the match's start, or to the game's start with the same sides. Deal again and Replay this deal keep your side.
+Point at a word to watch its routes and learn its weak spot, and click it to keep it on show. Undo takes back a person's last cut, with any reply to it. Whoever loses is shown the last chance that they missed, if there was one, and Go back to the slip returns to it.
 
-New sign, Deal the words, Deal again, Replay this deal, Go back to the slip, Next game, New match and opening a scorecard's row are each one step, which the browser's Back undoes and Forward redoes, even after a reload. A game returns as it was left, and if it was a rival's turn, the rival then plays. The front desk returns with its choices and those 1,000 bytes. Cuts, Undo, typing, borrowing and the front desk's choices add no steps. Browsers limit how often an address may change, so after some 50 quick keys it runs up to half a second behind. Back or a reload in that moment loses the last few keys, but Deal the words doesn't.
+### A first game
 
-Borrowing a sign sets your own aside until you type, bring it back, dismiss the offer or reload. It's offered back whenever a sample is showing, in capitals or not. Meanwhile borrowing sets nothing else aside, even if Back has brought up another sign of yours. A sample is never taken for your own sign.
+Start the page, open this link, and play both sides.
 
-Ctrl+Z doesn't undo borrowing, and leaves the box and the offer as they are. It and Ctrl+Shift+Z go through only what's been typed since the page last put a sign in the box, whether by borrowing, Bring it back or Back.
+    http://127.0.0.1:8080/?sign=STAR%20MOTEL&deal=1&rival=friend
 
-These limits are known, and accepted:
+1. As Pink, cut circuit 1, which feeds the R. The page says "Blue's turn. Pink cut circuit 1, which put out ARM, START, STAR, ART, TART and ROT."
+2. As Blue, cut circuit 4, which feeds the M. The page says "Blue wins. Blue cut circuit 4, which put out SAME, MOTEL and TAME."
 
-- A pen is treated as a mouse, and cuts at its first tap.
-- Enter cuts the breaker that has the focus, even while the mouse shows another's forecast.
-- On a phone that's on its side, the forecast may be below the screen.
-- After very fast typing, the address's lag can lose a cut, as well as keys.
-- A sign that's typed but not dealt goes with Back and then New sign. Forward, in place of New sign, is the way to it.
+Blue wins because TOE is still lit. The page adds "Pink could have forced a win by cutting circuit 6 instead of 1."
 
-## The rules
+### The rivals
 
-- A sign has up to 90 characters on up to five lines. It's read from left to right, and on from each line to the next. Digits and `. , ' ! ? - & $ * / :` are ornaments, which are on no circuit, stay lit and take no clicks. Curly apostrophes and long dashes are straightened. Any other character, such as an accented letter, a bracket or a no-break space, is refused.
-- A long line is folded to fit the board. A sign's own line breaks are dropped when they would make more than six rows.
-- Words come from a list of about 2,100 everyday ones, of three to five letters. A sign that hides fewer than ten is refused, and is told which it has. It's told to be longer only if the board has room for another word.
-- The letters are scattered over 16 circuits. On a sign of fewer than 16 letters, each has its own.
-- Pink goes first, and a rival plays the side that the person doesn't. A turn cuts one live circuit, and nobody may pass.
-- A word is out only when no ordered choice of lit letters spells it. A player with no words left loses, even by their own cut. If both last words go together, it's a draw.
-- The dealer tries up to 30 deals for one that Pink can win, but only by starting well. On a very short sign that win may take just one cut. On a repetitive one it may have to settle for a lopsided deal, or a drawn one, and dealing a very repetitive sign holds up the page for a few seconds. A match has that pause before games 1 and 3, and from game 3 on, a reload or Back has it twice.
-- A poor deal says so until its first cut, in a notice beside whose turn it is. A deal is poor just when Pink has a first cut that wins on the spot, or perfect play ends in a draw or a win for Blue. If a rival opens, that cut comes after about two seconds. The notice names no circuit, and the deal can still be played. It ends "Deal again, or try a more varied sign." where Deal again is offered, and gives no advice in games 2 and 4 of a match.
-- **Deal again** is offered at a game's start: while it's unfinished and no person has cut in it. A rival's opening cut doesn't count, and Undo or Replay this deal brings the offer back. It gives the game a fully lit deal with another number, and keeps the sign, the opponent, the sides and any score. A rival who is Pink opens the new deal. Its coming and going moves nothing, and on a phone it's under the breakers. A single game offers it at its end too.
-- The night clerk counts routes one cut ahead, and picks among the better cuts at random. The manager weighs your best reply too. The electrician searches to the end of the game, and counts routes to choose among cuts that end the same way.
+The night clerk counts routes one cut ahead, and picks among the better cuts at random. The manager weighs your best reply too. The electrician searches to the end of the game, and counts routes to choose among cuts that end the same way.
 
-## A match
+### A match
 
-Going first is a large advantage, so a match is four games on one sign, in which the players change sides. All four are played.
+Going first is a large advantage, so a match is four games on one sign, in which each player gets each side of two deals. All four are played. Against a rival, you are Player 1.
 
 | Game | Deal | Pink | Blue |
 |-|-|-|-|
@@ -58,110 +47,142 @@ Going first is a large advantage, so a match is four games on one sign, in which
 | 3 | the next number, unless it's dealt again | Player 2 | Player 1 |
 | 4 | the same as game 3 | Player 1 | Player 2 |
 
-- Each game starts fully lit, and is the deal that a single game with that number has. A poor deal has its notice at the start of both its games.
-- Games 1 and 3 can be dealt again at their start, and the game after each then has that new deal too. In game 1 that gives the match a new number, and games 3 and 4 the next one. In game 3 the earlier games stay as they were, and the new number is never game 1's. Games 2 and 4 can't be dealt again, so that each player always gets each side of each deal.
-- Friends are called Player 1 and Player 2, and each list keeps its side's color and place. Against a rival, the person is Player 1, and the two keep their usual names. A rival cuts just as it would in a single game, and ignores the tie-break.
-- More wins takes the match, and a drawn game counts for neither. If wins are level, it goes to whoever had more words lit at the ends of the games that they won. If those are level too, the match is drawn. The game's number and each player's wins are always in sight.
-- Games 1 to 3 end with their result and Next game. No missed chance is shown, since it would give the deal away.
-- Game 4 ends with the scorecard, which says who won and why. A row opens its game, finished, as a single game with the same sides and its missed chance. Friends are Pink and Blue again there, and nothing done there changes the match, to which Back returns. New match keeps the sign and opponent, and draws a new deal.
-- Undo returns to a person's last choice in the game on show, and never reaches an earlier game. Undoing a game's end takes back its score, even from the scorecard.
+More wins takes the match, and a drawn game counts for neither. If wins are level, it goes to whoever had more words lit at the ends of the games that they won. If those are level too, the match is drawn.
 
-## Links
+## The fine points
+
+### Signs
+
+- A sign has up to 90 characters on up to five lines. Digits and `. , ' ! ? - & $ * / :` are ornaments, which are on no circuit, stay lit and take no clicks. Curly apostrophes and long dashes are straightened. Any other character that isn't A to Z, such as an accented letter, a bracket or a no-break space, is refused.
+- A long line is folded to fit the board. A sign's own line breaks are dropped when they would make more than six rows.
+- Words come from a list of about 2,100 everyday ones, of three to five letters. A sign that hides fewer than ten is refused, and is told which it has. It's told to be longer only if the board has room for another word.
+- Borrowing a sample sets your own sign aside until you type, bring it back, dismiss the offer or reload. It's offered back whenever a sample is showing, in capitals or not, and a sample is never taken for your own. Meanwhile borrowing sets nothing else aside, even if Back has brought up another sign of yours.
+- Ctrl+Z and Ctrl+Shift+Z go through only what's been typed since the page last put a sign in the box, whether by borrowing, Bring it back or Back. So they don't undo borrowing, and leave a borrowed sign and the offer as they are.
+
+### Deals
+
+- The letters are scattered over 16 circuits. On a sign of fewer than 16 letters, each has its own.
+- The dealer tries up to 30 deals for one that Pink can win, but only by starting well. A very short or repetitive sign may leave it with a lopsided or drawn one. A very repetitive sign holds up the page for a few seconds. A match has that pause before games 1 and 3, and from game 3 on, a reload or Back has it twice.
+- A deal is *poor* just when Pink can win with one cut, or perfect play ends in a draw or a win for Blue. It can still be played, but a notice beside whose turn it is says so until the first cut, which a rival makes after about two seconds. The notice names no circuit. It ends "Deal again, or try a more varied sign." just when Deal again is offered.
+- Deal again is offered while a game is unfinished and no person has cut in it. A rival's opening cut doesn't count, and Undo or Replay this deal brings the offer back. It gives a fully lit deal with another number, which a rival who is Pink opens. It keeps the sign, the opponent, the sides and any score.
+- A single game ends with Deal again and Replay this deal, which both keep your side.
+
+### Matches
+
+- Each game starts fully lit, with the deal that a single game of its number has, and any notice that it's poor. A rival cuts just as it would in a single game, and ignores the tie-break.
+- Only games 1 and 3 can be dealt again, and the game after each then has that new deal too. In game 1 that gives the match a new number, and games 3 and 4 the next one. In game 3 the earlier games stay as they were, and the new number is never game 1's.
+- Friends are called Player 1 and Player 2, while you and a rival keep your usual names. Each list keeps its side's color and place. The game's number and each player's wins are always in sight.
+- Games 1 to 3 end with their result and Next game. No missed chance is shown, since it would give the deal away.
+- Game 4 ends with the scorecard, which says who won and why. New match keeps the sign and the opponent, and draws a new deal.
+- A scorecard's row opens its game, finished, as a single game with the same sides and its missed chance. Friends are Pink and Blue again there. Nothing done there changes the match, to which Back returns.
+- Undo never reaches an earlier game. Undoing a game's end takes back its score, even from the scorecard.
+
+### Links, reloads and Back
+
+The address holds the game, the whole match, or the front desk's choices and the first 1,000 bytes of its sign, so a reload carries on. Share deal copies a link to the game's start with the same sides, or to the match's start with both its deals.
 
     ?sign=REST%20CAMP&deal=1&rival=clerk&cuts=7                    one game
     ?sign=REST%20CAMP&deal=1&rival=clerk&side=blue&cuts=7          one game, in which the person is Blue
     ?sign=REST%20CAMP&deal=1&rival=friend&play=match&cuts=7_7_     a match, at the start of game 3
 
-- `rival` is `clerk`, `manager`, `electrician` or `friend`. Without `side=blue` the person is Pink, and without `play=match` it's one game. `side` means nothing between friends or in a match.
+- `rival` is `clerk`, `manager`, `electrician` or `friend`. Without `play=match` it's one game, and without `side=blue` the person is Pink. `side` means nothing between friends or in a match.
 - `cuts` has a game's cuts in order, with dots between them. In a match, `deal` is the first deal's number, and each `_` is a press of Next game.
-- `deal2`, as in `&play=match&deal2=40`, is the number of games 3 and 4 when that isn't the next one. Share deal keeps it, so a shared match has both deals. It's ignored in a single game, or if it isn't a number or is the same as `deal`.
+- `deal2`, as in `&play=match&deal2=40`, is the number of games 3 and 4 when that isn't the next one. It's ignored in a single game, or if it isn't a number or is the same as `deal`.
 - An edited link stops at the first cut that the rules refuse, even one that comes after a game's end. Anything after an unfinished game, or after game 4, is dropped.
 - A link with no usable `deal` opens the front desk, with its sign and choices. So does a match on deal 9223372036854775807, which has no next number.
 
+New sign and each button that opens a game make one step, which the browser's Back undoes and Forward redoes, even after a reload. Those buttons are Deal the words, Deal again, Replay this deal, Go back to the slip, Next game, New match and a scorecard's rows. Cuts, Undo, typing, borrowing and the front desk's choices add no steps. Each screen returns as its address held it, and if it was a rival's turn, the rival then plays.
+
+### Screens
+
+- A button that opens a game shows the page from its top, as a link does, and a double press on it cuts nothing. Forecasts, cuts and Undo don't scroll.
+- On an upright phone of 360 by 640 or larger, with any sample sign, the sentence about what was tapped is in sight along with the sign and both lists. The breakers may need scrolling, and Deal again is under them. On any screen, that button's coming and going moves nothing.
+- In high contrast (forced colors), a chosen option, a word that's kept on show and Sound while it's on are filled in. A cut breaker is dashed and struck through, with its lever down. The sign keeps its own colors.
+
+### Accepted limits
+
+- A pen is treated as a mouse, and cuts at its first tap.
+- Enter cuts the breaker that has the focus, even while the mouse shows another's forecast.
+- On a phone that's on its side, the forecast may be below the screen.
+- Browsers limit how often an address may change, so after some 50 quick keys it runs up to half a second behind. Back or a reload in that moment can lose a cut, as well as the last few keys. Deal the words loses none of them.
+- A sign that's typed but not dealt goes with Back and then New sign. Forward, in place of New sign, is the way to it.
+
 ## What's proved
 
-These hold for every sign and deal, whenever the code returns an answer. It isn't proved that the code never panics, or how long it takes.
-
-The proofs are about the rules, and not the page around them. It's only tested that a click, a choice at the front desk or a link reaches the right rule with the right values, and that the page words and shows the answer correctly.
+The proofs are about the rules, and not the page around them. They hold for every sign and deal, whenever the code returns an answer. It isn't proved that the code never panics, or how long it takes.
 
 **The sign and the deal**
 
-- **A sign has the letters A to Z that were typed,** in order and in capitals. What becomes of anything else is only tested: that ornaments and the breaks between words and lines stay in place, and that a character such as é is refused, and not dropped.
-- **A sign fits the board.** Once spare spaces and blank lines are tidied away, it has one to five lines and at most 90 characters, all of them letters, ornaments or single spaces. Tidied text that doesn't fit is refused, for a reason that's true, and text that fits is accepted as a sign.
-- **A sign is refused as too poor just when fewer than ten listed words can be read in its letters,** and the refusal names just those words.
-- **A deal has the sign's letters in reading order,** on 16 circuits, or one each if there are fewer letters. Each side gets five words from the list, no word is dealt twice, and each can be read on the lit sign. Every deal is checked as it's made. That check is proved never to fail, so long as the word list has no repeated or empty word, which a test confirms.
-- **A game starts with the deal for its sign and number.** Making cuts, taking them back or replaying them from a link never changes its sign, wiring or words.
+- A sign has the letters A to Z that were typed, in order and in capitals. Once spare spaces and blank lines are tidied away, text is accepted as a sign just when it fits the board, and is otherwise refused for a reason that's true.
+- A sign is refused as too poor just when fewer than ten listed words can be read in it, and the refusal holds just those words.
+- A deal has the sign's letters in reading order, on the right number of circuits, and five listed words a side. Each can be read on the lit sign, and none is dealt twice. Every deal is checked as it's made. That check is proved never to fail, so long as the word list has no repeated or empty word, which a test confirms.
+- Every game, in a match or out of one, starts with no cuts and with the deal for its sign and number. Making cuts, taking them back or replaying them from a link never changes that deal.
+- Borrowing sets aside just what was in the box, unless that's blank or a sample, or a sign is already aside. No borrowing, Back or Forward changes one that is, and bringing it back gives exactly that text.
 
 **The game**
 
-- **Counts are exact.** A word's count is the number of different ordered choices of lit letters that spell it. That goes for its count now, at the start, in a forecast, and while its routes are on show. A forecast's total for a whole side is only tested.
-- **A word is readable if, and only if, such a choice exists.** It survives any cut that misses one of its routes, and no later cut brings it back.
-- **A cut darkens its own circuit's letters and no others,** and passes the turn. It's refused, and nothing changes, just when that circuit is dark or doesn't exist, or the game is over.
-- **The ending is right.** The game goes on while both sides can read a word. A side wins just when it alone can, and it's a draw just when neither can. An unfinished game always has a cut to make.
-- **A weak spot is a live circuit that carries as many of the word's routes as any other.** Its figure is exactly how many routes have a letter on it, which is how many cutting it would take away.
-- **A route that's shown for a word is a real one,** and the letters that are picked out with it are just those on any of the word's routes. That each route gets its turn is only tested.
+- A word's count is exactly the number of ordered choices of lit letters that spell it. That goes for its count now, at the start, in a forecast, and while its routes are on show.
+- A word is readable just when it has a route. It survives any cut that misses one of its routes, and no later cut brings it back.
+- A cut darkens its own circuit's letters and no others, and passes the turn. It's refused, and nothing changes, just when that circuit is dark or doesn't exist, or the game is over.
+- The game goes on while both sides can read a word, and then always has a cut to make. A side wins just when it alone can read one, and it's a draw just when neither can.
+- A weak spot is a live circuit that carries as many of the word's routes as any other, and its figure is exactly how many cutting it would take away.
+- A route that's shown is a real one, and the letters that are picked out with it are just those on any of the word's routes.
+- Undo takes back the last cut that a person made and any reply, or else does nothing. In a match, a cut or Undo changes only the game on show.
+- Folding a sign's lines never loses, adds or reorders a letter. In the list of things to draw, a letter is dark just when its circuit has been cut, and until then has that circuit's number. An ornament has no number, and never goes dark during a game.
 
-**Perfect play**
+**Rivals and perfect play**
 
-- **The search finds perfect play,** on up to 16 circuits. It reads words and ends games just as the game does. A side that makes only perfect cuts gets at least the ending that the search foretold, whatever the other side does.
-- **The electrician makes only perfect cuts,** and every rival's cut is a legal one.
-- **Before the first cut, a deal is called poor just when it is, and for the right reason:** Pink can win with one cut, or perfect play ends in a draw or a win for Blue. After a cut, none is called poor.
-- **The missed chance is real, and is the last.** One is found just when a person, on their own turn, could have forced a better ending than they got. The better cut was there to make and forces that ending, and the one that was played gave it up.
+- The search finds perfect play, and reads words and ends games just as the game does. A side that makes only perfect cuts gets at least the ending that it foretold, whatever the other side does.
+- A rival has a cut to make just on its own turn, and the game waits for a person just on theirs. A rival's cut is legal, and depends only on the game so far and the deal's number. The electrician's is perfect, on either side.
+- Before the first cut, a deal is called poor just when it is, and for the right reason. After a cut, none is.
+- A missed chance is found just when a person, on their own turn, could have forced a better ending than they got, and it's the last such chance. The better cut was there to make and forces that ending, and the one that was played gave it up.
 
-**Sides and the match**
+**Matches and dealing again**
 
-- **In a finished match, each player has had each side of each deal exactly once,** in the order of the table above. Each game starts with no cuts, only once the one before has ended, and with the deal that a single game of its number has.
-- **A cut or Undo changes only the cuts of the game on show.** Undo takes back the last cut that a person made, and any reply to it. If no person has cut, it does nothing.
-- **The score is exactly what the finished games give.** A player's wins are the games in which their side won, and their words are those that side could still read at those games' ends. The two players' wins add up to the number of games that have a winner.
-- **A match is decided just when all four games are over:** by wins, then by words, and otherwise as a draw.
-- **A rival has a cut to make just on its own turn, and the game waits for a person just on theirs.** Its choice depends only on the game so far and the deal's number, in a match or out of one, and the electrician's is perfect on either side. That the page ignores a person's clicks on a rival's turn is only tested.
-- **A game that's opened from the scorecard keeps its sign, deal, cuts and rival, and the person's side.** That each row opens its own game is only tested.
-
-**Dealing again at the start**
-
-- **It's allowed just while the game is unfinished and no person has cut in it,** and isn't game 2 or 4 of a match. The press is ignored at any other time, so it never throws away a person's cut. That the button shows just then is only tested.
-- **It gives the game on show the deal that a single game of another number has,** with no cuts. The sign, the opponent, the sides and a match's finished games, which are all that score, stay as they were. A match's two deals never have the same number. That a rival drops the cut it was aiming at the old deal is only tested.
-
-**A sign that's set aside**
-
-- **Borrowing sets aside just what was in the box,** unless that's blank or a sample, or a sign is already aside. No borrowing, Back or Forward changes one that is, and bringing it back gives exactly that text.
-- **A sample is never set aside.** Telling which texts are samples is only tested, and so is when the offer shows.
-
-**The picture**
-
-What's proved is the list of things to draw. Where they go on the board, and that the canvas shows them, are only tested.
-
-- **Folding a sign's lines never loses, adds or reorders a letter.**
-- **A letter is to be drawn dark just when its circuit has been cut,** and until then has that circuit's number. An ornament has no number, and never goes dark during a game.
+- Each game starts only once the one before has ended. A match's two deals have different numbers, and by its end each player has had each side of each exactly once, in the order of the table above.
+- The score is exactly what the finished games give, and no game counts twice. A match is decided just when all four games are over: by wins, then by words, and otherwise as a draw.
+- A match's game that's opened on its own keeps its sign, deal, cuts and rival, and the person's side.
+- Dealing again at a game's start is allowed just when the rules above offer it, so it never throws away a person's cut. The new deal has another number, and the sign, the opponent, the sides and a match's finished games stay as they were.
 
 ## What's only tested
 
-- Where letters and numbers go, and what a click lands on. On generated signs, every corner of a letter and of its number picks that letter, and an ornament picks none. In Chromium, on a folded sign, an ornamented one and a crowded one, pointing at each letter and each number picks its circuit, and a click on the last number cuts that circuit. Those tests read from the pixels whether a number has one digit or two, but not which digits.
-- How the rivals weigh routes, which is compared with writing every route out on small games. That the dealer finds a close game, which is tried on the sample signs.
-- The wording of refusals, commentary and advice, and the figures that forecasts add up.
-- That a poor deal's notice shows after a link, a deal, Undo, Replay or Back, and has advice just when Deal again is offered. The page's tests have one-cut and drawn deals. No sign is known on which the dealer settles for a win for Blue, so that notice is tested on small games without the page.
-- That the page passes the rules the right values, and shows their answers. Tests play it in Chromium by mouse, finger and keyboard, and against each rival. They recount both lists after each cut of a game, and the weak spots, by brute force, and read the canvas's pixels to see which letters are lit.
-- A match's names, its scoreboard and scorecard, that no missed chance shows during it, and that the front desk's choices start the right kind of game.
-- That a match's link brings it back at any point, where an edited one stops, and that a link with no `side` or `play` is still one game with the person as Pink.
-- That Deal again covers nothing and moves nothing, on six sizes of screen, and that a match's link keeps a second deal that was dealt again.
-- The Undo button, links and reloads, and that a typed sign outlasts a reload or a borrowed one. Random walks type, borrow, deal, go Back and Forward and reload, and check the offer at each move.
-- That Ctrl+Z and Ctrl+Shift+Z never run two signs together or end the offer of yours.
-- That Back and Forward find each screen as it was left, and that a rival's cuts are its own choices for that game. Tests press each kind of button that makes a step, and take random walks with reloads.
-- That counts of up to seven digits, and each breaker's letters, fit screens from 320 pixels wide.
-- That a game opens with its whole sign in sight: on each sample sign at three sizes of phone, and from each button by finger, mouse and keyboard.
-- That a tap's whole sentence is in sight, and covers and moves nothing, on each sample sign at five sizes of phone, in one game and in a match. That the score stays in sight as the page scrolls. That two taps cut, for each pair of places that they can land on.
-- That in high contrast, light and dark, each screen's text and icons can be made out, and that Sound, options, breakers, words and gauges show their state. Stet's page tests can't turn that mode on, so test/high_contrast.mjs has Chromium emulate it at 1280 by 800, and reads the pixels. No real contrast theme has been tried.
+- **The page is tested by playing it.** That covers whether a click, a choice or a link reaches the right rule with the right values, when each button, notice and offer shows, and that a rival's turn ignores clicks and never lands in another game. Tests play in Chromium by mouse, finger and keyboard, and against each rival. They recount the lists and the weak spots by brute force.
+- **The page's sentences are compared with examples,** including the players' names and a forecast's total for a whole side.
+- **A few parts of the rules have tests and no proof.** These are that ornaments and breaks stay where they were typed, that a character such as é is refused and not dropped, which texts count as samples, and that each of a word's routes gets its turn on show.
+- **The computer's judgment is tried on examples.** The rivals' weighing of routes is compared with writing every route out on small games, and the dealer has to find a close game on each sample sign. No sign is known on which it settles for a win for Blue, so that notice is tested without the page.
+- **Links, reloads, Back, Forward and Ctrl+Z are tested step by step.** Random walks also check that each screen returns as it was left, and that a set-aside sign is still offered.
+- **The picture is tested by its layout and its pixels.** Tests check where letters and numbers go, which are lit, and what a click on each picks. They read whether a number has one digit or two, but not which digits.
+- **Fit is tested on emulated screens,** from 320 pixels wide and with counts of up to seven digits. High contrast is emulated too, in light and dark. No real phone or contrast theme has been tried.
 
 No test listens to the sound.
 
 ## The code
 
+The code has its own names for some things on the page.
+
+| In the code | On the page |
+|-|-|
+| `Series` | a match, since `match` is a keyword |
+| `seed` and `second_seed` | a deal's number, and that of games 3 and 4 |
+| spelling | a route |
+| `Tube` and `Socket` | a letter that's lit or dark, and a letter with its circuit |
+| draft and `Terms` | the front desk's sign, and the choices there |
+| `Slip` and `Flaw` | a missed chance, and what makes a deal poor |
+| `Trace` | a word whose routes are on show |
+| `redeal_current_game` | Deal again at a game's start |
+| `start_new_contest` | Deal again at a game's end, and New match |
+
+A `Game` is only a deal and the cuts so far, and knows nothing of who is playing. A `Round` is one `Game` with what it was set up from: the sign, the seed, any rival and Player 1's side. A `Contest` is all that's being played, which is either a single `Round` or a `Series` of up to four.
+
 | In site/src | What it has |
 |-|-|
-| rules/ | The game, with no vars or views. Start with spelling.stet and game.stet. series.stet and score.stet have the match, and wording.stet the sign that's set aside. perfect_play.stet defines what the solver has to find, and the files that end in _proof hold lemmas |
-| picture/ | The tubes' shapes, the layout, and the painting of the three canvases |
-| draft, play, tracing, address, sound | The page's state |
-| app, stage, front_desk, word_list, fuse_box, scoreboard, scorecard, house_rules | Its views |
+| rules/ | This is the game, with no vars or views. Start with spelling.stet and game.stet. names.stet says what a side is called, commentary.stet has most of the sentences, and link.stet has a link's form. perfect_play.stet defines what the solver has to find, and the files that end in _proof hold lemmas. |
+| picture/ | These files shape the tubes, lay out the sign and paint the three canvases. |
+| draft, play, tracing, address, sound | These hold the page's state. |
+| app, stage, front_desk, word_list, fuse_box, scoreboard, scorecard, house_rules | These are its views. |
+| page_tests/ | These tests open the page, with a file for each behavior, and their shared steps in helpers.tests. A test of whether something fits a screen goes in screen_fit.tests, whatever it shows. |
+
+A rule's tests are beside it. test/high_contrast.mjs is a script, since Stet's page tests can't turn that mode on.
 
 A link gives a deal only by its sign and seed, so changing words.txt or the dealer changes the deal that an old link opens.
 

@@ -4,7 +4,9 @@ import test_tabs { BrowserTab, css, wait }
 import ../rules/dealer
 import ../rules/game { Game, Outcome }
 import ../rules/sign { Sign }
-import ./helpers { news, pixels_per_unit, start_game, test_sign, thrown, word_rows }
+import ./helpers {
+  news, open_page, pixels_per_unit, spoken_letters, start_game, test_sign, thrown, word_rows,
+}
 
 with test_tabs
 
@@ -57,4 +59,17 @@ test "a loser is shown a cut that would have won, and can go back to make it" {
   tab.click("Circuit {better}")
   wait(3s)
   expect not news(tab).starts_with("The electrician wins.")
+}
+
+test "README.md's first game runs as it's shown" {
+  set_time_limit(2m)
+  tab = open_page("/?sign=STAR%20MOTEL&deal=1&rival=friend")
+  tab.click("Circuit 1")
+  expect news(tab)
+    == "Blue's turn. Pink cut circuit 1, which put out ARM, START, STAR, ART, TART and ROT."
+  tab.click("Circuit 4")
+  expect news(tab) == "Blue wins. Blue cut circuit 4, which put out SAME, MOTEL and TAME."
+  expect spoken_letters(tab) == "STA__OTEL" and tab.texts(css(".word:enabled strong")) == ["TOE"]
+  expect tab.texts(css(".tip"))
+    == ["Pink could have forced a win by cutting circuit 6 instead of 1."]
 }
