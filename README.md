@@ -19,7 +19,7 @@ The page opens at the *front desk*. Type a sign or borrow one, choose a friend o
 
 Point at a letter, or at its *breaker* below the sign, for a forecast of what that cut would cost each side, and click to make it. With a finger, tap once to look and again to cut, on any of that circuit's letters, its numbers or its breaker. With a keyboard, use Tab and Enter.
 
-Point at a word to watch its routes and learn its weak spot, and click it to keep it on show. Undo takes back a person's last cut, with any reply to it. Whoever loses is shown the last chance that they missed, if there was one, and Go back to the slip returns to it.
+Point at a word to watch its routes and learn its weak spot, and click it to keep it on show. Undo returns to a person's last choice. Whoever loses is shown the last chance that they missed, if there was one, and Go back to the slip returns to it.
 
 ### A first game
 
@@ -63,7 +63,7 @@ More wins takes the match, and a drawn game counts for neither. If wins are leve
 
 - The letters are scattered over 16 circuits. On a sign of fewer than 16 letters, each has its own.
 - The dealer tries up to 30 deals for one that Pink can win, but only by starting well. A very short or repetitive sign may leave it with a lopsided or drawn one. A very repetitive sign holds up the page for a few seconds. A match has that pause before games 1 and 3, and from game 3 on, a reload or Back has it twice.
-- A deal is *poor* just when Pink can win with one cut, or perfect play ends in a draw or a win for Blue. It can still be played, but a notice beside whose turn it is says so until the first cut, which a rival makes after about two seconds. The notice names no circuit. It ends "Deal again, or try a more varied sign." just when Deal again is offered.
+- A deal is *poor* just when Pink can win with one cut, or perfect play ends in a draw or a win for Blue. It can still be played, but a notice beside whose turn it is says so until the first cut. If a rival opens, that's about two seconds. The notice names no circuit. It ends "Deal again, or try a more varied sign." just when Deal again is offered.
 - Deal again is offered while a game is unfinished and no person has cut in it. A rival's opening cut doesn't count, and Undo or Replay this deal brings the offer back. It gives a fully lit deal with another number, which a rival who is Pink opens. It keeps the sign, the opponent, the sides and any score.
 - A single game ends with Deal again and Replay this deal, which both keep your side.
 
@@ -113,9 +113,9 @@ The proofs are about the rules, and not the page around them. They hold for ever
 
 **The sign and the deal**
 
-- A sign has the letters A to Z that were typed, in order and in capitals. Once spare spaces and blank lines are tidied away, text is accepted as a sign just when it fits the board, and is otherwise refused for a reason that's true.
+- A sign has the letters A to Z that were typed, in order and in capitals. Once spare spaces and blank lines are tidied away, text is accepted as a sign just when it keeps to the limits above, and is otherwise refused for a reason that's true.
 - A sign is refused as too poor just when fewer than ten listed words can be read in it, and the refusal holds just those words.
-- A deal has the sign's letters in reading order, on the right number of circuits, and five listed words a side. Each can be read on the lit sign, and none is dealt twice. Every deal is checked as it's made. That check is proved never to fail, so long as the word list has no repeated or empty word, which a test confirms.
+- A deal has the sign's letters in reading order, on 16 circuits or one each, and five listed words a side. Each can be read on the lit sign, and none is dealt twice. Every deal is checked as it's made. That check is proved never to fail, so long as the word list has no repeated or empty word, which a test confirms.
 - Every game, in a match or out of one, starts with no cuts and with the deal for its sign and number. Making cuts, taking them back or replaying them from a link never changes that deal.
 - Borrowing sets aside just what was in the box, unless that's blank or a sample, or a sign is already aside. No borrowing, Back or Forward changes one that is, and bringing it back gives exactly that text.
 
@@ -124,7 +124,7 @@ The proofs are about the rules, and not the page around them. They hold for ever
 - A word's count is exactly the number of ordered choices of lit letters that spell it. That goes for its count now, at the start, in a forecast, and while its routes are on show.
 - A word is readable just when it has a route. It survives any cut that misses one of its routes, and no later cut brings it back.
 - A cut darkens its own circuit's letters and no others, and passes the turn. It's refused, and nothing changes, just when that circuit is dark or doesn't exist, or the game is over.
-- The game goes on while both sides can read a word, and then always has a cut to make. A side wins just when it alone can read one, and it's a draw just when neither can.
+- A side wins just when it alone can read a word, and it's a draw just when neither can. Until then there's always a cut to make.
 - A weak spot is a live circuit that carries as many of the word's routes as any other, and its figure is exactly how many cutting it would take away.
 - A route that's shown is a real one, and the letters that are picked out with it are just those on any of the word's routes.
 - Undo takes back the last cut that a person made and any reply, or else does nothing. In a match, a cut or Undo changes only the game on show.
@@ -142,7 +142,7 @@ The proofs are about the rules, and not the page around them. They hold for ever
 - Each game starts only once the one before has ended. A match's two deals have different numbers, and by its end each player has had each side of each exactly once, in the order of the table above.
 - The score is exactly what the finished games give, and no game counts twice. A match is decided just when all four games are over: by wins, then by words, and otherwise as a draw.
 - A match's game that's opened on its own keeps its sign, deal, cuts and rival, and the person's side.
-- Dealing again at a game's start is allowed just when the rules above offer it, so it never throws away a person's cut. The new deal has another number, and the sign, the opponent, the sides and a match's finished games stay as they were.
+- Dealing again at a game's start is allowed just when the rules above offer it, so it never throws away a person's cut. It gives the game another number, and keeps the sign, the opponent, the sides and a match's finished games.
 
 ## What's only tested
 
